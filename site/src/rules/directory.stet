@@ -1,0 +1,39 @@
+// The volunteer center's record of each organization, and of where it sends those it refuses.
+import ./applicant { Name, OrganizationId }
+import ./conditions { Conditions }
+
+pub const map_width = 960
+pub const map_height = 660
+
+pub data Spot { x: Int, y: Int } where 0 <= x <= map_width and 0 <= y <= map_height
+
+pub data Organization { name: Name, conditions: Conditions, referral: OrganizationId?, spot: Spot }
+
+pub type Directory { pub readonly organizations: Map<OrganizationId, Organization> = Map() }
+  // A referral always leads to some other organization that's on record.
+  claim every id, organization in @organizations {
+    if organization.referral is some(next) { next != id and @organizations.has(next) }
+  }
+
+pub fn Directory.new() -> Directory { Directory {} }
+
+pub fn Directory.has(self, id: OrganizationId) -> Bool { @organizations.has(id) }
+
+pub fn Directory.at(self, id: OrganizationId) -> read Organization {
+  @organizations.get(id) else panic("no organization has this id")
+}
+
+pub fn Directory.can_refer(self, from: OrganizationId, to: OrganizationId?) -> Bool {
+  if to is some(next) { next != from and @has(next) } else { true }
+}
+
+// Adds an organization, or replaces the one that has this id.
+pub fn Directory.put(edit self, id: OrganizationId, take organization: Organization) {
+  require @can_refer(id, organization.referral)
+  claim @organizations.get(id) == old organization
+  claim every other: OrganizationId {
+    other == id or @organizations.get(other) == (old @organizations).get(other)
+  }
+
+  @organizations[id] = organization
+}

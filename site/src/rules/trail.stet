@@ -1,0 +1,60 @@
+// Follows one applicant from door to door.
+import ./applicant { Applicant, OrganizationId }
+import ./conditions { meets_every_condition }
+import ./directory { Directory }
+
+pub type Ending =
+  | placed
+  | runaround(back_to: OrganizationId)
+  | dead_end  // The last organization refused, and refers nobody.
+
+// `stops` has each organization that was asked, once and in order.
+pub data Trail { stops: List<OrganizationId>, ending: Ending } where not stops.is_empty()
+
+pub fn Trail.last_stop(self) -> OrganizationId { @stops[@stops.size - 1] }
+
+spec fn qualifies(person: Applicant, directory: Directory, id: OrganizationId) -> Bool {
+  meets_every_condition(person, directory.at(id).conditions)
+}
+
+pub fn follow(directory: Directory, person: Applicant) -> Trail {
+  require directory.has(person.first_stop)
+  claim terminates
+
+  // The trail starts at the applicant's first stop, and moves on only by a refusal and its
+  // referral.
+  claim result.stops[0] == person.first_stop
+  claim every id in result.stops { directory.has(id) }
+  claim every i in 1..result.stops.size {
+    not qualifies(person, directory, result.stops[i - 1])
+      and directory.at(result.stops[i - 1]).referral == result.stops[i]
+  }
+
+  // Nobody is asked twice.
+  claim every later in 0..result.stops.size {
+    every earlier in 0..later { result.stops[earlier] != result.stops[later] }
+  }
+
+  // The applicant is placed just when the last stop's conditions are all met. Otherwise the trail
+  // ends only because its next referral leads back to a stop, or because there's none.
+  claim (result.ending is :placed) == qualifies(person, directory, result.last_stop())
+  claim match result.ending {
+    :placed => true
+    :runaround(id) => directory.at(result.last_stop()).referral == id and result.stops.has(id)
+    :dead_end => directory.at(result.last_stop()).referral is none
+  }
+
+  var stops: List<OrganizationId> = [person.first_stop]
+  var unvisited = Set.of(directory.organizations.keys())
+  _ = unvisited.swap_remove(person.first_stop)
+  loop {
+    invariant every id, _ in directory.organizations { unvisited.has(id) != stops.has(id) }
+    decreases unvisited.size
+
+    here = directory.at(stops[stops.size - 1])
+    if here.conditions.accept(person) { return Trail { stops, ending: :placed } }
+    next = here.referral else return Trail { stops, ending: :dead_end }
+    if not unvisited.swap_remove(next) { return Trail { stops, ending: :runaround(next) } }
+    stops.push(next)
+  }
+}

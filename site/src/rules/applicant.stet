@@ -9,6 +9,7 @@ pub type WeeklyHours = Int where 1 <= it <= hours_in_a_week
 pub type Name = Text where not it.is_blank() and it.char_count() <= longest_name
 
 pub type OrganizationId = distinct Int
+pub type ApplicantId = distinct Int
 
 pub table Language | label: Str {
   english          | "English"

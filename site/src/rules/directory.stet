@@ -9,6 +9,9 @@ pub data Spot { x: Int, y: Int } where 0 <= x <= map_width and 0 <= y <= map_hei
 
 pub data Organization { name: Name, conditions: Conditions, referral: OrganizationId?, spot: Spot }
 
+// A change of one referral: `from` is to send everyone that it refuses to `to`.
+pub data Change { from: OrganizationId, to: OrganizationId }
+
 pub type Directory { pub readonly organizations: Map<OrganizationId, Organization> = Map() }
   // A referral always leads to some other organization that's on record.
   claim every id, organization in @organizations {
@@ -36,4 +39,23 @@ pub fn Directory.put(edit self, id: OrganizationId, take organization: Organizat
   }
 
   @organizations[id] = organization
+}
+
+pub fn Directory.allows(self, change: Change) -> Bool {
+  @has(change.from) and @has(change.to) and change.from != change.to
+}
+
+pub fn Directory.after(self, change: Change) -> Directory {
+  require @allows(change)
+
+  // One referral changes, and nothing else does.
+  claim result.organizations.get(change.from)
+    == Organization { ..@at(change.from), referral: change.to }
+  claim every other: OrganizationId {
+    other == change.from or result.organizations.get(other) == @organizations.get(other)
+  }
+
+  var changed = copy self
+  changed.put(change.from, Organization { ..@at(change.from), referral: change.to })
+  changed
 }

@@ -1,7 +1,8 @@
 // Small directories for tests, in which only age matters.
-import ./applicant { Age, Applicant, OrganizationId }
+import ./applicant { Age, Applicant, ApplicantId, OrganizationId }
+import ./city { City }
 import ./conditions { Conditions }
-import ./directory { Directory, Organization, Spot }
+import ./directory { Change, Directory, Organization, Spot }
 
 // An organization that accepts just one age, and the number of the one that it refers to.
 pub data Door { age: Age, next: Int? }
@@ -44,3 +45,16 @@ pub fn aged(age: Age, first_stop: Int = 0) -> Applicant {
 }
 
 pub fn ids(numbers: [Int]) -> List<OrganizationId> { numbers.map(it => OrganizationId(it)) }
+
+// Each applicant's id is their position in `people`.
+pub fn city_of(doors: [Door], people: [Applicant]) -> City {
+  var city = City(directory_of(doors))
+  for at, person in people { city.put_applicant(ApplicantId(at), person) }
+  city
+}
+
+pub fn people_ids(numbers: [Int]) -> List<ApplicantId> { numbers.map(it => ApplicantId(it)) }
+
+pub fn refer(from: Int, to: Int) -> Change {
+  Change { from: OrganizationId(from), to: OrganizationId(to) }
+}

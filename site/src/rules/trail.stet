@@ -58,3 +58,7 @@ pub fn follow(directory: Directory, person: Applicant) -> Trail {
     stops.push(next)
   }
 }
+
+pub fn is_placed(directory: Directory, person: Applicant) -> Bool {
+  follow(directory, person).ending is :placed
+}

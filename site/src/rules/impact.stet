@@ -1,0 +1,48 @@
+// What a different directory would do to the sample applicants.
+import ./applicant { ApplicantId }
+import ./city { City }
+import ./directory { Directory }
+import ./trail { is_placed }
+
+pub data Impact { gained: List<ApplicantId>, lost: List<ApplicantId> }
+
+pub fn Impact.net(self) -> Int { @gained.size - @lost.size }
+
+// How many of the city's applicants this directory places.
+pub spec fn placed_by(directory: Directory, city: City) -> Int {
+  city.applicants.values().count(person => is_placed(directory, person))
+}
+
+pub fn impact_of(changed: Directory, city: City) -> Impact {
+  // The counts are exact.
+  claim result.gained.size == city.applicants.values().count(person => {
+    is_placed(changed, person) and not is_placed(city.directory, person)
+  })
+
+  claim result.lost.size == city.applicants.values().count(person => {
+    is_placed(city.directory, person) and not is_placed(changed, person)
+  })
+
+  // They account for the whole difference in how many are placed.
+  claim placed_by(changed, city) == placed_by(city.directory, city) + result.net()
+
+  // Nobody loses a place without being named, and nobody is promised one that they won't get.
+  claim every id, person in city.applicants {
+    result.lost.has(id) == (is_placed(city.directory, person) and not is_placed(changed, person))
+  }
+
+  claim every id, person in city.applicants {
+    result.gained.has(id) == (is_placed(changed, person) and not is_placed(city.directory, person))
+  }
+
+  var gained = List<ApplicantId>(), lost = List<ApplicantId>()
+  for id, person in city.applicants {
+    match (is_placed(city.directory, person), is_placed(changed, person)) {
+      (false, true) => gained.push(id)
+      (true, false) => lost.push(id)
+      else => {}
+    }
+  }
+
+  Impact { gained, lost }
+}

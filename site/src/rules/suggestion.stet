@@ -1,0 +1,66 @@
+// Tries every single change of referral, to find those that would place the most applicants.
+import ./city { City }
+import ./directory { Change, Directory }
+import ./impact { Impact, impact_of, placed_by }
+
+pub data Proposal { change: Change, impact: Impact }
+
+pub fn propose(change: Change, city: City) -> Proposal {
+  claim result.change == change
+  claim placed_after(change, city) == placed_by(city.directory, city) + result.impact.net()
+
+  Proposal { change, impact: impact_of(city.directory.after(change), city) }
+}
+
+spec fn placed_after(change: Change, city: City) -> Int {
+  placed_by(city.directory.after(change), city)
+}
+
+// The changes that place more applicants than are placed now, with the best first. Of two that
+// place as many, the one that costs fewer people their place comes first.
+pub fn suggestions(city: City) -> List<Proposal> {
+  // Each is a change that can be made, and comes with its own impact.
+  claim every it in result {
+    city.directory.allows(it.change) and it == propose(it.change, city)
+  }
+
+  // No suggestion leaves fewer people placed, or even the same number.
+  claim every it in result {
+    placed_after(it.change, city) > placed_by(city.directory, city)
+  }
+
+  // No change at all beats the first. If there's no first, no change beats leaving things alone.
+  claim every change: Change {
+    if city.directory.allows(change) {
+      placed_after(change, city)
+        <= if result.is_empty() {
+          placed_by(city.directory, city)
+        } else {
+          placed_after(result[0].change, city)
+        }
+    }
+  }
+
+  changes = every_change(city.directory)
+  var found = List<Proposal>()
+  for at, change in changes {
+    invariant every tried in changes[..at] {
+      propose(tried, city).impact.net() <= 0 or found.has(propose(tried, city))
+    }
+
+    proposal = propose(change, city)
+    if proposal.impact.net() > 0 { found.push(proposal) }
+  }
+
+  found.sort_by(it => (-it.impact.net(), it.impact.lost.size))
+  found
+}
+
+// Taking a referral away isn't among these, since that only cuts trails short.
+fn every_change(directory: Directory) -> List<Change> {
+  claim every change: Change { result.has(change) == directory.allows(change) }
+
+  ids = directory.organizations.keys()
+  pairs = ids.flat_map(from => ids.map(to => Change { from, to }))
+  pairs.filter(change => directory.allows(change))
+}

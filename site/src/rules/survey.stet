@@ -1,0 +1,73 @@
+// What happens when every sample applicant is tried.
+import ./applicant { Applicant, ApplicantId, OrganizationId }
+import ./city { City }
+import ./directory { Directory }
+import ./impact { placed_by }
+import ./trail { Trail, follow }
+
+pub type Outcome = placed | runaround | dead_end
+
+pub data Journey { key id: ApplicantId, person: Applicant, trail: Trail }
+
+pub fn Journey.outcome(self) -> Outcome {
+  match @trail.ending {
+    :placed => :placed
+    :runaround(_) => :runaround
+    :dead_end => :dead_end
+  }
+}
+
+// Each door that's knocked on. A runaround's last is one that has been tried before.
+pub fn Journey.route(self) -> List<OrganizationId> {
+  if @trail.ending is :runaround(again) { @trail.stops + [again] } else { @trail.stops }
+}
+
+pub fn journeys_in(city: City) -> List<Journey> {
+  claim result.size == city.applicants.size
+  claim result.count(it => it.outcome() == :placed) == placed_by(city.directory, city)
+
+  var journeys = List<Journey>()
+  for id, person in city.applicants {
+    journeys.push(Journey { id, person, trail: follow(city.directory, person) })
+  }
+
+  journeys
+}
+
+// The organizations that would accept this person, whether or not a referral leads there.
+pub fn open_doors(directory: Directory, person: Applicant) -> List<OrganizationId> {
+  directory.organizations.keys().filter(id => directory.at(id).conditions.accept(person))
+}
+
+// How many applicants each organization sends along its referral.
+pub fn traffic(journeys: [Journey]) -> Map<OrganizationId, Int> {
+  var sent = Map<OrganizationId, Int>()
+  for journey in journeys {
+    route = journey.route()
+    for id in route[..route.size - 1] { sent.get_or_insert(id, 0) += 1 }
+  }
+
+  sent
+}
+
+// A ring of referrals, and how many applicants go all the way round it.
+pub data Circle { stops: List<OrganizationId>, caught: Int }
+
+pub fn circles(journeys: [Journey]) -> List<Circle> {
+  var caught = Map<List<OrganizationId>, Int>()
+  for journey in journeys {
+    :runaround(again) = journey.trail.ending else continue
+    caught.get_or_insert(ring_in(journey.trail.stops, again), 0) += 1
+  }
+
+  caught.map((stops, count) => Circle { stops, caught: count })
+}
+
+// A ring starts at its lowest id, so that it's the same ring wherever someone entered it.
+fn ring_in(stops: [OrganizationId], again: OrganizationId) -> List<OrganizationId> {
+  entered = stops.find(again) else panic("a runaround returns to one of its stops")
+  ring = stops[entered..]
+  lowest = ring.min_by(id => Int(id)) else panic("a ring has a stop")
+  start = ring.find(lowest) else panic("the lowest id came from the ring")
+  ring[start..] + ring[..start]
+}

@@ -1,0 +1,14 @@
+.app { max-width: 88rem; margin-inline: auto; padding: 0 clamp(0.8rem, 2.5vw, 2rem) 3rem; }
+
+.bar {
+  display: flex;
+  flex-wrap: wrap;
+  align-items: center;
+  gap: 0.2rem 2rem;
+  min-height: 3.4rem;
+  border-bottom: 1px solid var(--border);
+}
+
+.title { display: flex; align-items: center; gap: 0.5rem; font: 700 1.1rem var(--font-heading); }
+.title :global(svg) { color: var(--runaround); }
+.screen { display: grid; grid-template-columns: minmax(0, 1fr); gap: 1.1rem; padding-top: 1.2rem; }

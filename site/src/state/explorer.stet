@@ -1,0 +1,17 @@
+// What the coordinator is looking at. None of this is saved.
+import ../rules/applicant { ApplicantId }
+import ./records
+
+var chosen: ApplicantId? = none
+
+// This is the first applicant until another is chosen, and none only if there are no applicants.
+pub live followed =
+  records.journeys.first_where(it => it.id == @chosen) else records.journeys.first()
+
+pub fn follow(id: ApplicantId) { @chosen = id }
+
+// Moves to the next applicant or the previous one, and wraps round at the ends.
+pub fn follow_neighbor(offset: Int) {
+  at = records.journeys.find_where(it => it.id == @followed?.id) else return
+  follow(records.journeys[(at + offset).floor_mod(records.journeys.size)].id)
+}

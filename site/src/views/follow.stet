@@ -1,0 +1,88 @@
+// The panel for picking an applicant and reading their trail.
+import avatar { Avatar }
+import icons { Icon }
+import text_search
+import widgets/combobox { Combobox }
+import ../rules/applicant { Applicant }
+import ../rules/survey { Journey }
+import ../state/explorer
+import ../state/records
+import ../words
+import ./marks { OutcomeMark, outcome_label }
+import ./stops { Stops }
+
+pub view FollowPanel() {
+  if explorer.followed is some(journey) {
+    <Picker/>
+    <Profile person={journey.person}/>
+    <Stops journey={journey}/>
+  } else {
+    <p class="empty">"There's nobody to follow yet. Add someone under Applicants."</p>
+  }
+}
+
+view Picker() {
+  var typed = ""
+  live matches = records.journeys.filter(it => text_search.contains(it.person.name, @typed.trim()))
+
+  fn pick(journey: Journey) {
+    explorer.follow(journey.id)
+    @typed = ""
+  }
+
+  <div class="picker">
+    <Combobox
+      aria-label="Find an applicant"
+      placeholder="Find an applicant…"
+      mode={:auto_highlight}
+      no_options="Nobody has that name."
+      text={@typed}
+      options={@matches}
+      on.input={@typed = value}
+      on.pick={pick(value)}
+    >
+      view row(journey) {
+        <span class="option">
+          <OutcomeMark outcome={journey.outcome()}/>
+          {journey.person.name}
+          <small>{outcome_label(journey.outcome())}</small>
+        </span>
+      }
+    </Combobox>
+    <button class="icon" aria-label="Previous applicant" on.click={explorer.follow_neighbor(-1)}>
+      <Icon name={icons.chevron_left}/>
+    </button>
+    <button class="icon" aria-label="Next applicant" on.click={explorer.follow_neighbor(1)}>
+      <Icon name={icons.chevron_right}/>
+    </button>
+  </div>
+}
+
+view Profile(person: Applicant) {
+  <div class="profile">
+    <Avatar name={person.name} class="portrait"/>
+    <hgroup>
+      <h2>"{person.name}, {person.age}"</h2>
+      <p>{person.about}</p>
+    </hgroup>
+    <dl>
+      <Fact
+        icon={icons.languages}
+        label="Languages"
+        text={words.languages(person.languages, "and")}
+      />
+      <Fact icon={icons.heart} label="Interests" text={words.interests(person.interests, "and")}/>
+      <Fact icon={icons.calendar} label="Free" text={words.shifts(person.shifts, "and")}/>
+      <Fact icon={icons.clock} label="Hours" text={words.hours_a_week(person.weekly_hours)}/>
+    </dl>
+  </div>
+}
+
+view Fact(icon: icons.Drawing, label: Str, text: Str) {
+  <div class="fact">
+    <dt><Icon name={icon}/><span class="sr-only">{label}</span></dt>
+    <dd>
+      if text.is_empty() { "none listed" } else { {text} }
+    </dd>
+  </div>
+}

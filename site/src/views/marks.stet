@@ -1,0 +1,32 @@
+// Small marks that mean the same thing all over the page.
+import icons
+import ../rules/directory { Organization }
+import ../rules/survey { Outcome }
+
+pub table outcome_label(outcome: Outcome) -> Str {
+  :placed    => "Placed"
+  :runaround => "Sent in circles"
+  :dead_end  => "Dead end"
+}
+
+// Each outcome has a shape as well as a color: a dot, a ring or a square.
+pub view OutcomeMark(outcome: Outcome) {
+  <span class="mark" data-outcome={outcome} aria-hidden="true"></span>
+}
+
+pub fn emblem_of(organization: Organization) -> icons.Drawing {
+  cause = organization.conditions.interests.first() else return icons.heart_handshake
+  match cause {
+    :food => icons.soup
+    :teaching => icons.book_open
+    :health => icons.stethoscope
+    :seniors => icons.armchair
+    :children => icons.baby
+    :animals => icons.paw_print
+    :outdoors => icons.trees
+    :gardening => icons.sprout
+    :arts => icons.palette
+    :repairs => icons.wrench
+    :housing => icons.house
+  }
+}

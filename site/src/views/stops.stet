@@ -1,0 +1,79 @@
+// One applicant's trail, door by door, and how it ends.
+import icons { Icon }
+import ../rules/applicant { Applicant }
+import ../rules/directory { Organization }
+import ../rules/survey { Journey, open_doors }
+import ../state/records
+import ../words
+
+pub view Stops(journey: Journey) {
+  <ol class="stops" aria-label="{journey.person.name}'s trail" data-outcome={journey.outcome()}>
+    for at, id in journey.trail.stops key at {
+      <Stop number={at + 1} organization={records.city.directory.at(id)} person={journey.person}/>
+    }
+    <Ending journey={journey}/>
+  </ol>
+}
+
+view Stop(number: Int, organization: Organization, person: Applicant) {
+  stated = organization.conditions
+  reasons = stated.reasons_to_refuse(person)
+
+  <li class="stop">
+    <span class="bullet" aria-hidden="true">"{number}"</span>
+    <h3>{organization.name}</h3>
+    <ul>
+      if reasons.is_empty() {
+        for requirement in words.requirements(stated) {
+          <li class="met"><Icon name={icons.check}/><span>"Meets: {requirement}"</span></li>
+        }
+      }
+      for reason in reasons {
+        <li class="refusal">
+          <Icon name={icons.x}/>
+          <span>
+            "{words.need(reason, stated)} " <span class="muted">{words.offer(reason, person)}</span>
+          </span>
+        </li>
+      }
+    </ul>
+  </li>
+}
+
+view Ending(journey: Journey) {
+  name = journey.person.name
+  last = records.name_of(journey.trail.last_stop())
+
+  <li class="ending">
+    match journey.trail.ending {
+      :placed => {
+        <span class="bullet"><Icon name={icons.check}/></span>
+        <h3>"Placed at {last}"</h3>
+        <p>"{name} meets every condition there, {after_refusals(journey.trail.stops.size - 1)}."</p>
+      }
+      :runaround(again) => {
+        <span class="bullet"><Icon name={icons.rotate_ccw}/></span>
+        <h3>"Runaround: back to {records.name_of(again)}"</h3>
+        <p>"{name} has been there already. {missed_chances(journey.person)}"</p>
+      }
+      :dead_end => {
+        <span class="bullet"><Icon name={icons.ban}/></span>
+        <h3>"Dead end at {last}"</h3>
+        <p>"It refers nobody. {missed_chances(journey.person)}"</p>
+      }
+    }
+  </li>
+}
+
+fn after_refusals(count: Int) -> Text {
+  if count == 0 { "at the first try" } else { "after {count.with_noun("refusal", "refusals")}" }
+}
+
+fn missed_chances(person: Applicant) -> Text {
+  doors = open_doors(records.city.directory, person).map(id => records.name_of(id))
+  if doors.is_empty() {
+    return "No organization accepts {person.name}, so no referral can help."
+  }
+
+  "{words.listed(doors, "and")} would have said yes."
+}

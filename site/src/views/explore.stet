@@ -1,4 +1,5 @@
 // The main screen: how the city is doing, and the means to see why.
+import ../map/city_map { CityMap }
 import ../rules/survey { Outcome }
 import ../state/records
 import ../words
@@ -8,6 +9,7 @@ import ./follow { FollowPanel }
 pub view Explore() {
   <Headline/>
   <div class="stage">
+    <CityMap/>
     <aside class="panel">
       <span id="panel-top"></span>
       <FollowPanel/>

@@ -1,4 +1,5 @@
-.picker { display: grid; grid-template-columns: minmax(0, 1fr) auto auto; gap: 0.4rem; }
+.picker { display: flex; gap: 0.4rem; }
+.picker :global(input) { flex: 1; min-width: 0; }
 .option { display: flex; flex: 1; align-items: center; gap: 0.5rem; }
 .option small { margin-inline-start: auto; color: var(--muted-foreground); }
 

@@ -14,8 +14,12 @@ pub view OutcomeMark(outcome: Outcome) {
   <span class="mark" data-outcome={outcome} aria-hidden="true"></span>
 }
 
+// An organization with one or two causes is shown by the first, and a broader one by a general
+// sign.
 pub fn emblem_of(organization: Organization) -> icons.Drawing {
-  cause = organization.conditions.interests.first() else return icons.heart_handshake
+  causes = organization.conditions.interests
+  if causes.size > 2 { return icons.heart_handshake }
+  cause = causes.first() else return icons.users
   match cause {
     :food => icons.soup
     :teaching => icons.book_open

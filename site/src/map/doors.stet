@@ -1,0 +1,44 @@
+// The organizations on the map.
+import icons { Icon }
+import ../rules/applicant { OrganizationId }
+import ../rules/directory { Organization }
+import ../state/explorer
+import ../state/records
+import ../views/marks { emblem_of }
+import ./geometry { point_of }
+
+const longest_label = 20
+
+pub view Doors() {
+  for id, organization in records.city.directory.organizations key id {
+    <Door id={id} organization={organization}/>
+  }
+}
+
+view Door(id: OrganizationId, organization: Organization) {
+  stop = if explorer.followed is some(journey) { journey.trail.stops.find(id) } else { none }
+
+  <g
+    class="door"
+    class.visited={stop is not none}
+    transform="translate({point_of(organization.spot).text()})"
+  >
+    <circle class="disc" r="26"/>
+    <g transform="translate(-13 -13)"><Icon name={emblem_of(organization)} class="emblem"/></g>
+    <text class="label" y="32" dy="0.8em">{shortened(organization.name)}</text>
+    if stop is some(at) {
+      <g class="order" transform="translate(19 15)">
+        <circle r="11"/>
+        <text dy="0.35em">"{at + 1}"</text>
+      </g>
+    }
+  </g>
+}
+
+fn shortened(name: Str) -> Text {
+  if name.char_count() <= longest_label {
+    name
+  } else {
+    "{name.first_bytes(longest_label - 1).trim()}…"
+  }
+}

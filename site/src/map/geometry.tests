@@ -1,0 +1,22 @@
+import ../sample { sample_city }
+
+test "every possible referral in the sample city joins its two doors and misses the rest" {
+  directory = sample_city().directory
+  for from, start in directory.organizations {
+    for to, end in directory.organizations {
+      if from == to { continue }
+      road = road_between(from, to, directory)
+      expect road.point_at(0.0) == point_of(start.spot) and road.point_at(1.0) == point_of(end.spot)
+      others = directory.organizations.keys().filter(id => id != from and id != to)
+      expect clearance(road, others.map(id => point_of(directory.at(id).spot))) > 35.0
+      expect road.control != road_between(to, from, directory).control
+    }
+  }
+}
+
+test "nobody stands on anyone else, however large the crowd" {
+  seats = List.filled_by(200, number => seat_at(Point { x: 0.0, y: 0.0 }, number))
+  for at, seat in seats {
+    expect seats[..at].all(other => other.distance_to(seat) > 14.0)
+  }
+}

@@ -1,0 +1,66 @@
+// The referrals, and the circles that they make.
+import ../rules/applicant { OrganizationId }
+import ../rules/survey { Circle, Journey, circles, traffic }
+import ../state/explorer
+import ../state/records
+import ./geometry { Road, middle_of, path_along, roads_in }
+
+live roads = roads_in(records.city.directory)
+
+// The roads that lead out of these organizations.
+pub fn roads_from(ids: [OrganizationId]) -> List<Road> {
+  ids.map(id => @roads.get(id) else panic("whoever leaves an organization follows its referral"))
+}
+
+pub view Circles() {
+  for at, circle in circles(records.journeys) key at { <CircleShade circle={circle}/> }
+}
+
+view CircleShade(circle: Circle) {
+  ring = roads_from(circle.stops)
+
+  <g class="circle">
+    <path d={path_along(ring)}/>
+    <text transform="translate({middle_of(ring).text()})">
+      <tspan class="caught" x="0">"{circle.caught}"</tspan>
+      <tspan x="0" dy="1.2em">" sent in circles"</tspan>
+    </text>
+  </g>
+}
+
+pub view Roads() {
+  live sent = traffic(records.journeys)
+  live busiest = max(@sent.values().max() else 0, 1)
+
+  for id, road in @roads key id {
+    <Arrow
+      road={road}
+      width={2.0 + 4.0 * F64(@sent.get(id) else 0) / F64(@busiest)}
+      data-from={Int(id)}
+      data-outcome={
+        if explorer.followed is some(journey) and leaves(journey, id) {
+          some(journey.outcome())
+        } else {
+          none
+        }
+      }
+    />
+  }
+}
+
+fn leaves(journey: Journey, id: OrganizationId) -> Bool {
+  route = journey.route()
+  route[..route.size - 1].has(id)
+}
+
+// The head is halfway along, where no door or crowd can hide it.
+view Arrow(road: Road, width: F64, ...g) {
+  <g class="road" ...>
+    <path class="line" d={path_along([road])} stroke-width={width.to_fixed(2)}/>
+    <path
+      class="head"
+      d="M11 0-8 9-4 0-8-9Z"
+      transform="translate({road.point_at(0.5).text()}) rotate({road.degrees()})"
+    />
+  </g>
+}

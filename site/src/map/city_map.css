@@ -10,7 +10,17 @@
 }
 
 svg { display: block; width: 100%; user-select: none; }
-figcaption { padding: 0.5rem 0.9rem; color: var(--muted-foreground); font-size: 0.82rem; }
+
+figcaption {
+  display: flex;
+  align-items: center;
+  gap: 0.8rem;
+  padding: 0.5rem 0.7rem;
+  color: var(--muted-foreground);
+  font-size: 0.82rem;
+}
+
+figcaption button { flex: none; min-width: 8.6rem; }
 
 /* A small map has larger lettering, so that it can still be read. */
 @container (max-width: 36rem) {

@@ -1,6 +1,10 @@
 // The map, a layer at a time from the back.
+import icons { Icon }
 import extra/zoomable { Zoomable }
 import ../rules/directory { map_height, map_width }
+import ../state/explorer
+import ../state/records
+import ../state/replay
 import ./doors { Doors }
 import ./roads { Circles, Roads }
 import ./scenery { Scenery }
@@ -19,7 +23,23 @@ pub view CityMap() {
       </svg>
     </Zoomable>
     <figcaption>
-      "Each arrow is a referral, and is thicker the more people it carries. Each dot is someone, where their trail ended."
+      <ReplayButton/>
+      <span>
+        "Arrows are referrals, and busier ones are thicker. Each dot is a person, where their trail ended."
+      </span>
     </figcaption>
   </figure>
+}
+
+view ReplayButton() {
+  is_playing = replay.cast == :everyone
+
+  <button
+    class="small"
+    disabled={records.journeys.is_empty()}
+    on.click={if is_playing { replay.finish() } else { explorer.replay_everyone() }}
+  >
+    <Icon name={if is_playing { icons.skip_forward } else { icons.play }}/>
+    if is_playing { "Skip to the end" } else { "Send everyone" }
+  </button>
 }

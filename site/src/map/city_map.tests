@@ -1,4 +1,4 @@
-import test_tabs { BrowserTab, css, open_tab }
+import test_tabs { BrowserTab, css, open_tab, wait }
 
 with test_tabs
 
@@ -40,4 +40,37 @@ test "everyone stands where their trail ended, and can be picked there" {
   expect tab.attribute(ximena, "transform") == "translate(490.0 211.0)"
   tab.click(ximena)
   expect tab.texts(css(".profile h2")) == ["Ximena, 23"]
+}
+
+fn token_at(tab: BrowserTab) -> Text { tab.attribute(css(".token"), "transform") else "" }
+
+test "a replay walks door to door, and lights each stop of the list as it's reached" {
+  tab = open_tab("/")
+  tab.click("Walk it")
+  expect token_at(tab) == "translate(170.0 560.0)" and tab.count(css(".ahead")) == 4
+  wait(1s)
+  expect token_at(tab) == "translate(120.0 340.0)" and tab.count(css(".ahead")) == 3
+  wait(4s)
+  expect token_at(tab) == "translate(120.0 301.0)" and tab.count(css(".ahead")) == 0
+}
+
+test "picking someone else in the middle of a replay starts theirs from the beginning" {
+  tab = open_tab("/")
+  tab.click("Send everyone")
+  wait(1.5s)
+  tab.click("Kenji")
+  expect token_at(tab) == "translate(660.0 350.0)" and tab.is_visible("Send everyone")
+}
+
+test "sending everyone ends with each back in their seat, whether or not it's skipped" {
+  tab = open_tab("/")
+  tab.set_frame_rate(10)
+  ximena = css(".walker[data-tip='Ximena: Placed']")
+  for is_skipped in [true, false] {
+    tab.click("Send everyone")
+    expect tab.attribute(ximena, "transform") == "translate(490.0 250.0)"
+    if is_skipped { tab.click("Skip to the end") } else { wait(8s) }
+    expect tab.attribute(ximena, "transform") == "translate(490.0 211.0)"
+    expect tab.is_visible("Send everyone")
+  }
 }

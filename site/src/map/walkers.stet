@@ -1,27 +1,47 @@
-// The applicants on the map. Each stands by the door where their trail ended.
+// The applicants on the map. Between replays, each stands by the door where their trail ended.
 import ../rules/applicant { OrganizationId }
 import ../rules/survey { Journey }
 import ../state/explorer
 import ../state/records
+import ../state/replay
 import ../views/marks { outcome_label }
 import ./geometry { Point, point_of, seat_at }
+import ./roads { roads_from }
+import ./walk { Walk }
 
-data Walker { journey: Journey, seat: Point }
+data Walker { journey: Journey, walk: Walk, delay: F64 }
 
-live walkers = seated(records.journeys)
+live walkers = walkers_for(records.journeys)
 
-fn seated(journeys: [Journey]) -> List<Walker> {
+fn walkers_for(journeys: [Journey]) -> List<Walker> {
   var standing_at = Map<OrganizationId, Int>(), found = List<Walker>()
-  for journey in journeys {
+  for at, journey in journeys {
     route = journey.route()
     last = route[route.size - 1]
     edit standing = standing_at.get_or_insert(last, 0)
-    door = point_of(records.city.directory.at(last).spot)
-    found.push(Walker { journey, seat: seat_at(door, standing) })
+    walk = Walk {
+      door: place_of(route[0]),
+      roads: roads_from(route[..route.size - 1]),
+      seat: seat_at(place_of(last), standing),
+    }
+
+    found.push(Walker { journey, walk, delay: replay.head_start * F64(at) / F64(journeys.size) })
     standing += 1
   }
 
   found
+}
+
+fn place_of(id: OrganizationId) -> Point { point_of(records.city.directory.at(id).spot) }
+
+fn position_of(walker: Walker) -> Point {
+  if replay.cast == :everyone {
+    walker.walk.point_at(replay.time - walker.delay)
+  } else if replay.cast == :followed and walker.journey.id == explorer.followed?.id {
+    walker.walk.point_at(replay.time)
+  } else {
+    walker.walk.seat
+  }
 }
 
 pub view Walkers() {
@@ -35,7 +55,7 @@ view Dot(walker: Walker) {
     class="walker"
     data-outcome={journey.outcome()}
     data-tip="{journey.person.name}: {outcome_label(journey.outcome())}"
-    transform="translate({walker.seat.text()})"
+    transform="translate({position_of(walker).text()})"
     on.click={explorer.follow(journey.id)}
   >
     match journey.outcome() {
@@ -53,7 +73,7 @@ pub view Token() {
   <g
     class="token"
     data-outcome={walker.journey.outcome()}
-    transform="translate({walker.seat.text()})"
+    transform="translate({position_of(walker).text()})"
   >
     <path d="M0 0C-5-9-15-14-15-26A15 15 0 0 1 15-26C15-14 5-9 0 0Z"/>
     <text y="-26" dy="0.35em">{initial_of(walker.journey.person.name)}</text>

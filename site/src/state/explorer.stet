@@ -1,6 +1,7 @@
 // What the coordinator is looking at. None of this is saved.
 import ../rules/applicant { ApplicantId }
 import ./records
+import ./replay
 
 var chosen: ApplicantId? = none
 
@@ -8,7 +9,20 @@ var chosen: ApplicantId? = none
 pub live followed =
   records.journeys.first_where(it => it.id == @chosen) else records.journeys.first()
 
-pub fn follow(id: ApplicantId) { @chosen = id }
+pub fn follow(id: ApplicantId) {
+  @chosen = id
+  replay_followed()
+}
+
+pub fn replay_followed() {
+  journey = @followed else return
+  replay.play(:followed, F64(journey.route().size))
+}
+
+pub fn replay_everyone() {
+  longest = records.journeys.map(it => it.route().size).max() else return
+  replay.play(:everyone, F64(longest) + replay.head_start)
+}
 
 // Moves to the next applicant or the previous one, and wraps round at the ends.
 pub fn follow_neighbor(offset: Int) {

@@ -5,7 +5,7 @@
 
 .profile {
   display: grid;
-  grid-template-columns: auto minmax(0, 1fr);
+  grid-template-columns: auto minmax(0, 1fr) auto;
   align-items: center;
   gap: 0.6rem 0.8rem;
   padding-bottom: 0.9rem;

@@ -65,6 +65,9 @@ view Profile(person: Applicant) {
       <h2>"{person.name}, {person.age}"</h2>
       <p>{person.about}</p>
     </hgroup>
+    <button class="small" on.click={explorer.replay_followed()}>
+      <Icon name={icons.footprints}/>"Walk it"
+    </button>
     <dl>
       <Fact
         icon={icons.languages}

@@ -2,6 +2,8 @@
 
 .stops > li { position: relative; margin: 0; padding: 0 0 0.8rem 2.3rem; transition: opacity 0.25s; }
 
+.ahead { opacity: 0.25; }
+
 /* The line that joins each stop to the next. */
 .stop::before {
   content: "";

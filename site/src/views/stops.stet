@@ -4,6 +4,7 @@ import ../rules/applicant { Applicant }
 import ../rules/directory { Organization }
 import ../rules/survey { Journey, open_doors }
 import ../state/records
+import ../state/replay
 import ../words
 
 pub view Stops(journey: Journey) {
@@ -19,7 +20,7 @@ view Stop(number: Int, organization: Organization, person: Applicant) {
   stated = organization.conditions
   reasons = stated.reasons_to_refuse(person)
 
-  <li class="stop">
+  <li class="stop" class.ahead={replay.is_ahead(number - 1)}>
     <span class="bullet" aria-hidden="true">"{number}"</span>
     <h3>{organization.name}</h3>
     <ul>
@@ -44,7 +45,7 @@ view Ending(journey: Journey) {
   name = journey.person.name
   last = records.name_of(journey.trail.last_stop())
 
-  <li class="ending">
+  <li class="ending" class.ahead={replay.is_ahead(journey.route().size - 1)}>
     match journey.trail.ending {
       :placed => {
         <span class="bullet"><Icon name={icons.check}/></span>

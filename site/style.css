@@ -7,6 +7,7 @@
   --paper: light-dark(#faf7f0, #171614);
   --placed: light-dark(#0d7560, #55cfb0);
   --runaround: light-dark(#bf3d19, #ff9270);
+  --proposed: light-dark(#2b50c4, #93b0ff);
   --dead-end: light-dark(#595f7d, #a9b0d6);
 }
 

@@ -16,7 +16,7 @@ pub view Doors() {
 }
 
 view Door(id: OrganizationId, organization: Organization) {
-  stop = if explorer.followed is some(journey) { journey.trail.stops.find(id) } else { none }
+  stop = if explorer.traced is some(journey) { journey.trail.stops.find(id) } else { none }
 
   <g
     class="door"

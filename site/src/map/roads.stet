@@ -38,7 +38,7 @@ pub view Roads() {
       width={2.0 + 4.0 * F64(@sent.get(id) else 0) / F64(@busiest)}
       data-from={Int(id)}
       data-outcome={
-        if explorer.followed is some(journey) and leaves(journey, id) {
+        if explorer.traced is some(journey) and leaves(journey, id) {
           some(journey.outcome())
         } else {
           none

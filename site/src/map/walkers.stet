@@ -37,7 +37,7 @@ fn place_of(id: OrganizationId) -> Point { point_of(records.city.directory.at(id
 fn position_of(walker: Walker) -> Point {
   if replay.cast == :everyone {
     walker.walk.point_at(replay.time - walker.delay)
-  } else if replay.cast == :followed and walker.journey.id == explorer.followed?.id {
+  } else if replay.cast == :followed and walker.journey.id == explorer.traced?.id {
     walker.walk.point_at(replay.time)
   } else {
     walker.walk.seat
@@ -68,7 +68,7 @@ view Dot(walker: Walker) {
 
 // The applicant who is being followed, drawn larger and above everything else.
 pub view Token() {
-  walker = @walkers.first_where(it => it.journey.id == explorer.followed?.id) else return
+  walker = @walkers.first_where(it => it.journey.id == explorer.traced?.id) else return
 
   <g
     class="token"

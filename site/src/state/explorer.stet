@@ -1,16 +1,28 @@
 // What the coordinator is looking at. None of this is saved.
 import ../rules/applicant { ApplicantId }
+import ../rules/survey { Journey }
 import ./records
 import ./replay
 
+pub table Panel | label: Str {
+  follow        | "Follow someone"
+  fix           | "Fix a referral"
+}
+
+pub var panel = Panel.follow
 var chosen: ApplicantId? = none
 
 // This is the first applicant until another is chosen, and none only if there are no applicants.
 pub live followed =
   records.journeys.first_where(it => it.id == @chosen) else records.journeys.first()
 
+// The trail that the map picks out.
+pub live traced: Journey? = if @panel == :follow { @followed } else { none }
+
+pub fn show_panel(next: Panel) { @panel = next }
+
 pub fn follow(id: ApplicantId) {
-  @chosen = id
+  (@chosen, @panel) = (id, :follow)
   replay_followed()
 }
 

@@ -1,3 +1,20 @@
+.top { display: flex; flex-wrap: wrap; align-items: center; justify-content: space-between; gap: 0.7rem 1.4rem; }
+
+.teaser {
+  display: flex;
+  align-items: center;
+  justify-content: space-between;
+  gap: 0.6rem;
+  width: min(27rem, 100%);
+  padding: 0.8rem 1rem;
+  border-radius: calc(var(--radius) * 1.6);
+  background: color-mix(in srgb, var(--proposed) 12%, var(--card));
+  color: var(--proposed);
+}
+
+.teaser span { flex: 1; text-align: start; }
+.teaser:hover { background: color-mix(in srgb, var(--proposed) 20%, var(--card)); }
+
 .headline h1 { margin: 0; font-size: clamp(1.5rem, 2.5vw, 2.1rem); line-height: 1.15; }
 .headline em { color: var(--outcome); }
 .headline p { margin: 0.3rem 0 0; color: var(--muted-foreground); }
@@ -7,14 +24,13 @@
 .panel {
   position: relative;
   grid-area: 1 / 2 / span 2;
-  display: grid;
-  gap: 0.9rem;
-  padding: 1.1rem;
+  padding: 0.3rem 1.1rem 1.1rem;
   border: 1px solid var(--border);
   border-radius: calc(var(--radius) * 1.6);
   background: var(--card);
 }
 
+.tool { display: grid; grid-template-columns: minmax(0, 1fr); gap: 0.8rem; padding-top: 0.9rem; }
 #panel-top { position: absolute; top: 0; height: min(100%, 60vh); }
 
 @media (max-width: 62rem) {

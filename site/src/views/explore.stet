@@ -1,28 +1,30 @@
-// The main screen: how the city is doing, and the means to see why.
+// The main screen: how the city is doing, and the means to see why and to do better.
+import icons { Icon }
+import widgets/tabs
 import ../map/city_map { CityMap }
-import ../rules/survey { Outcome }
+import ../state/explorer { Panel }
+import ../state/fixing
 import ../state/records
 import ../words
 import ./crowd { Crowd }
+import ./fix { FixPanel }
 import ./follow { FollowPanel }
 
 pub view Explore() {
-  <Headline/>
+  <div class="top">
+    <Headline/>
+    <Teaser/>
+  </div>
   <div class="stage">
     <CityMap/>
-    <aside class="panel">
-      <span id="panel-top"></span>
-      <FollowPanel/>
-    </aside>
+    <SidePanel/>
     <Crowd/>
   </div>
 }
 
-fn count_of(outcome: Outcome) -> Int { records.journeys.count(it => it.outcome() == outcome) }
-
 view Headline() {
   total = records.journeys.size
-  (placed, circling, stuck) = (count_of(:placed), count_of(:runaround), count_of(:dead_end))
+  circling = records.count_of(:runaround)
 
   <hgroup class="headline">
     <h1>
@@ -34,7 +36,44 @@ view Headline() {
       }
     </h1>
     <p>
-      "{placed} found a place, and {stuck} hit a dead end. Pick anyone to see where they were sent, and why."
+      "{records.count_of(:placed)} found a place, and {records.count_of(:dead_end)} hit a dead end. "
+      "Pick anyone to see where they were sent, and why."
     </p>
   </hgroup>
+}
+
+view Teaser() {
+  best = records.suggestions.first() else return
+
+  fn show() {
+    fixing.show_best()
+    Window.scroll_into_view("panel-top")
+  }
+
+  <button class="plain teaser" on.click={show()}>
+    <Icon name={icons.lightbulb}/>
+    <span>"One changed referral would place " <b>"{best.impact.net()} more"</b></span>
+    <Icon name={icons.arrow_right}/>
+  </button>
+}
+
+view SidePanel() {
+  <aside class="panel">
+    <span id="panel-top"></span>
+    <tabs.Tabs
+      id="panel"
+      aria-label="Tools"
+      items={Panel.all}
+      selected={explorer.panel}
+      on.select={explorer.show_panel(value)}
+    >
+      view label(panel) { {panel.label} }
+    </tabs.Tabs>
+    <tabs.Panel id="panel" class="tool">
+      match explorer.panel {
+        :follow => <FollowPanel/>
+        :fix => <FixPanel/>
+      }
+    </tabs.Panel>
+  </aside>
 }

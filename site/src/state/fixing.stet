@@ -1,0 +1,49 @@
+// The change of referral that's being considered.
+import ../rules/applicant { OrganizationId }
+import ../rules/directory { Change }
+import ../rules/suggestion { Proposal, propose }
+import ./explorer
+import ./records
+
+// A change that the coordinator picked in place of the best one.
+var idea: Change? = none
+var made_at_revision: Int? = none
+
+// A change that has just been made stays in view, so that a second click can't make the next one.
+pub live just_made = if @made_at_revision == records.revision { records.log.last() } else { none }
+
+pub live proposal: Proposal? = if @just_made is not none {
+  none
+} else if @idea is some(change) and records.city.directory.allows(change) {
+  propose(change, records.city)
+} else {
+  records.suggestions.first()
+}
+
+// The proposal that the map draws.
+pub live previewed: Proposal? = if explorer.panel == :fix { @proposal } else { none }
+
+pub fn consider(change: Change) { (@idea, @made_at_revision) = (change, none) }
+
+pub fn show_best() {
+  (@idea, @made_at_revision) = (none, none)
+  explorer.show_panel(:fix)
+}
+
+// What would come of each referral that this organization could make.
+pub fn options_for(from: OrganizationId) -> List<Proposal> {
+  others = records.city.directory.organizations.keys().filter(to => to != from)
+  others.map(to => propose(Change { from, to }, records.city))
+}
+
+pub fn consider_best_for(from: OrganizationId) {
+  best = options_for(from).min_by(it => (-it.impact.net(), it.impact.lost.size)) else return
+  consider(best.change)
+}
+
+pub fn make_change() {
+  change = copy (@proposal else return).change
+  records.make_change(change)
+  (@idea, @made_at_revision) = (none, records.revision)
+  explorer.replay_everyone()
+}

@@ -1,0 +1,169 @@
+// The panel for choosing a referral to change.
+import icons { Icon }
+import ../rules/applicant { OrganizationId }
+import ../rules/directory { Change }
+import ../rules/suggestion { Proposal }
+import ../rules/survey { open_doors }
+import ../rules/workbook { Entry }
+import ../state/fixing
+import ../state/records
+import ../words
+import ./crowd { NameChip }
+import ./proposal { ProposalCard }
+
+const most_alternatives = 4
+
+pub view FixPanel() {
+  <div class="lead" tabindex="-1" aria-live="polite">
+    if fixing.just_made is some(entry) {
+      <Made entry={entry}/>
+    } else if fixing.proposal is some(proposal) {
+      <ProposalCard proposal={proposal}/>
+    } else {
+      <NothingToSuggest/>
+    }
+  </div>
+  if fixing.just_made is none {
+    <Alternatives/>
+    if records.city.directory.organizations.size > 1 { <OwnChange/> }
+  }
+  if not records.log.is_empty() { <ChangeLog/> }
+}
+
+view Made(entry: Entry) {
+  <div class="notice">
+    <h2>"{entry.from} now refers to {entry.to}"</h2>
+    <p>"{words.people(entry.gained)} gained a place, and {entry.lost} lost one."</p>
+    <button on.click={fixing.show_best()}>
+      "Look for the next change" <Icon name={icons.arrow_right}/>
+    </button>
+  </div>
+}
+
+view NothingToSuggest() {
+  unwanted = records.journeys.filter(it => open_doors(records.city.directory, it.person).is_empty())
+  out_of_reach = records.journeys.size - records.count_of(:placed) - unwanted.size
+
+  <div class="notice">
+    <h2>"No single change would place more"</h2>
+    if out_of_reach > 0 {
+      <p>
+        "Some organization would accept {words.people(out_of_reach)} more, but any one change that places them costs as many places as it gains."
+      </p>
+    }
+    if not unwanted.is_empty() {
+      <p>
+        "No organization accepts {words.people(unwanted.size)}. Only a change of conditions can help them."
+      </p>
+      <div class="row" data-outcome="dead_end">
+        for journey in unwanted { <NameChip id={journey.id} name={journey.person.name}/> }
+      </div>
+    }
+  </div>
+}
+
+// A coordinator may not be able to persuade the first organization, so each is listed just once.
+fn best_of_each_organization() -> List<Proposal> {
+  var best = List<Proposal>()
+  for proposal in records.suggestions {
+    is_new = best.all(it => it.change.from != proposal.change.from)
+    if is_new and best.size < most_alternatives { best.push(proposal) }
+  }
+
+  best
+}
+
+view Alternatives() {
+  alternatives = best_of_each_organization()
+
+  if alternatives.size < 2 { return }
+
+  <section class="part">
+    <h3>"Who could help most"</h3>
+    <ul class="alternatives">
+      for at, option in alternatives key at {
+        <li>
+          <button
+            class="plain"
+            aria-pressed={fixing.proposal?.change == option.change}
+            on.click={fixing.consider(option.change)}
+          >
+            <span>
+              "{records.name_of(option.change.from)} → {records.name_of(option.change.to)} "
+            </span>
+            <Score gained={option.impact.gained.size} lost={option.impact.lost.size}/>
+          </button>
+        </li>
+      }
+    </ul>
+  </section>
+}
+
+view Score(gained: Int, lost: Int) {
+  <span class="score">
+    <b data-outcome="placed">"+{gained}"</b>
+    " "
+    <b data-outcome="runaround" class.zero={lost == 0}>"−{lost}"</b>
+  </span>
+}
+
+view OwnChange() {
+  change = fixing.proposal?.change
+  from = change.map(it => Int(it.from))
+
+  <section class="part">
+    <h3>"Try any change"</h3>
+    <div class="pair">
+      <label>
+        "Organization"
+        <select
+          value={from}
+          on.change={if value is some(id) { fixing.consider_best_for(OrganizationId(id)) }}
+        >
+          if from is none { <option value="">"Choose…"</option> }
+          for id, organization in records.city.directory.organizations key id {
+            <option value={Int(id)}>{organization.name}</option>
+          }
+        </select>
+      </label>
+      if change is some(chosen) {
+        <label>
+          "Would refer to"
+          <select
+            value={Int(chosen.to)}
+            on.change={fixing.consider(Change { ..chosen, to: OrganizationId(value) })}
+          >
+            for option in fixing.options_for(chosen.from) key option.change.to {
+              <option value={Int(option.change.to)}>
+                "{records.name_of(option.change.to)} (+{option.impact.gained.size} −{option.impact.lost.size})"
+              </option>
+            }
+          </select>
+        </label>
+      }
+    </div>
+  </section>
+}
+
+view ChangeLog() {
+  <section class="part">
+    <h3>"Changes made here"</h3>
+    <ol class="log">
+      for at, entry in records.log key at {
+        <li>
+          <span>
+            "{entry.from} → {entry.to} "
+            <small>
+              if entry.was is some(name) {
+                "in place of {name} "
+              } else {
+                "in place of no referral "
+              }
+            </small>
+          </span>
+          <Score gained={entry.gained} lost={entry.lost}/>
+        </li>
+      }
+    </ol>
+  </section>
+}

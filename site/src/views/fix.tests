@@ -1,0 +1,91 @@
+// The expected names and numbers come from a separate model of the brief.
+import test_tabs { BrowserTab, css, open_tab }
+
+with test_tabs
+
+fn open_fix_panel() -> BrowserTab {
+  tab = open_tab("/")
+  tab.click("Fix a referral")
+  tab
+}
+
+fn gaining(tab: BrowserTab) -> List<Text> {
+  tab.texts(css(".affected[data-outcome=placed] button"))
+}
+
+fn losing(tab: BrowserTab) -> List<Text> {
+  tab.texts(css(".affected[data-outcome=runaround] button"))
+}
+
+test "the best change is suggested, with everyone who would gain or lose" {
+  tab = open_tab("/")
+  tab.click("One changed referral would place 8 more")
+  expect tab.texts(css(".proposal hgroup > *")) == [
+    "The best single change, tied with 1 other",
+    "Have Food Bank refer to Youth Corps",
+    "It refers to Reading Buddies now.",
+  ]
+  expect tab.texts(css(".affected h3")) == ["10 would gain a place", "2 would lose a place"]
+  expect gaining(tab).join(" ") == "Amara Bao Dmytro Hana Oscar Umar Zoe Imani Jonas Mei"
+  expect losing(tab) == ["Eleanor", "Rosa"]
+  expect tab.texts(css(".total")) == ["Placed: 21 → 29 of 48"]
+  expect tab.attribute(css(".affected button", text: "Amara"), "data-tip")
+    == "Would gain a place at Parks Trust"
+  expect tab.attribute(css(".affected button", text: "Rosa"), "data-tip")
+    == "Would lose a place at Hospital Friends"
+}
+
+test "making the change does what was promised" {
+  tab = open_fix_panel()
+  tab.click("Make this change")
+  expect tab.texts(css(".notice p")) == ["10 people gained a place, and 2 lost one."]
+  expect tab.texts(css(".group h2")) == ["Placed 29", "Sent in circles 14", "Dead end 5"]
+  expect tab.texts(css(".log li")) == ["Food Bank → Youth Corps in place of Reading Buddies +10 −2"]
+  tab.click("Amara")
+  expect tab.texts(css(".stop h3")) == ["Senior Center", "Food Bank", "Youth Corps", "Parks Trust"]
+}
+
+test "a double click makes one change" {
+  tab = open_fix_panel()
+  tab.double_click("Make this change")
+  expect tab.count(css(".log li")) == 1
+}
+
+test "the suggestions run out when only those whom nobody accepts are left" {
+  tab = open_fix_panel()
+  for _ in 0..4 {
+    tab.click("Make this change")
+    tab.click("Look for the next change")
+  }
+
+  expect tab.texts(css(".notice h2")) == ["No single change would place more"]
+  expect tab.texts(css(".notice p"))
+    == ["No organization accepts 3 people. Only a change of conditions can help them."]
+  expect tab.texts(css(".notice button")) == ["Samir", "Greta", "Noor"]
+  expect tab.texts(css(".log .score")) == ["+10 −2", "+10 −0", "+5 −0", "+1 −0"]
+  expect tab.count(css(".teaser")) == 0
+}
+
+test "other organizations' best changes are listed, and can be looked at" {
+  tab = open_fix_panel()
+  expect tab.texts(css(".alternatives li")) == [
+    "Food Bank → Youth Corps +10 −2",
+    "Hospital Friends → Youth Corps +10 −2",
+    "Reading Buddies → Youth Corps +10 −4",
+    "Animal Rescue → Senior Center +6 −2",
+  ]
+  tab.click(css(".alternatives li:nth-child(2) button"))
+  expect losing(tab) == ["Idris", "Hugo"]
+}
+
+test "any change can be tried, including one that does harm or nothing" {
+  tab = open_fix_panel()
+  tab.type("Organization", "Parks Trust")
+  tab.type("Would refer to", "City Museum (+1 −5)")
+  expect tab.texts(css(".standing")) == ["Worse than now"]
+  expect gaining(tab) == ["Fen"] and losing(tab) == ["Malik", "Yusuf", "Bea", "Ursula", "Willa"]
+  expect tab.texts(css(".total")) == ["Placed: 21 → 17 of 48"]
+  tab.type("Would refer to", "Seed Garden (+0 −0)")
+  expect tab.texts(css(".standing")) == ["No better than now"]
+    and tab.is_disabled("Make this change")
+}

@@ -1,0 +1,76 @@
+// A change of referral, and exactly who would gain or lose a place by it.
+import icons { Icon }
+import ../rules/applicant { ApplicantId }
+import ../rules/directory { Directory }
+import ../rules/suggestion { Proposal }
+import ../rules/survey { Outcome }
+import ../rules/trail { follow }
+import ../state/fixing
+import ../state/records
+import ./crowd { NameChip }
+
+pub view ProposalCard(proposal: Proposal) {
+  (change, impact) = (proposal.change, proposal.impact)
+  directory = records.city.directory
+  current = directory.at(change.from).referral
+  placed = records.count_of(:placed)
+
+  <div class="proposal">
+    <hgroup>
+      <p class="standing">{standing_of(proposal)}</p>
+      <h2>"Have {records.name_of(change.from)} refer to {records.name_of(change.to)}"</h2>
+      <p class="current">
+        if current is some(id) {
+          "It refers to {records.name_of(id)} now."
+        } else {
+          "It refers nobody now."
+        }
+      </p>
+    </hgroup>
+    <Affected
+      outcome={:placed}
+      ids={impact.gained}
+      verb="gain"
+      placed_in={directory.after(change)}
+    />
+    <Affected outcome={:runaround} ids={impact.lost} verb="lose" placed_in={directory}/>
+    <footer>
+      <p class="total">
+        "Placed: {placed} → " <b>"{placed + impact.net()}"</b> " of {records.journeys.size}"
+      </p>
+      <button class="primary" disabled={current == change.to} on.click={fixing.make_change()}>
+        <Icon name={icons.check}/>
+        "Make this change"
+      </button>
+    </footer>
+  </div>
+}
+
+fn standing_of(proposal: Proposal) -> Text {
+  net = proposal.impact.net()
+  if net < 0 { return "Worse than now" }
+  if net == 0 { return "No better than now" }
+  best = records.suggestions[0].impact.net()
+  if net < best { return "Places {best - net} fewer than the best change" }
+  ties = records.suggestions.count(it => it.impact.net() == best) - 1
+  if ties == 0 {
+    "The best single change"
+  } else {
+    "The best single change, tied with {ties.with_noun("other", "others")}"
+  }
+}
+
+// `placed_in` is the directory in which these people have a place.
+view Affected(outcome: Outcome, ids: [ApplicantId], verb: Str, placed_in: Directory) {
+  <div class="affected" class.nobody={ids.is_empty()} data-outcome={outcome}>
+    <h3><b>"{ids.size}"</b> " would {verb} a place"</h3>
+    <div class="names">
+      for id, person in records.city.applicants key id {
+        if not ids.has(id) { continue }
+        place = placed_in.at(follow(placed_in, person).last_stop()).name
+
+        <NameChip id={id} name={person.name} data-tip="Would {verb} a place at {place}"/>
+      }
+    </div>
+  </div>
+}

@@ -3,10 +3,11 @@ import icons { Icon }
 import extra/zoomable { Zoomable }
 import ../rules/directory { map_height, map_width }
 import ../state/explorer
+import ../state/fixing
 import ../state/records
 import ../state/replay
 import ./doors { Doors }
-import ./roads { Circles, Roads }
+import ./roads { Circles, ProposedRoad, Roads }
 import ./scenery { Scenery }
 import ./walkers { Token, Walkers }
 
@@ -17,6 +18,7 @@ pub view CityMap() {
         <Scenery/>
         <Circles/>
         <Roads/>
+        <ProposedRoad/>
         <Walkers/>
         <Doors/>
         <Token/>
@@ -25,7 +27,11 @@ pub view CityMap() {
     <figcaption>
       <ReplayButton/>
       <span>
-        "Arrows are referrals, and busier ones are thicker. Each dot is a person, where their trail ended."
+        if fixing.previewed is none {
+          "Arrows are referrals, and busier ones are thicker. Each dot is a person, where their trail ended."
+        } else {
+          "The blue arrow would replace the faded one. Those marked + would gain a place, and those marked − would lose one."
+        }
       </span>
     </figcaption>
   </figure>

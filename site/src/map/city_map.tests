@@ -74,3 +74,19 @@ test "sending everyone ends with each back in their seat, whether or not it's sk
     expect tab.is_visible("Send everyone")
   }
 }
+
+test "a proposal is drawn on the map, and becomes the road once it's made" {
+  tab = open_tab("/")
+  expect tab.count(css(".proposed")) == 0
+  tab.click("Fix a referral")
+  proposed = tab.attribute(css(".proposed .line"), "d") else ""
+  expect proposed.starts_with("M120.0 340.0Q") and proposed.ends_with(" 680.0 90.0")
+  expect tab.attribute(css(".replaced"), "data-from") == "0"
+  expect tab.count(css(".stake[data-outcome=placed]")) == 10
+  expect tab.count(css(".stake[data-outcome=runaround]")) == 2
+  expect tab.count(css("[data-tip='Rosa: Placed'] .stake[data-outcome=runaround]")) == 1
+
+  tab.click("Make this change")
+  expect road_from(tab, 0) == proposed and tab.count(css(".proposed, .stake")) == 0
+  expect tab.texts(css(".circle .caught")) == ["14"]
+}

@@ -102,9 +102,3 @@ pub fn seat_at(door: Point, number: Int) -> Point {
 }
 
 fn seats_in_row(radius: F64) -> Int { (radius * row_arc / seat_spacing).to_int_clamped(1, 1000) }
-
-pub fn middle_of(roads: [Road]) -> Point {
-  count = F64(roads.size)
-  halfway = roads.map(road => road.point_at(0.5))
-  Point { x: halfway.sum(it => it.x) / count, y: halfway.sum(it => it.y) / count }
-}

@@ -2,6 +2,17 @@
 .line { fill: none; stroke: currentColor; stroke-linecap: round; transition: stroke 0.3s; }
 .head { fill: currentColor; stroke: currentColor; stroke-width: 2; stroke-linejoin: round; }
 
-.circle path { fill: var(--runaround); opacity: 0.11; }
+.replaced { opacity: 0.4; }
+.replaced .line { stroke-dasharray: 1 10; }
+.proposed { color: var(--proposed); }
+.proposed .line { stroke-dasharray: 10 10; }
+
+@media (prefers-reduced-motion: no-preference) {
+  .proposed .line { animation: flow 0.9s linear infinite; }
+}
+
+@keyframes flow { to { stroke-dashoffset: -20; } }
+
+.circle path { fill: var(--runaround); fill-rule: evenodd; opacity: 0.11; }
 .circle text { fill: var(--runaround); font: italic var(--map-text) var(--font-heading); text-anchor: middle; }
 .caught { font-size: 2em; font-weight: 700; }

@@ -2,8 +2,10 @@
 import ../rules/applicant { OrganizationId }
 import ../rules/survey { Circle, Journey, circles, traffic }
 import ../state/explorer
+import ../state/fixing
 import ../state/records
-import ./geometry { Road, middle_of, path_along, roads_in }
+import ./geometry { Road, path_along, road_between, roads_in }
+import ./room { room_inside }
 
 live roads = roads_in(records.city.directory)
 
@@ -21,7 +23,7 @@ view CircleShade(circle: Circle) {
 
   <g class="circle">
     <path d={path_along(ring)}/>
-    <text transform="translate({middle_of(ring).text()})">
+    <text transform="translate({room_inside(ring, records.city.directory).text()})">
       <tspan class="caught" x="0">"{circle.caught}"</tspan>
       <tspan x="0" dy="1.2em">" sent in circles"</tspan>
     </text>
@@ -37,6 +39,7 @@ pub view Roads() {
       road={road}
       width={2.0 + 4.0 * F64(@sent.get(id) else 0) / F64(@busiest)}
       data-from={Int(id)}
+      class.replaced={fixing.previewed?.change.from == id}
       data-outcome={
         if explorer.traced is some(journey) and leaves(journey, id) {
           some(journey.outcome())
@@ -46,6 +49,16 @@ pub view Roads() {
       }
     />
   }
+}
+
+pub view ProposedRoad() {
+  change = fixing.previewed?.change else return
+
+  <Arrow
+    road={road_between(change.from, change.to, records.city.directory)}
+    width={5.0}
+    class="proposed"
+  />
 }
 
 fn leaves(journey: Journey, id: OrganizationId) -> Bool {

@@ -1,7 +1,8 @@
 // The applicants on the map. Between replays, each stands by the door where their trail ended.
 import ../rules/applicant { OrganizationId }
-import ../rules/survey { Journey }
+import ../rules/survey { Journey, Outcome }
 import ../state/explorer
+import ../state/fixing
 import ../state/records
 import ../state/replay
 import ../views/marks { outcome_label }
@@ -58,11 +59,31 @@ view Dot(walker: Walker) {
     transform="translate({position_of(walker).text()})"
     on.click={explorer.follow(journey.id)}
   >
-    match journey.outcome() {
-      :placed => <circle r="6"/>
-      :runaround => <circle class="ring" r="4.6"/>
-      :dead_end => <rect x="-5.3" y="-5.3" width="10.6" height="10.6" rx="1.5"/>
+    match fixing.previewed?.impact {
+      some(impact) if impact.gained.has(journey.id) => <Stake
+        outcome={:placed}
+        sign="M-4 0H4M0-4V4"
+      />
+      some(impact) if impact.lost.has(journey.id) => <Stake outcome={:runaround} sign="M-4 0H4"/>
+      some(_) => <g class="unaffected"><Shape outcome={journey.outcome()}/></g>
+      none => <Shape outcome={journey.outcome()}/>
     }
+  </g>
+}
+
+view Shape(outcome: Outcome) {
+  match outcome {
+    :placed => <circle r="6"/>
+    :runaround => <circle class="ring" r="4.6"/>
+    :dead_end => <rect x="-5.3" y="-5.3" width="10.6" height="10.6" rx="1.5"/>
+  }
+}
+
+// Someone who would gain or lose by the change that's being considered.
+view Stake(outcome: Outcome, sign: Str) {
+  <g class="stake" data-outcome={outcome}>
+    <circle r="8.5"/>
+    <path d={sign}/>
   </g>
 }
 

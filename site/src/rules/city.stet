@@ -1,4 +1,5 @@
 // A directory, and the sample applicants who are tried on it.
+import json { Json }
 import ./applicant { Applicant, ApplicantId }
 import ./directory { Change, Directory }
 
@@ -8,6 +9,8 @@ pub type City {
 }
   // Everyone starts at an organization that's on record.
   claim every _, person in @applicants { @directory.has(person.first_stop) }
+
+pub City is Json
 
 pub fn City.new(take directory: Directory) -> City { City { directory } }
 

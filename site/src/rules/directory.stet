@@ -1,4 +1,5 @@
 // The volunteer center's record of each organization, and of where it sends those it refuses.
+import json { Json }
 import ./applicant { Name, OrganizationId }
 import ./conditions { Conditions }
 
@@ -17,6 +18,8 @@ pub type Directory { pub readonly organizations: Map<OrganizationId, Organizatio
   claim every id, organization in @organizations {
     if organization.referral is some(next) { next != id and @organizations.has(next) }
   }
+
+pub Directory is Json
 
 pub fn Directory.new() -> Directory { Directory {} }
 

@@ -1,4 +1,5 @@
 // All that a coordinator keeps: the city, and a log of the referrals that they've changed.
+import json { Json }
 import ./city { City }
 import ./directory { Change }
 import ./impact { impact_of, placed_by }
@@ -7,6 +8,7 @@ import ./impact { impact_of, placed_by }
 pub data Entry { from: Text, was: Text?, to: Text, gained: Size, lost: Size }
 
 pub data Workbook { city: City, log: List<Entry> = [] }
+pub Workbook is Json
 
 pub fn Workbook.make_change(edit self, change: Change) {
   require @city.directory.allows(change)

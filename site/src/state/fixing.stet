@@ -10,7 +10,11 @@ var idea: Change? = none
 var made_at_revision: Int? = none
 
 // A change that has just been made stays in view, so that a second click can't make the next one.
-pub live just_made = if @made_at_revision == records.revision { records.log.last() } else { none }
+pub live just_made = if @made_at_revision == records.revision {
+  records.book.log.last()
+} else {
+  none
+}
 
 pub live proposal: Proposal? = if @just_made is not none {
   none

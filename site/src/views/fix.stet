@@ -27,7 +27,7 @@ pub view FixPanel() {
     <Alternatives/>
     if records.city.directory.organizations.size > 1 { <OwnChange/> }
   }
-  if not records.log.is_empty() { <ChangeLog/> }
+  if not records.book.log.is_empty() { <ChangeLog/> }
 }
 
 view Made(entry: Entry) {
@@ -149,7 +149,7 @@ view ChangeLog() {
   <section class="part">
     <h3>"Changes made here"</h3>
     <ol class="log">
-      for at, entry in records.log key at {
+      for at, entry in records.book.log key at {
         <li>
           <span>
             "{entry.from} → {entry.to} "

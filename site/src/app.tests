@@ -1,0 +1,70 @@
+import test_tabs { BrowserTab, css, open_tab }
+
+with test_tabs
+
+fn make_best_change(tab: BrowserTab) {
+  tab.click(css(".teaser"))
+  tab.click("Make this change")
+}
+
+fn placed(tab: BrowserTab) -> List<Text> { tab.texts(css(".group[data-outcome=placed] h2")) }
+
+test "changes are still there after a reload" {
+  tab = open_tab("/")
+  make_best_change(tab)
+  tab.reload()
+  expect placed(tab) == ["Placed 29"]
+  tab.click("Fix a referral")
+  expect tab.count(css(".log li")) == 1
+}
+
+test "undo and redo take back a change and its line in the log" {
+  tab = open_tab("/")
+  expect tab.is_disabled("Undo") and tab.is_disabled("Redo")
+  make_best_change(tab)
+  make_best_change(tab)
+  tab.click("Undo")
+  expect placed(tab) == ["Placed 29"] and tab.count(css(".log li")) == 1
+  expect tab.texts(css(".lead h2")) == ["Have Animal Rescue refer to Welcome House"]
+  tab.press("ctrl+z")
+  expect placed(tab) == ["Placed 21"] and tab.is_disabled("Undo")
+  tab.click("Redo")
+  tab.press("ctrl+shift+z")
+  expect placed(tab) == ["Placed 39"] and tab.is_disabled("Redo")
+}
+
+test "going back to the sample can be undone" {
+  tab = open_tab("/")
+  make_best_change(tab)
+  tab.click("More")
+  tab.click("Go back to the sample city")
+  expect placed(tab) == ["Placed 21"]
+  tab.click("Undo")
+  expect placed(tab) == ["Placed 29"]
+}
+
+test "two tabs share one city, and neither can undo the other's work" {
+  (first, second) = (open_tab("/"), open_tab("/"))
+  make_best_change(first)
+  make_best_change(second)
+  expect placed(first) == ["Placed 39"] and placed(second) == ["Placed 39"]
+  expect first.is_disabled("Undo") and not second.is_disabled("Undo")
+}
+
+test "a saved city with a referral or a first stop that leads nowhere isn't loaded" {
+  tab = open_tab("/")
+  make_best_change(tab)
+  saved = tab.stored(:local, "runaround") else ""
+  for field in ["referral", "first_stop"] {
+    tab.store(:local, "runaround", saved.replace("\"{field}\":9", "\"{field}\":99"))
+    tab.reload()
+    expect placed(tab) == ["Placed 21"] and tab.has_text(css(".alert"), "couldn't be read")
+  }
+}
+
+test "a change still shows when the browser can't save it" {
+  tab = open_tab("/")
+  tab.set_storage_full(true)
+  make_best_change(tab)
+  expect placed(tab) == ["Placed 29"]
+}

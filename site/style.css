@@ -4,16 +4,23 @@
 
 :root {
   --font-heading: "Iowan Old Style", "Palatino Linotype", Palatino, Georgia, "Liberation Serif", serif;
-  --paper: light-dark(#faf7f0, #171614);
+  --background: light-dark(#faf7f0, #171614);
   --placed: light-dark(#0d7560, #55cfb0);
   --runaround: light-dark(#bf3d19, #ff9270);
   --proposed: light-dark(#2b50c4, #93b0ff);
   --dead-end: light-dark(#595f7d, #a9b0d6);
 }
 
-body { background: var(--paper); }
-
 /* Whatever shows an outcome is drawn in `--outcome`. */
 [data-outcome="placed"] { --outcome: var(--placed); }
 [data-outcome="runaround"] { --outcome: var(--runaround); }
 [data-outcome="dead_end"] { --outcome: var(--dead-end); }
+
+.headline h1 { margin: 0; font-size: clamp(1.5rem, 2.5vw, 2.1rem); line-height: 1.15; }
+.headline em { color: var(--outcome); }
+.headline p { margin: 0.3rem 0 0; color: var(--muted-foreground); }
+
+/* The two tables. */
+.row-name { display: inline-flex; align-items: center; gap: 0.5rem; font-weight: 600; vertical-align: top; }
+.sentence { display: inline-block; }
+.sentence::first-letter { text-transform: uppercase; }

@@ -12,3 +12,10 @@
 .title { display: flex; align-items: center; gap: 0.5rem; font: 700 1.1rem var(--font-heading); }
 .title :global(svg) { color: var(--runaround); }
 .screen { display: grid; grid-template-columns: minmax(0, 1fr); gap: 1.1rem; padding-top: 1.2rem; }
+.screens { align-self: stretch; border: 0; box-shadow: none; }
+.alert { margin-top: 1rem; }
+
+@media (max-width: 46rem) {
+  .bar { column-gap: 0.5rem; padding-top: 0.5rem; }
+  .screens { order: 1; width: 100%; }
+}

@@ -1,10 +1,14 @@
 // Ending the Runaround: follows would-be volunteers through a city's referrals.
 import icons { Icon }
 import widgets/shortcuts
+import widgets/tabs
 import widgets/toasts
 import widgets/tooltips
+import ./state/explorer { Screen }
 import ./state/records
+import ./views/applicants { Applicants }
 import ./views/explore { Explore }
+import ./views/organizations { Organizations }
 import ./views/toolbar { Toolbar }
 
 type Command = undo | redo
@@ -28,15 +32,31 @@ view Page() {
   <div class="app" on.keydown={press(event)}>
     <header class="bar">
       <span class="title"><Icon name={icons.route}/>"Ending the Runaround"</span>
+      <tabs.Tabs
+        id="screen"
+        class="screens"
+        aria-label="Screens"
+        items={Screen.all}
+        selected={explorer.screen}
+        on.select={explorer.show_screen(value)}
+      >
+        view label(screen) { {screen.label} }
+      </tabs.Tabs>
       <Toolbar/>
     </header>
-    <main class="screen">
+    <main>
       if records.is_unreadable {
         <p class="alert warning" role="alert">
           "The city that was saved in this browser couldn't be read, so this is the sample."
         </p>
       }
-      <Explore/>
+      <tabs.Panel id="screen" class="screen">
+        match explorer.screen {
+          :explore => <Explore/>
+          :organizations => <Organizations/>
+          :applicants => <Applicants/>
+        }
+      </tabs.Panel>
     </main>
     <tooltips.Tooltips/>
     <toasts.ToastList/>

@@ -10,7 +10,7 @@ pub fn listed(words: [Text], conjunction: Str) -> Text {
 
 pub fn people(count: Int) -> Text { count.with_noun("person", "people") }
 
-pub fn hours_a_week(hours: Int) -> Text { "{hours.with_noun("hour", "hours")} a week" }
+pub fn hours_a_week(count: Int) -> Text { "{count.with_noun("hour", "hours")} a week" }
 
 pub fn languages(items: [Language], conjunction: Str) -> Text {
   listed(items.map(it => Text(it.label)), conjunction)
@@ -32,6 +32,11 @@ pub fn ages(stated: Conditions) -> Text? {
     (none, some(most)) => "{most} or under"
     (none, none) => none
   }
+}
+
+// This is empty if the organization states nothing about hours.
+pub fn hours(stated: Conditions) -> Text {
+  [Reason.shift, :hours].filter_map(reason => requirement(reason, stated)).join(", ")
 }
 
 // A phrase for each condition that's stated.

@@ -4,11 +4,18 @@ import ../rules/survey { Journey }
 import ./records
 import ./replay
 
+pub table Screen | label: Str {
+  explore        | "Explore"
+  organizations  | "Organizations"
+  applicants     | "Applicants"
+}
+
 pub table Panel | label: Str {
   follow        | "Follow someone"
   fix           | "Fix a referral"
 }
 
+pub var screen = Screen.explore
 pub var panel = Panel.follow
 var chosen: ApplicantId? = none
 
@@ -19,10 +26,12 @@ pub live followed =
 // The trail that the map picks out.
 pub live traced: Journey? = if @panel == :follow { @followed } else { none }
 
+pub fn show_screen(next: Screen) { @screen = next }
+
 pub fn show_panel(next: Panel) { @panel = next }
 
 pub fn follow(id: ApplicantId) {
-  (@chosen, @panel) = (id, :follow)
+  (@chosen, @screen, @panel) = (id, :explore, :follow)
   replay_followed()
 }
 

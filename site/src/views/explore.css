@@ -15,10 +15,6 @@
 .teaser span { flex: 1; text-align: start; }
 .teaser:hover { background: color-mix(in srgb, var(--proposed) 20%, var(--card)); }
 
-.headline h1 { margin: 0; font-size: clamp(1.5rem, 2.5vw, 2.1rem); line-height: 1.15; }
-.headline em { color: var(--outcome); }
-.headline p { margin: 0.3rem 0 0; color: var(--muted-foreground); }
-
 .stage { display: grid; grid-template-columns: minmax(0, 1fr) 27rem; align-items: start; gap: 1.1rem 1.4rem; }
 
 .panel {

@@ -1,0 +1,35 @@
+import test_tabs { css, open_tab }
+
+with test_tabs
+
+test "the directory gives each organization's conditions, referral and counts" {
+  tab = open_tab("/")
+  tab.click("Organizations")
+  expect tab.count(css("tbody .row-name")) == 12
+  expect tab.texts(css("tbody tr:first-child .sentence"))
+    == ["18 or over", "English or Spanish", "weekdays", "food", "Reading Buddies", "2", "16"]
+  expect tab.texts(css("tbody tr:last-child .sentence")) == [
+    "16 or over",
+    "English, French or Sign language",
+    "3 hours a week",
+    "the arts",
+    "Nowhere",
+    "2",
+    "5",
+  ]
+}
+
+test "the applicants' table gives each one's details, and leads to their trail" {
+  tab = open_tab("/")
+  tab.click("Applicants")
+  expect tab.texts(css("tbody tr:first-child .sentence")) == [
+    "34",
+    "English",
+    "evenings and weekends, 3 hours a week",
+    "repairs and the outdoors",
+    "Senior Center",
+    "4",
+  ]
+  tab.click("Placed: follow Idris")
+  expect tab.texts(css(".ending h3")) == ["Placed at Food Bank"]
+}

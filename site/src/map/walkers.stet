@@ -49,11 +49,13 @@ pub view Walkers() {
   for walker in @walkers key walker.journey.id { <Dot walker={walker}/> }
 }
 
+// A dot is a shortcut for the pointer. The keyboard has the buttons under the map.
 view Dot(walker: Walker) {
   journey = walker.journey
 
   <g
     class="walker"
+    role="presentation"
     data-outcome={journey.outcome()}
     data-tip="{journey.person.name}: {outcome_label(journey.outcome())}"
     transform="translate({position_of(walker).text()})"

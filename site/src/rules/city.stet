@@ -1,7 +1,11 @@
 // A directory, and the sample applicants who are tried on it.
 import json { Json }
-import ./applicant { Applicant, ApplicantId }
-import ./directory { Change, Directory }
+import ./applicant { Applicant, ApplicantId, OrganizationId }
+import ./directory { Change, Directory, Organization }
+
+// The map has no room for more, and every change is tried on every applicant after each edit.
+pub const most_organizations = 24
+pub const most_applicants = 200
 
 pub type City {
   pub readonly directory: Directory,
@@ -27,4 +31,51 @@ pub fn City.apply(edit self, change: Change) {
   claim identical(@applicants, old @applicants)
 
   @directory = @directory.after(change)
+}
+
+pub fn City.remove_applicant(edit self, id: ApplicantId) {
+  @applicants.retain((other, _) => other != id)
+}
+
+pub fn City.put_organization(edit self, id: OrganizationId, take organization: Organization) {
+  require @directory.can_refer(id, organization.referral)
+
+  @directory.put(id, organization)
+}
+
+// Where those who start at an organization would start without it: where it refers, or else at the
+// first of the others. It's none for the only organization, which can't be removed.
+pub fn City.successor_of(self, id: OrganizationId) -> OrganizationId? {
+  claim if result is some(next) { next != id and @directory.has(next) }
+
+  organization = try @directory.organizations.get(id)
+  organization.referral else try @directory.organizations.keys().first_where(other => other != id)
+}
+
+pub fn City.remove_organization(edit self, id: OrganizationId) {
+  // No applicant goes with it.
+  claim every other, _ in old @applicants { @applicants.has(other) }
+
+  successor = @successor_of(id) else return
+  for _, edit person in @applicants {
+    if person.first_stop == id { person.first_stop = successor }
+  }
+
+  @directory = @directory.without(id)
+}
+
+pub fn City.unused_organization_id(self) -> OrganizationId {
+  claim not @directory.has(result)
+
+  var number = 0
+  while @directory.has(OrganizationId(number)) { number += 1 }
+  OrganizationId(number)
+}
+
+pub fn City.unused_applicant_id(self) -> ApplicantId {
+  claim not @applicants.has(result)
+
+  var number = 0
+  while @applicants.has(ApplicantId(number)) { number += 1 }
+  ApplicantId(number)
 }

@@ -62,3 +62,16 @@ pub fn Directory.after(self, change: Change) -> Directory {
   changed.put(change.from, Organization { ..@at(change.from), referral: change.to })
   changed
 }
+
+// Those that referred to the organization are left with no referral.
+pub fn Directory.without(self, gone: OrganizationId) -> Directory {
+  claim every id: OrganizationId { result.has(id) == (@has(id) and id != gone) }
+
+  var kept = copy @organizations
+  kept.retain((id, _) => id != gone)
+  for _, edit organization in kept {
+    if organization.referral == gone { organization.referral = none }
+  }
+
+  Directory { organizations: kept }
+}

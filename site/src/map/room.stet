@@ -17,6 +17,12 @@ pub fn room_inside(ring: [Road], directory: Directory) -> Point {
   best else outline[6]
 }
 
+// Where a new organization goes.
+pub fn emptiest_spot(directory: Directory) -> Spot {
+  doors = doors_of(directory)
+  grid().max_by(spot => gap(point_of(spot), doors)) else panic("the grid has spots")
+}
+
 fn grid() -> List<Spot> {
   var spots = List<Spot>()
   for y in margin..=map_height - margin by grid_step {

@@ -1,0 +1,76 @@
+// An organization's form, as it stands while it's being filled in.
+import ../map/room { emptiest_spot }
+import ../rules/applicant { Interest, Language, OrganizationId, Shift }
+import ../rules/city { City, most_organizations }
+import ../rules/conditions { Conditions }
+import ../rules/directory { Organization }
+import ./reading { Problem, field_text, read_age, read_hours, read_name }
+
+pub data OrganizationDraft {
+  id: OrganizationId? = none,  // It's none for one that's being added.
+  name: Text = "",
+  min_age: Text = "",
+  max_age: Text = "",
+  min_hours: Text = "",
+  languages: List<Language> = [],
+  shifts: List<Shift> = [],
+  interests: List<Interest> = [],
+  referral: Int? = none,
+}
+
+pub fn OrganizationDraft.from(id: OrganizationId, organization: Organization) -> OrganizationDraft {
+  stated = organization.conditions
+  OrganizationDraft {
+    id,
+    name: organization.name,
+    min_age: field_text(stated.min_age),
+    max_age: field_text(stated.max_age),
+    min_hours: field_text(stated.min_hours),
+    languages: stated.languages,
+    shifts: stated.shifts,
+    interests: stated.interests,
+    referral: organization.referral.map(next => Int(next)),
+  }
+}
+
+// The city as it would be with this form saved. Another tab may have changed it since the form was
+// opened, so nothing about it is taken for granted.
+pub fn OrganizationDraft.saved_in(self, city: City) -> City {
+  organizations = city.directory.organizations
+  id = @id else city.unused_organization_id()
+  if not organizations.has(id) and organizations.size >= most_organizations {
+    fail Problem { text: "The map has room for {most_organizations} organizations." }
+  }
+
+  referral = @referral.map(next => OrganizationId(next))
+  if not city.directory.can_refer(id, referral) {
+    fail Problem { text: "The organization that it referred to has gone. Choose another." }
+  }
+
+  others = organizations.keys().filter(other => other != id)
+  var changed = copy city
+  changed.put_organization(id, Organization {
+    name: read_name(@name, others.map(other => Text(city.directory.at(other).name))),
+    conditions: @conditions(),
+    referral,
+    spot: organizations.get(id)?.spot else emptiest_spot(city.directory),
+  })
+
+  changed
+}
+
+fn OrganizationDraft.conditions(self) -> Conditions {
+  (min_age, max_age) = (read_age(@min_age), read_age(@max_age))
+  if min_age is some(least) and max_age is some(most) and least > most {
+    fail Problem { text: "The youngest age can't be above the oldest." }
+  }
+
+  Conditions {
+    min_age,
+    max_age,
+    languages: @languages,
+    shifts: @shifts,
+    min_hours: read_hours(@min_hours),
+    interests: @interests,
+  }
+}

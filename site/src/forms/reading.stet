@@ -1,0 +1,45 @@
+// Reads what someone typed into a field, or says what's wrong with it.
+import unicode
+import ../rules/applicant { Age, Name, WeeklyHours, hours_in_a_week, longest_name, oldest_age }
+
+pub data Problem { text: Text }
+
+pub fn read_name(typed: Str, taken: [Text]) -> Name {
+  trimmed = unicode.trim(typed)
+  if trimmed.is_empty() { fail Problem { text: "Give a name." } }
+  if taken.any(other => unicode.name_key(other) == unicode.name_key(trimmed)) {
+    fail Problem { text: "The name “{trimmed}” is taken." }
+  }
+
+  Name.of(Text(trimmed))
+    else fail Problem { text: "A name can have up to {longest_name} characters." }
+}
+
+// This is none only for a blank field, so that a slip of the keys can't drop a condition.
+pub fn read_age(typed: Str) -> Age? {
+  if typed.is_blank() { return none }
+  if typed.trim().to_int() is some(number) and Age.of(number) is some(age) { return age }
+  fail Problem { text: "An age is a whole number from 0 to {oldest_age}." }
+}
+
+pub fn read_hours(typed: Str) -> WeeklyHours? {
+  if typed.is_blank() { return none }
+  if typed.trim().to_int() is some(number) and WeeklyHours.of(number) is some(hours) {
+    return hours
+  }
+
+  fail Problem { text: "Hours a week are a whole number from 1 to {hours_in_a_week}." }
+}
+
+pub fn field_text(number: Int?) -> Text {
+  if number is some(given) { "{given}" } else { "" }
+}
+
+expect read_name(" Ada ", ["Bo"]) == "Ada"
+expect read_name("ADA", ["Ada"]) fails Problem { .. }
+expect read_name(" ", []) fails Problem { .. }
+expect read_name("é".repeat(40), []).char_count() == 40
+expect read_name("a".repeat(41), []) fails Problem { .. }
+expect read_age(" ") is none and read_age(" 120 ") == 120
+expect read_age(each("121", "-1", "1.5", "18+")) fails Problem { .. }
+expect read_hours(each("0", "169", "two")) fails Problem { .. }

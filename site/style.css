@@ -24,3 +24,8 @@
 .row-name { display: inline-flex; align-items: center; gap: 0.5rem; font-weight: 600; vertical-align: top; }
 .sentence { display: inline-block; }
 .sentence::first-letter { text-transform: uppercase; }
+
+/* Short fields that share a line of a form. */
+.fields { display: flex; align-items: end; gap: 0.7rem; }
+.fields > * { flex: 1; min-width: 0; }
+.fields input { width: 100%; }

@@ -1,9 +1,12 @@
 // Ending the Runaround: follows would-be volunteers through a city's referrals.
 import icons { Icon }
+import widgets/dialog
 import widgets/shortcuts
 import widgets/tabs
 import widgets/toasts
 import widgets/tooltips
+import ./forms/organization_form { OrganizationForm }
+import ./state/editing
 import ./state/explorer { Screen }
 import ./state/records
 import ./views/applicants { Applicants }
@@ -58,6 +61,11 @@ view Page() {
         }
       </tabs.Panel>
     </main>
+    match editing.form {
+      some(:organization(opened)) => <OrganizationForm opened={opened}/>
+      none => {}
+    }
+    <dialog.ConfirmDialog/>
     <tooltips.Tooltips/>
     <toasts.ToastList/>
   </div>

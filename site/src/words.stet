@@ -1,6 +1,7 @@
 // Puts conditions, applicants and refusals into English.
 import ./rules/applicant { Applicant, Interest, Language, Shift }
 import ./rules/conditions { Conditions, Reason }
+import ./rules/directory { Organization }
 
 // Joins words as in "a, b or c".
 pub fn listed(words: [Text], conjunction: Str) -> Text {
@@ -43,6 +44,12 @@ pub fn hours(stated: Conditions) -> Text {
 pub fn requirements(stated: Conditions) -> List<Text> {
   reasons = [Reason.too_young, :language, :shift, :hours, :interest]
   reasons.filter_map(reason => requirement(reason, stated))
+}
+
+pub fn summary(organization: Organization) -> Text {
+  needs = requirements(organization.conditions)
+  if needs.is_empty() { return "{organization.name} accepts anyone." }
+  "{organization.name} needs {needs.join("; ")}."
 }
 
 fn requirement(reason: Reason, stated: Conditions) -> Text? {

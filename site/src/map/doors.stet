@@ -2,9 +2,11 @@
 import icons { Icon }
 import ../rules/applicant { OrganizationId }
 import ../rules/directory { Organization }
+import ../state/editing
 import ../state/explorer
 import ../state/records
 import ../views/marks { emblem_of }
+import ../words
 import ./geometry { point_of }
 
 const longest_label = 20
@@ -20,6 +22,13 @@ view Door(id: OrganizationId, organization: Organization) {
 
   <g
     class="door"
+    role="button"
+    tabindex="0"
+    aria-label="Edit {organization.name}"
+    data-tip={words.summary(organization)}
+    on.click={editing.edit_organization(id)}
+    on.keydown.enter.prevent={editing.edit_organization(id)}
+    on.keydown.space.prevent={editing.edit_organization(id)}
     class.visited={stop is not none}
     transform="translate({point_of(organization.spot).text()})"
   >

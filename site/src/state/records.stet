@@ -2,6 +2,7 @@
 import storage
 import extra/undo
 import ../rules/applicant { OrganizationId }
+import ../rules/city { City }
 import ../rules/directory { Change }
 import ../rules/suggestion
 import ../rules/survey { Outcome, journeys_in }
@@ -35,6 +36,8 @@ pub fn make_change(change: Change) {
   next.make_change(change)
   replace_with(next)
 }
+
+pub fn replace_city(next: City) { replace_with(Workbook { city: next, log: @book.log }) }
 
 pub fn start_over() { replace_with(sample_book) }
 

@@ -3,7 +3,9 @@ import fields
 import icons { Icon }
 import extra/data_table { DataTable, column }
 import ../rules/applicant { OrganizationId }
+import ../rules/city { most_organizations }
 import ../rules/directory { Organization }
+import ../state/editing
 import ../state/records
 import ../words
 import ./marks { emblem_of }
@@ -60,10 +62,20 @@ pub view Organizations() {
   <hgroup class="headline">
     <h1>"Who accepts whom"</h1>
     <p>
-      "An applicant has to meet every condition in a row. Where one lists several things, any of them will do."
+      "An applicant has to meet every condition in a row. Where one lists several things, any of them will do. Click a name to change it."
     </p>
   </hgroup>
   <DataTable table={@table} label="Organizations">
+    view buttons() {
+      <button
+        class="primary"
+        disabled={@rows.size >= most_organizations}
+        on.click={editing.add_organization()}
+      >
+        <Icon name={icons.plus}/>
+        if @rows.size >= most_organizations { "The map is full" } else { "Add organization" }
+      </button>
+    }
     view cell(row, field) {
       match field {
         "name" => <NameCell id={OrganizationId(row.id)}/>
@@ -76,5 +88,12 @@ pub view Organizations() {
 view NameCell(id: OrganizationId) {
   organization = records.city.directory.organizations.get(id) else return
 
-  <span class="row-name"><Icon name={emblem_of(organization)}/>{organization.name}</span>
+  <button
+    class="link row-name"
+    aria-label="Edit {organization.name}"
+    on.click={editing.edit_organization(id)}
+  >
+    <Icon name={emblem_of(organization)}/>
+    {organization.name}
+  </button>
 }

@@ -1,0 +1,65 @@
+// The fields that both forms have.
+import text_search
+import widgets/combobox { MultiSelect, Option }
+import ../rules/applicant { Interest, Language, Shift }
+
+pub view LanguagesField(label: Str, placeholder: Str, edit chosen: List<Language>) {
+  <Several
+    id="languages"
+    label={label}
+    placeholder={placeholder}
+    all={Language.all.map(it => Option { value: it.name, label: it.label })}
+    chosen={@chosen.map(it => Text(it.name))}
+    on.change={@chosen = value.filter_map(name => Language.from_name(name))}
+  />
+}
+
+pub view InterestsField(label: Str, placeholder: Str, edit chosen: List<Interest>) {
+  <Several
+    id="interests"
+    label={label}
+    placeholder={placeholder}
+    all={Interest.all.map(it => Option { value: it.name, label: it.label })}
+    chosen={@chosen.map(it => Text(it.name))}
+    on.change={@chosen = value.filter_map(name => Interest.from_name(name))}
+  />
+}
+
+view Several(
+  id: HtmlName,
+  label: Str,
+  placeholder: Str,
+  all: [Option],
+  chosen: [Text],
+  on.change: List<Text>,
+) {
+  var typed = ""
+
+  <div class="several">
+    <label for={id}>{label}</label>
+    <MultiSelect
+      id={id}
+      placeholder={if chosen.is_empty() { placeholder } else { "" }}
+      chosen={chosen.filter_map(name => all.first_where(it => it.value == name))}
+      options={all.filter(it => text_search.contains(it.label, @typed.trim()))}
+      on.search={@typed = value}
+      on.change={on.change(value.map(it => it.value))}
+    />
+  </div>
+}
+
+pub view ShiftsField(label: Str, edit chosen: List<Shift>) {
+  fn set(shift: Shift, is_on: Bool) {
+    @chosen = Shift.all.filter(it => if it == shift { is_on } else { @chosen.has(it) })
+  }
+
+  <fieldset>
+    <legend>{label}</legend>
+    for shift in Shift.all {
+      <label>
+        <input type="checkbox" checked={@chosen.has(shift)} on.change={set(shift, checked)}/>
+        {shift.label}
+      </label>
+    }
+  </fieldset>
+}

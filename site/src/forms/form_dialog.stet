@@ -1,0 +1,44 @@
+// The frame round a form, with its buttons and its complaint.
+import widgets/dialog { Dialog }
+import ../state/editing
+
+pub view FormDialog(
+  title: Str,
+  is_touched: Bool,
+  problem: Str?,
+  can_remove: Bool,
+  on.save,
+  on.remove,
+  children: view(),
+) {
+  // Escape or a stray click outside shouldn't throw away what was typed.
+  action dismiss() {
+    skip if running
+
+    if is_touched
+        and not await dialog.confirm(
+          "Discard your changes?",
+          accept: "Discard",
+          decline: "Keep editing",
+        ) {
+      return
+    }
+
+    editing.close()
+  }
+
+  <Dialog class="editor" aria-label={title} on.close={dismiss()}>
+    <form on.submit={on.save()}>
+      <h2>{title}</h2>
+      children()
+      if problem is some(text) { <p class="alert danger" role="alert">{text}</p> }
+      <footer>
+        if can_remove {
+          <button type="button" class="ghost danger remove" on.click={on.remove()}>"Remove"</button>
+        }
+        <button type="button" on.click={editing.close()}>"Cancel"</button>
+        <button class="primary">"Save"</button>
+      </footer>
+    </form>
+  </Dialog>
+}

@@ -1,0 +1,99 @@
+// The form for an organization, which says what saving it would do before it's saved.
+import widgets/toasts
+import ../rules/applicant { OrganizationId }
+import ../rules/impact { impact_of }
+import ../state/editing
+import ../state/records
+import ../words
+import ./choices { InterestsField, LanguagesField, ShiftsField }
+import ./form_dialog { FormDialog }
+import ./organization_draft { OrganizationDraft }
+
+pub view OrganizationForm(opened: OrganizationDraft) {
+  var draft = opened
+  var has_tried = false
+  live problem = if @has_tried { problem_with(@draft) } else { none }
+
+  fn save() {
+    @has_tried = true
+    records.replace_city(@draft.saved_in(records.city) catch _ { return })
+    editing.close()
+  }
+
+  <FormDialog
+    title={if opened.id is none { "New organization" } else { opened.name }}
+    is_touched={@draft != opened}
+    problem={@problem}
+    can_remove={opened.id is some(id) and records.city.successor_of(id) is not none}
+    on.save={save()}
+    on.remove={if opened.id is some(id) { remove(id) }}
+  >
+    <label>"Name" <input autocomplete="off" value={edit @draft.name}/></label>
+    <div class="fields">
+      <label>
+        "Youngest age" <input inputmode="numeric" placeholder="Any" value={edit @draft.min_age}/>
+      </label>
+      <label>
+        "Oldest age" <input inputmode="numeric" placeholder="Any" value={edit @draft.max_age}/>
+      </label>
+      <label>
+        "Least hours a week"
+        <input inputmode="numeric" placeholder="Any" value={edit @draft.min_hours}/>
+      </label>
+    </div>
+    <ShiftsField label="Free at one of these times, if any is ticked" chosen={edit @draft.shifts}/>
+    <LanguagesField
+      label="Knows one of these languages"
+      placeholder="Any language"
+      chosen={edit @draft.languages}
+    />
+    <InterestsField
+      label="Has one of these interests"
+      placeholder="Any interest"
+      chosen={edit @draft.interests}
+    />
+    <label>
+      "Sends everyone else to"
+      <select value={edit @draft.referral}>
+        <option value="">"Nowhere"</option>
+        for id, other in records.city.directory.organizations key id {
+          if id != opened.id { <option value={Int(id)}>{other.name}</option> }
+        }
+      </select>
+    </label>
+    <p class="forecast" role="status">{forecast_for(@draft)}</p>
+  </FormDialog>
+}
+
+fn problem_with(draft: OrganizationDraft) -> Text? {
+  _ = draft.saved_in(records.city) catch problem { return problem.text }
+  none
+}
+
+fn forecast_for(draft: OrganizationDraft) -> Text {
+  changed = draft.saved_in(records.city) catch _ {
+    return "Complete the form to see whom it would affect."
+  }
+
+  impact = impact_of(changed.directory, records.city)
+  if impact.gained.is_empty() and impact.lost.is_empty() {
+    return "Nobody would gain or lose a place."
+  }
+
+  "{words.people(impact.gained.size)} would gain a place, and {impact.lost.size} would lose one."
+}
+
+fn remove(id: OrganizationId) {
+  successor = records.city.successor_of(id) else return
+  starters = records.city.applicants.count((_, person) => person.first_stop == id)
+  var notice = "Removed {records.name_of(id)}."
+  if starters > 0 {
+    notice.add(" {words.people(starters)} will start at {records.name_of(successor)} instead.")
+  }
+
+  var city = copy records.city
+  city.remove_organization(id)
+  editing.close()
+  records.replace_city(city)
+  toasts.show(notice, duration: 8s)
+}

@@ -1,0 +1,114 @@
+import test_tabs { BrowserTab, css, open_tab }
+
+with test_tabs
+
+fn open_form(name: Str) -> BrowserTab {
+  tab = open_tab("/")
+  tab.click("Edit {name}")
+  tab
+}
+
+fn forecast(tab: BrowserTab) -> Text { tab.texts(css(".forecast")).join("") }
+
+fn placed(tab: BrowserTab) -> Text { tab.texts(css(".group[data-outcome=placed] h2")).join("") }
+
+test "a door on the map opens its form, which forecasts a looser condition" {
+  tab = open_form("Parks Trust")
+  expect tab.value("Youngest age") == "16" and tab.value("Oldest age") == "70"
+  expect forecast(tab) == "Nobody would gain or lose a place."
+  tab.type("Oldest age", "")
+  expect forecast(tab) == "1 person would gain a place, and 0 would lose one."
+  tab.click("Save")
+  tab.click("Greta")
+  expect tab.texts(css(".ending h3")) == ["Placed at Parks Trust"] and placed(tab) == "Placed 22"
+}
+
+test "times, languages and the referral can each be changed" {
+  tab = open_form("Food Bank")
+  tab.type("Sends everyone else to", "Youth Corps")
+  expect forecast(tab) == "10 people would gain a place, and 2 would lose one."
+  tab.type("Sends everyone else to", "Reading Buddies")
+
+  // Carmen is free in the evenings, and Idris and Hugo aren't.
+  tab.click("evenings")
+  tab.click("weekdays")
+  expect forecast(tab) == "1 person would gain a place, and 2 would lose one."
+
+  // Samir knows Arabic.
+  tab.click("weekdays")
+  tab.type("Knows one of these languages", "ara")
+  tab.click(css("[role=option]", text: "Arabic"))
+  tab.click("Save")
+  expect placed(tab) == "Placed 23"
+}
+
+test "a mistake is explained, and nothing is saved until it's mended" {
+  tab = open_form("Parks Trust")
+  for (field, typed, complaint) in [
+    ("Oldest age", "15", "The youngest age can't be above the oldest."),
+    ("Oldest age", "7o", "An age is a whole number from 0 to 120."),
+    ("Name", "food bank", "The name “food bank” is taken."),
+  ] {
+    tab.type(field, typed)
+    tab.click("Save")
+    expect tab.texts(css("dialog .alert")) == [complaint]
+  }
+
+  tab.click("Cancel")
+  expect tab.is_disabled("Undo")
+}
+
+test "Escape asks before it throws away a half-filled form" {
+  tab = open_form("Parks Trust")
+  tab.type("Oldest age", "80")
+  tab.press("escape")
+  tab.click("Keep editing")
+  expect tab.value("Oldest age") == "80"
+  tab.press("escape")
+  tab.click("Discard")
+  tab.click("Edit Parks Trust")
+  expect tab.value("Oldest age") == "70"
+  tab.press("escape")
+  expect tab.count(css("dialog")) == 0
+}
+
+test "a new organization that accepts anyone becomes the best place to refer to" {
+  tab = open_tab("/")
+  tab.click("Organizations")
+  tab.click("Add organization")
+  tab.type("Name", "Open Door")
+  tab.click("Save")
+  tab.click("Explore")
+  tab.click("Fix a referral")
+  expect tab.count(css(".door")) == 13
+  expect tab.texts(css(".lead h2")) == ["Have Food Bank refer to Open Door"]
+}
+
+test "removing an organization says who starts elsewhere, and can be undone" {
+  tab = open_form("Night Shelter")
+  tab.click("Remove")
+  expect tab.is_visible("Removed Night Shelter. 5 people will start at City Museum instead.")
+  expect tab.count(css(".door")) == 11 and placed(tab) == "Placed 20"
+  tab.click("Undo")
+  expect tab.count(css(".door")) == 12 and placed(tab) == "Placed 21"
+}
+
+test "a form can't save a referral to an organization that another tab has removed" {
+  (first, second) = (open_form("Food Bank"), open_form("Reading Buddies"))
+  second.click("Remove")
+  first.click("Save")
+  expect first.texts(css("dialog .alert"))
+    == ["The organization that it referred to has gone. Choose another."]
+  first.type("Sends everyone else to", "Seed Garden")
+  first.click("Save")
+  expect first.count(css("dialog")) == 0 and second.count(css(".road")) == 9
+}
+
+test "a change that's being tried is dropped when its organization is removed" {
+  tab = open_tab("/")
+  tab.click("Fix a referral")
+  tab.type("Organization", "Night Shelter")
+  tab.click("Edit Night Shelter")
+  tab.click("Remove")
+  expect tab.texts(css(".lead h2")) == ["Have Food Bank refer to Youth Corps"]
+}

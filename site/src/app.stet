@@ -5,6 +5,7 @@ import widgets/shortcuts
 import widgets/tabs
 import widgets/toasts
 import widgets/tooltips
+import ./forms/applicant_form { ApplicantForm }
 import ./forms/organization_form { OrganizationForm }
 import ./state/editing
 import ./state/explorer { Screen }
@@ -63,6 +64,7 @@ view Page() {
     </main>
     match editing.form {
       some(:organization(opened)) => <OrganizationForm opened={opened}/>
+      some(:applicant(opened)) => <ApplicantForm opened={opened}/>
       none => {}
     }
     <dialog.ConfirmDialog/>

@@ -5,6 +5,7 @@ import ../state/editing
 pub view FormDialog(
   title: Str,
   is_touched: Bool,
+  is_stale: Bool,
   problem: Str?,
   can_remove: Bool,
   on.save,
@@ -30,6 +31,11 @@ pub view FormDialog(
   <Dialog class="editor" aria-label={title} on.close={dismiss()}>
     <form on.submit={on.save()}>
       <h2>{title}</h2>
+      if is_stale {
+        <p class="stale alert warning" role="alert">
+          "Another tab has changed this record. Saving replaces that change."
+        </p>
+      }
       children()
       if problem is some(text) { <p class="alert danger" role="alert">{text}</p> }
       <footer>

@@ -23,6 +23,7 @@ pub view OrganizationForm(opened: OrganizationDraft) {
   <FormDialog
     title={if opened.id is none { "New organization" } else { opened.name }}
     is_touched={@draft != opened}
+    is_stale={opened.id is some(id) and editing.organization_now(id) != opened}
     problem={@problem}
     can_remove={opened.id is some(id) and records.city.successor_of(id) is not none}
     on.save={save()}

@@ -51,7 +51,7 @@ test "a mistake is explained, and nothing is saved until it's mended" {
   ] {
     tab.type(field, typed)
     tab.click("Save")
-    expect tab.texts(css("dialog .alert")) == [complaint]
+    expect tab.texts(css("dialog .alert.danger")) == [complaint]
   }
 
   tab.click("Cancel")
@@ -97,7 +97,7 @@ test "a form can't save a referral to an organization that another tab has remov
   (first, second) = (open_form("Food Bank"), open_form("Reading Buddies"))
   second.click("Remove")
   first.click("Save")
-  expect first.texts(css("dialog .alert"))
+  expect first.texts(css("dialog .alert.danger"))
     == ["The organization that it referred to has gone. Choose another."]
   first.type("Sends everyone else to", "Seed Garden")
   first.click("Save")

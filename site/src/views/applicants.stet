@@ -1,8 +1,11 @@
 // The sample applicants as a table, with what became of each.
 import fields
+import icons { Icon }
 import extra/data_table { DataTable, column }
 import ../rules/applicant { ApplicantId }
+import ../rules/city { most_applicants }
 import ../rules/survey { Journey }
+import ../state/editing
 import ../state/explorer
 import ../state/records
 import ../words
@@ -57,9 +60,25 @@ pub view Applicants() {
     <p>"These people are made up. Every figure on the page comes from trying each of them."</p>
   </hgroup>
   <DataTable table={@table} label="Applicants" empty="There are no applicants yet.">
+    view buttons() {
+      <button
+        class="primary"
+        disabled={@rows.size >= most_applicants}
+        on.click={editing.add_applicant()}
+      >
+        <Icon name={icons.plus}/>
+        if @rows.size >= most_applicants { "The list is full" } else { "Add applicant" }
+      </button>
+    }
     view cell(row, field) {
       match field {
-        "name" => <span class="row-name">{row.name}</span>
+        "name" => <button
+          class="link row-name"
+          aria-label="Edit {row.name}"
+          on.click={editing.edit_applicant(ApplicantId(row.id))}
+        >
+          {row.name}
+        </button>
         "outcome" => <OutcomeCell id={ApplicantId(row.id)}/>
         else => <span class="sentence">{@table.cell_text(row, field)}</span>
       }

@@ -5,14 +5,15 @@
 
 .profile {
   display: grid;
-  grid-template-columns: auto minmax(0, 1fr) auto;
+  grid-template-columns: auto minmax(0, 1fr) auto auto;
   align-items: center;
-  gap: 0.6rem 0.8rem;
+  gap: 0.6rem 0.3rem;
   padding-bottom: 0.9rem;
   border-bottom: 1px solid var(--border);
 }
 
 .portrait { width: 2.9rem; height: 2.9rem; font-size: 1.2rem; }
+hgroup { margin-left: 0.5rem; overflow-wrap: anywhere; }
 h2 { margin: 0; font-size: 1.35rem; }
 hgroup p { margin: 0; color: var(--muted-foreground); }
 

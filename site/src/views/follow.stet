@@ -3,8 +3,9 @@ import avatar { Avatar }
 import icons { Icon }
 import text_search
 import widgets/combobox { Combobox }
-import ../rules/applicant { Applicant }
+import ../rules/applicant { Applicant, ApplicantId }
 import ../rules/survey { Journey }
+import ../state/editing
 import ../state/explorer
 import ../state/records
 import ../words
@@ -14,10 +15,13 @@ import ./stops { Stops }
 pub view FollowPanel() {
   if explorer.followed is some(journey) {
     <Picker/>
-    <Profile person={journey.person}/>
+    <Profile id={journey.id} person={journey.person}/>
     <Stops journey={journey}/>
   } else {
-    <p class="empty">"There's nobody to follow yet. Add someone under Applicants."</p>
+    <div class="empty">
+      <p>"There's nobody to follow yet."</p>
+      <button on.click={editing.add_applicant()}>"Make up an applicant"</button>
+    </div>
   }
 }
 
@@ -49,6 +53,14 @@ view Picker() {
         </span>
       }
     </Combobox>
+    <button
+      class="icon"
+      aria-label="Make up an applicant"
+      data-tip="Make up an applicant"
+      on.click={editing.add_applicant()}
+    >
+      <Icon name={icons.user_plus}/>
+    </button>
     <button class="icon" aria-label="Previous applicant" on.click={explorer.follow_neighbor(-1)}>
       <Icon name={icons.chevron_left}/>
     </button>
@@ -58,13 +70,21 @@ view Picker() {
   </div>
 }
 
-view Profile(person: Applicant) {
+view Profile(id: ApplicantId, person: Applicant) {
   <div class="profile">
     <Avatar name={person.name} class="portrait"/>
     <hgroup>
       <h2>"{person.name}, {person.age}"</h2>
       <p>{person.about}</p>
     </hgroup>
+    <button
+      class="small ghost icon"
+      aria-label="Edit {person.name}"
+      data-tip="Edit"
+      on.click={editing.edit_applicant(id)}
+    >
+      <Icon name={icons.pencil}/>
+    </button>
     <button class="small" on.click={explorer.replay_followed()}>
       <Icon name={icons.footprints}/>"Walk it"
     </button>

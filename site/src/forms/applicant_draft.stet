@@ -1,0 +1,71 @@
+// An applicant's form, as it stands while it's being filled in.
+import unicode
+import ../rules/applicant { Applicant, ApplicantId, Interest, Language, OrganizationId, Shift }
+import ../rules/city { City, most_applicants }
+import ./reading { Problem, read_age, read_hours, read_name }
+
+pub data ApplicantDraft {
+  id: ApplicantId? = none,  // It's none for one who is being added.
+  name: Text = "",
+  about: Text = "",
+  age: Text = "",
+  weekly_hours: Text = "",
+  languages: List<Language> = [],
+  shifts: List<Shift> = [],
+  interests: List<Interest> = [],
+  first_stop: Int? = none,
+}
+
+pub fn ApplicantDraft.from(id: ApplicantId, person: Applicant) -> ApplicantDraft {
+  ApplicantDraft {
+    id,
+    name: person.name,
+    about: person.about,
+    age: "{person.age}",
+    weekly_hours: "{person.weekly_hours}",
+    languages: person.languages,
+    shifts: person.shifts,
+    interests: person.interests,
+    first_stop: Int(person.first_stop),
+  }
+}
+
+// The applicant whom the form describes, and the id to save them under.
+pub fn ApplicantDraft.read_in(self, city: City) -> (ApplicantId, Applicant) {
+  id = @id else city.unused_applicant_id()
+  if not city.applicants.has(id) and city.applicants.size >= most_applicants {
+    fail Problem { text: "A city can have up to {most_applicants} applicants." }
+  }
+
+  var taken = List<Text>()
+  for other, person in city.applicants {
+    if other != id { taken.push(person.name) }
+  }
+
+  name = read_name(@name, taken)
+  age = read_age(@age) else fail Problem { text: "Give an age." }
+  weekly_hours = read_hours(@weekly_hours) else fail Problem { text: "Give the hours a week." }
+  if @shifts.is_empty() { fail Problem { text: "Tick at least one time." } }
+  if @languages.is_empty() { fail Problem { text: "Choose at least one language." } }
+  (
+    id,
+    Applicant {
+      name,
+      about: unicode.trim(@about),
+      age,
+      languages: @languages,
+      shifts: @shifts,
+      weekly_hours,
+      interests: @interests,
+      first_stop: @first_stop_in(city),
+    },
+  )
+}
+
+fn ApplicantDraft.first_stop_in(self, city: City) -> OrganizationId {
+  if @first_stop is some(number) and city.directory.has(OrganizationId(number)) {
+    return OrganizationId(number)
+  }
+
+  fail Problem { text: "Choose where they ask first." }
+}

@@ -1,0 +1,73 @@
+// The form for a made-up applicant.
+import widgets/toasts
+import ../rules/applicant { ApplicantId }
+import ../state/editing
+import ../state/explorer
+import ../state/records
+import ./applicant_draft { ApplicantDraft }
+import ./choices { InterestsField, LanguagesField, ShiftsField }
+import ./form_dialog { FormDialog }
+
+pub view ApplicantForm(opened: ApplicantDraft) {
+  var draft = opened
+  var has_tried = false
+  live problem = if @has_tried { problem_with(@draft) } else { none }
+
+  fn save() {
+    @has_tried = true
+    (id, person) = @draft.read_in(records.city) catch _ { return }
+    var city = copy records.city
+    city.put_applicant(id, person)
+    records.replace_city(city)
+    editing.close()
+    if explorer.screen == :explore {
+      explorer.follow(id)
+    } else {
+      toasts.show("Saved {person.name}.")
+    }
+  }
+
+  <FormDialog
+    title={if opened.id is none { "New applicant" } else { opened.name }}
+    is_touched={@draft != opened}
+    is_stale={opened.id is some(id) and editing.applicant_now(id) != opened}
+    problem={@problem}
+    can_remove={opened.id is not none}
+    on.save={save()}
+    on.remove={if opened.id is some(id) { remove(id, opened.name) }}
+  >
+    <div class="fields">
+      <label>"Name" <input autocomplete="off" value={edit @draft.name}/></label>
+      <label>"Age" <input inputmode="numeric" value={edit @draft.age}/></label>
+      <label>"Hours a week" <input inputmode="numeric" value={edit @draft.weekly_hours}/></label>
+    </div>
+    <label>
+      "About them" <input maxlength="80" placeholder="Optional" value={edit @draft.about}/>
+    </label>
+    <ShiftsField label="Free at these times" chosen={edit @draft.shifts}/>
+    <LanguagesField label="Languages" placeholder="Choose…" chosen={edit @draft.languages}/>
+    <InterestsField label="Interests" placeholder="Choose…" chosen={edit @draft.interests}/>
+    <label>
+      "Asks first at"
+      <select value={edit @draft.first_stop}>
+        <option value="">"Choose…"</option>
+        for id, organization in records.city.directory.organizations key id {
+          <option value={Int(id)}>{organization.name}</option>
+        }
+      </select>
+    </label>
+  </FormDialog>
+}
+
+fn problem_with(draft: ApplicantDraft) -> Text? {
+  _ = draft.read_in(records.city) catch problem { return problem.text }
+  none
+}
+
+fn remove(id: ApplicantId, name: Str) {
+  toasts.show("Removed {name}.")
+  var city = copy records.city
+  city.remove_applicant(id)
+  editing.close()
+  records.replace_city(city)
+}

@@ -1,0 +1,63 @@
+import test_tabs { BrowserTab, css, open_tab }
+
+with test_tabs
+
+fn complaint_on_saving(tab: BrowserTab) -> Text {
+  tab.click("Save")
+  tab.texts(css("dialog .alert.danger")).join("")
+}
+
+fn choose(tab: BrowserTab, field: Str, option: Str) {
+  tab.type(field, option)
+  tab.click(css("[role=option]", text: option))
+}
+
+test "a new applicant is asked for each missing thing, and is then followed and counted" {
+  tab = open_tab("/")
+  tab.click("Make up an applicant")
+  expect complaint_on_saving(tab) == "Give a name."
+  tab.type("Name", "Yara")
+  expect complaint_on_saving(tab) == "Give an age."
+  tab.type("Age", "40")
+  expect complaint_on_saving(tab) == "Give the hours a week."
+  tab.type("Hours a week", "2")
+  expect complaint_on_saving(tab) == "Tick at least one time."
+  tab.click("weekdays")
+  expect complaint_on_saving(tab) == "Choose at least one language."
+  choose(tab, "Languages", "French")
+  expect complaint_on_saving(tab) == "Choose where they ask first."
+  choose(tab, "Interests", "gardening")
+  tab.type("Asks first at", "Youth Corps")
+  expect complaint_on_saving(tab) == ""
+
+  expect tab.texts(css(".profile h2")) == ["Yara, 40"]
+  expect tab.texts(css(".stop h3")) == ["Youth Corps", "Parks Trust", "Seed Garden"]
+  expect tab.texts(css("h1")) == ["49 people offered to help. 22 got the runaround."]
+}
+
+test "editing an applicant changes their trail" {
+  tab = open_tab("/")
+  tab.click("Greta")
+  tab.click("Edit Greta")
+  tab.type("Age", "70")
+  tab.click("Save")
+  expect tab.texts(css(".ending p")) == ["Greta meets every condition there, at the first try."]
+}
+
+test "removing the applicant who is being followed moves on to another" {
+  tab = open_tab("/")
+  tab.click("Edit Amara")
+  tab.click("Remove")
+  expect tab.texts(css(".profile h2")) == ["Bao, 68"]
+  expect tab.texts(css("h1")) == ["47 people offered to help. 21 got the runaround."]
+}
+
+test "a form warns when another tab changes its record" {
+  (first, second) = (open_tab("/"), open_tab("/"))
+  first.click("Edit Amara")
+  second.click("Edit Amara")
+  expect first.count(css(".stale")) == 0
+  second.type("Age", "35")
+  second.click("Save")
+  expect first.count(css(".stale")) == 1
+}

@@ -68,3 +68,41 @@ test "a change still shows when the browser can't save it" {
   make_best_change(tab)
   expect placed(tab) == ["Placed 29"]
 }
+
+fn open_file(tab: BrowserTab, text: Str) {
+  tab.add_file("city.json", "application/json", text.bytes)
+  tab.type(css("input[type=file]"), "city.json")
+}
+
+test "a downloaded city can be opened in another browser" {
+  tab = open_tab("/")
+  make_best_change(tab)
+  tab.click("More")
+  tab.click("Download this city")
+  other = open_tab("/", browser: "colleague")
+  open_file(other, tab.downloads()[0].text())
+  expect other.is_visible("Opened city.json.") and placed(other) == ["Placed 29"]
+}
+
+test "a file that isn't a city changes nothing" {
+  tab = open_tab("/")
+  open_file(tab, "name,age")
+  expect tab.has_text(css(".toast"), "That isn't a city") and tab.is_disabled("Undo")
+}
+
+test "a blank city says what to do next on every screen" {
+  tab = open_tab("/")
+  tab.click("More")
+  tab.click("Start a blank city")
+  expect tab.is_visible("There are no organizations yet.")
+  tab.click("Applicants")
+  expect tab.is_visible("There are no applicants yet.")
+  tab.click("Explore")
+  expect tab.is_disabled("Send everyone")
+  tab.click("Add an organization first")
+  tab.type("Name", "Soup Kitchen")
+  tab.click("Save")
+  expect tab.is_visible("Make up an applicant")
+  tab.click("Fix a referral")
+  expect tab.texts(css(".lead h2")) == ["No single change would place more"]
+}

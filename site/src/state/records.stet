@@ -3,7 +3,7 @@ import storage
 import extra/undo
 import ../rules/applicant { OrganizationId }
 import ../rules/city { City }
-import ../rules/directory { Change }
+import ../rules/directory { Change, Directory }
 import ../rules/suggestion
 import ../rules/survey { Outcome, journeys_in }
 import ../rules/workbook { Workbook }
@@ -40,6 +40,8 @@ pub fn make_change(change: Change) {
 pub fn replace_city(next: City) { replace_with(Workbook { city: next, log: @book.log }) }
 
 pub fn start_over() { replace_with(sample_book) }
+
+pub fn start_blank() { replace_with(Workbook { city: City(Directory()) }) }
 
 // Replaces the whole workbook, as one step that can be undone.
 pub fn replace_with(next: Workbook) {

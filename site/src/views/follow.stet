@@ -20,7 +20,11 @@ pub view FollowPanel() {
   } else {
     <div class="empty">
       <p>"There's nobody to follow yet."</p>
-      <button on.click={editing.add_applicant()}>"Make up an applicant"</button>
+      if records.city.directory.organizations.is_empty() {
+        <button on.click={editing.add_organization()}>"Add an organization first"</button>
+      } else {
+        <button on.click={editing.add_applicant()}>"Make up an applicant"</button>
+      }
     </div>
   }
 }

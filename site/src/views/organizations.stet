@@ -65,7 +65,7 @@ pub view Organizations() {
       "An applicant has to meet every condition in a row. Where one lists several things, any of them will do. Click a name to change it."
     </p>
   </hgroup>
-  <DataTable table={@table} label="Organizations">
+  <DataTable table={@table} label="Organizations" empty="There are no organizations yet.">
     view buttons() {
       <button
         class="primary"

@@ -1,15 +1,42 @@
 // The buttons that act on the whole workbook.
+import browser
 import icons { Icon }
+import uploads { FileButton }
 import widgets/menus { Menu, MenuItem }
 import widgets/toasts
+import ../forms/city_file { read_file, write_file }
+import ../state/explorer
 import ../state/records
 
-pub view Toolbar() {
-  fn start_over() {
-    records.start_over()
-    toasts.show("The sample city is back. Undo returns to yours.")
+fn start_over() {
+  records.start_over()
+  toasts.show("The sample city is back. Undo returns to yours.")
+}
+
+fn start_blank() {
+  records.start_blank()
+  explorer.show_screen(:organizations)
+  toasts.show("This city is blank. Undo returns to the one before.")
+}
+
+fn download() {
+  Files.download(File([write_file(records.book)], "runaround.json"))
+}
+
+action open(file: File) {
+  queue if running
+
+  text = await Files.read_text(file) else ""
+  book = read_file(text) catch problem {
+    toasts.show(problem.text, kind: :error, duration: 10s)
+    return
   }
 
+  records.replace_with(book)
+  toasts.show("Opened {Files.name(file)}.", kind: :success)
+}
+
+pub view Toolbar() {
   <div class="toolbar">
     <button
       class="ghost icon"
@@ -29,8 +56,22 @@ pub view Toolbar() {
     >
       <Icon name={icons.redo_2}/>
     </button>
+    <FileButton
+      class="ghost icon"
+      aria-label="Open a file"
+      data-tip="Open a file"
+      accept=".json"
+      multiple={false}
+      on.files={for file in value { open(file) }}
+    >
+      <Icon name={icons.folder_open}/>
+    </FileButton>
     <Menu class="ghost icon" aria-label="More">
       view label() { <Icon name={icons.ellipsis}/> }
+      <MenuItem on.click={download()}><Icon name={icons.download}/>"Download this city"</MenuItem>
+      <MenuItem on.click={start_blank()}>
+        <Icon name={icons.file_plus}/>"Start a blank city"
+      </MenuItem>
       <MenuItem disabled={records.is_sample} on.click={start_over()}>
         <Icon name={icons.rotate_ccw}/>
         "Go back to the sample city"

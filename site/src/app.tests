@@ -106,3 +106,12 @@ test "a blank city says what to do next on every screen" {
   tab.click("Fix a referral")
   expect tab.texts(css(".lead h2")) == ["No single change would place more"]
 }
+
+test "every screen fits a phone" {
+  tab = open_tab("/")
+  tab.resize(360, 740)
+  for step in ["Fix a referral", "Organizations", "Applicants", "Explore", "Follow someone"] {
+    tab.click(step)
+    expect not tab.overflows_horizontally(css("html"))
+  }
+}

@@ -49,7 +49,7 @@ pub fn requirements(stated: Conditions) -> List<Text> {
 pub fn summary(organization: Organization) -> Text {
   needs = requirements(organization.conditions)
   if needs.is_empty() { return "{organization.name} accepts anyone." }
-  "{organization.name} needs {needs.join("; ")}."
+  "{organization.name} needs: {needs.join(" · ")}"
 }
 
 fn requirement(reason: Reason, stated: Conditions) -> Text? {

@@ -22,7 +22,7 @@ figcaption {
 
 figcaption button { flex: none; min-width: 8.6rem; }
 
-/* A small map has larger lettering, so that it can still be read. */
+/* A small map has larger lettering, and a strip for the zoom buttons so that they cover nothing. */
 @container (max-width: 36rem) {
-  svg { --map-text: 23px; }
+  svg { --map-text: 23px; padding-bottom: 2rem; background: var(--land); }
 }

@@ -28,9 +28,9 @@ pub view CityMap() {
       <ReplayButton/>
       <span>
         if fixing.previewed is none {
-          "Arrows are referrals, and busier ones are thicker. Each dot is a person, where their trail ended."
+          "Arrows are referrals. Each dot is a person, where their trail ended. Click an organization to edit it."
         } else {
-          "The blue arrow would replace the faded one. Those marked + would gain a place, and those marked − would lose one."
+          "The blue arrow is the new referral. Those marked + would gain a place, and those marked − would lose one."
         }
       </span>
     </figcaption>

@@ -35,6 +35,14 @@ pub fn follow(id: ApplicantId) {
   replay_followed()
 }
 
+// For buttons that may be a long way from the panel.
+pub fn follow_and_show(id: ApplicantId) {
+  follow(id)
+  scroll_to_panel()
+}
+
+pub fn scroll_to_panel() { Window.scroll_into_view("panel-top") }
+
 pub fn replay_followed() {
   journey = @followed else return
   replay.play(:followed, F64(journey.route().size))

@@ -16,6 +16,7 @@ const milliseconds_a_leg = 900.0
 pub action play(walkers: Cast, length: F64) {
   restart if running
 
+  @cast = none
   if Window.matches_media("(prefers-reduced-motion: reduce)") { return }
   (@cast, @time) = (walkers, 0.0)
   var last_frame = await Window.next_frame()

@@ -92,8 +92,9 @@ view OutcomeCell(id: ApplicantId) {
 
   <button
     class="link row-name"
+    data-outcome={journey.outcome()}
     aria-label="{label}: follow {journey.person.name}"
-    on.click={explorer.follow(id)}
+    on.click={explorer.follow_and_show(id)}
   >
     <OutcomeMark outcome={journey.outcome()}/>
     {label}

@@ -23,12 +23,12 @@ pub view Crowd() {
 
 // It takes its color from the nearest `data-outcome` round it.
 pub view NameChip(id: ApplicantId, name: Str, ...button) {
-  fn choose() {
-    explorer.follow(id)
-    Window.scroll_into_view("panel-top")
-  }
-
-  <button class="plain name" aria-pressed={explorer.traced?.id == id} on.click={choose()} ...>
+  <button
+    class="plain name"
+    aria-pressed={explorer.traced?.id == id}
+    on.click={explorer.follow_and_show(id)}
+    ...
+  >
     {name}
   </button>
 }

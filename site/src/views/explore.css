@@ -15,7 +15,7 @@
 .teaser span { flex: 1; text-align: start; }
 .teaser:hover { background: color-mix(in srgb, var(--proposed) 20%, var(--card)); }
 
-.stage { display: grid; grid-template-columns: minmax(0, 1fr) 27rem; align-items: start; gap: 1.1rem 1.4rem; }
+.stage { display: grid; grid-template-rows: auto 1fr; grid-template-columns: minmax(0, 1fr) 27rem; align-items: start; gap: 1.1rem 1.4rem; }
 
 .panel {
   position: relative;
@@ -28,6 +28,19 @@
 
 .tool { display: grid; grid-template-columns: minmax(0, 1fr); gap: 0.8rem; padding-top: 0.9rem; }
 #panel-top { position: absolute; top: 0; height: min(100%, 60vh); }
+
+.rules {
+  display: grid;
+  grid-template-columns: repeat(auto-fit, minmax(16rem, 1fr));
+  gap: 1rem 2.5rem;
+  margin: 0.8rem 0 0;
+  padding-top: 1.3rem;
+  border-top: 1px solid var(--border);
+}
+
+.rules > div { display: block; }
+.rules dt { color: var(--foreground); font: 700 1.05rem var(--font-heading); }
+.rules dd { margin: 0.2rem 0 0; color: var(--muted-foreground); font-size: 0.9rem; }
 
 @media (max-width: 62rem) {
   .stage { grid-template-columns: minmax(0, 1fr); }

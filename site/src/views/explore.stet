@@ -20,6 +20,30 @@ pub view Explore() {
     <SidePanel/>
     <Crowd/>
   </div>
+  <Rules/>
+}
+
+view Rules() {
+  <dl class="rules">
+    <div>
+      <dt>"Who is placed"</dt>
+      <dd>
+        "An organization takes someone only if they meet every condition that it states. It sends everyone else to one other organization, or to none."
+      </dd>
+    </div>
+    <div>
+      <dt>"What a runaround is"</dt>
+      <dd>
+        "A trail ends as soon as it leads back to a door that has been tried, since the answers would only repeat."
+      </dd>
+    </div>
+    <div>
+      <dt>"How a change is chosen"</dt>
+      <dd>
+        "Every possible referral is tried on every applicant. The best places the most people, after counting those who would lose a place."
+      </dd>
+    </div>
+  </dl>
 }
 
 view Headline() {
@@ -47,7 +71,7 @@ view Teaser() {
 
   fn show() {
     fixing.show_best()
-    Window.scroll_into_view("panel-top")
+    explorer.scroll_to_panel()
   }
 
   <button class="plain teaser" on.click={show()}>

@@ -26,6 +26,6 @@ dl {
 }
 
 .fact { display: flex; gap: 0.45rem; font-size: 0.85rem; }
-.fact dt { color: var(--muted-foreground); }
+.fact dt { display: flex; align-items: center; height: 1.5em; color: var(--muted-foreground); }
 .fact dd { margin: 0; }
 .fact dd::first-letter { text-transform: uppercase; }

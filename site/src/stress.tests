@@ -1,0 +1,50 @@
+// Tries the page at its largest, and at random.
+import test_tabs { css, open_tab }
+import ./forms/city_file { write_file }
+import ./forms/organization_draft { OrganizationDraft }
+import ./rules/applicant { ApplicantId }
+import ./rules/city { City, most_applicants, most_organizations }
+import ./rules/directory { Directory }
+import ./rules/fixtures { aged, refer }
+import ./rules/workbook { Workbook }
+
+with test_tabs
+
+// The slowest city there can be: one ring of all but the last organization, which is the only one
+// that accepts anyone.
+fn largest_city() -> City {
+  var city = City(Directory())
+  ring = most_organizations - 1
+  for number in 0..=ring {
+    min_age = if number < ring { "99" } else { "" }
+    city = OrganizationDraft { name: "Organization {number}", min_age }.saved_in(city)
+  }
+
+  for number in 0..ring { city.apply(refer(number, (number + 1) % ring)) }
+  for number in 0..most_applicants {
+    city.put_applicant(ApplicantId(number), aged(20 + number % 50, first_stop: number % ring))
+  }
+
+  city
+}
+
+test "the largest city is searched in full" {
+  set_time_limit(120s)
+  tab = open_tab("/")
+  tab.store(:local, "runaround", write_file(Workbook { city: largest_city() }))
+  expect tab.texts(css("h1")) == ["200 people offered to help. 200 got the runaround."]
+  expect tab.count(css(".stop")) == 23
+  tab.click("Fix a referral")
+  expect tab.texts(css(".standing")) == ["The best single change, tied with 22 others"]
+  expect tab.texts(css(".total")) == ["Placed: 0 → 200 of 200"]
+  tab.click("Make this change")
+  expect tab.texts(css("h1")) == ["200 people offered to help. Nobody got the runaround."]
+}
+
+test "random clicking and typing never breaks the page" {
+  set_time_limit(120s)
+  tab = open_tab("/")
+  tab.set_frame_rate(2)
+  tab.click(each("Explore", "Fix a referral", "Organizations", "Applicants"))
+  tab.run_random_steps(60)
+}

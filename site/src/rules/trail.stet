@@ -45,16 +45,13 @@ pub fn follow(directory: Directory, person: Applicant) -> Trail {
   }
 
   var stops: List<OrganizationId> = [person.first_stop]
-  var unvisited = Set.of(directory.organizations.keys())
-  _ = unvisited.swap_remove(person.first_stop)
   loop {
-    invariant every id, _ in directory.organizations { unvisited.has(id) != stops.has(id) }
-    decreases unvisited.size
+    decreases directory.organizations.keys().count(id => not stops.has(id))
 
     here = directory.at(stops[stops.size - 1])
     if here.conditions.accept(person) { return Trail { stops, ending: :placed } }
     next = here.referral else return Trail { stops, ending: :dead_end }
-    if not unvisited.swap_remove(next) { return Trail { stops, ending: :runaround(next) } }
+    if stops.has(next) { return Trail { stops, ending: :runaround(next) } }
     stops.push(next)
   }
 }

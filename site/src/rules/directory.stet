@@ -45,6 +45,9 @@ pub fn Directory.put(edit self, id: OrganizationId, take organization: Organizat
 }
 
 pub fn Directory.allows(self, change: Change) -> Bool {
+  // Any change that leaves a sound directory is allowed, so the search can't overlook one.
+  claim result == (@organizations.has(change.from) and @can_refer(change.from, change.to))
+
   @has(change.from) and @has(change.to) and change.from != change.to
 }
 

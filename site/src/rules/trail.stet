@@ -57,5 +57,8 @@ pub fn follow(directory: Directory, person: Applicant) -> Trail {
 }
 
 pub fn is_placed(directory: Directory, person: Applicant) -> Bool {
+  // Every count of places rests on this, so it's tied to the conditions themselves.
+  claim result == qualifies(person, directory, follow(directory, person).last_stop())
+
   follow(directory, person).ending is :placed
 }

@@ -46,9 +46,11 @@ view NothingToSuggest() {
 
   <div class="notice">
     <h2>"No single change would place more"</h2>
+    if out_of_reach == 0 and unwanted.is_empty() { <p>"Nobody is without a place."</p> }
     if out_of_reach > 0 {
       <p>
-        "Some organization would accept {words.people(out_of_reach)} more, but any one change that places them costs as many places as it gains."
+        "{words.people(out_of_reach)} could still be placed, but any one change that helps "
+        "would cost at least as many places as it gains."
       </p>
     }
     if not unwanted.is_empty() {

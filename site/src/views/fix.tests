@@ -1,5 +1,8 @@
 // The expected names and numbers come from a separate model of the brief.
 import test_tabs { BrowserTab, css, open_tab }
+import ../forms/city_file { write_file }
+import ../rules/fixtures { aged, city_of, door }
+import ../rules/workbook { Workbook }
 
 with test_tabs
 
@@ -88,4 +91,27 @@ test "any change can be tried, including one that does harm or nothing" {
   tab.type("Would refer to", "Seed Garden (+0 −0)")
   expect tab.texts(css(".standing")) == ["No better than now"]
     and tab.is_disabled("Make this change")
+}
+
+test "a change that helps, but less than the best, says by how much" {
+  tab = open_fix_panel()
+  tab.type("Organization", "City Museum")
+  expect tab.texts(css(".proposal hgroup > *")) == [
+    "Places 5 fewer than the best change",
+    "Have City Museum refer to Animal Rescue",
+    "It refers nobody now.",
+  ]
+}
+
+test "with nothing to suggest, it says who could still be placed, and a trade can be tried" {
+  tab = open_fix_panel()
+  city = city_of(
+    [door(20, 1), door(30, 0), door(40, none)],
+    [aged(30), aged(20, first_stop: 1), aged(40)],
+  )
+  tab.store(:local, "runaround", write_file(Workbook { city }))
+  expect tab.has_text(css(".notice"), "1 person could still be placed, but any one change")
+  tab.type("Organization", "Door 0")
+  tab.type("Would refer to", "Door 2 (+1 −1)")
+  expect gaining(tab) == ["Aged 40"] and losing(tab) == ["Aged 30"]
 }

@@ -3,7 +3,8 @@ import ../rules/directory { Directory, Spot, map_height, map_width }
 import ./geometry { Point, Road, point_of }
 
 const grid_step = 15
-const margin = 75
+const margin = 90
+const zoom_buttons = Point { x: 900.0, y: 630.0 }
 
 // The middle of the largest gap inside a ring of roads. A ring may cross itself or wrap round other
 // doors, so the average of its points wouldn't do.
@@ -19,8 +20,8 @@ pub fn room_inside(ring: [Road], directory: Directory) -> Point {
 
 // Where a new organization goes.
 pub fn emptiest_spot(directory: Directory) -> Spot {
-  doors = doors_of(directory)
-  grid().max_by(spot => gap(point_of(spot), doors)) else panic("the grid has spots")
+  taken = doors_of(directory) + [zoom_buttons]
+  grid().max_by(spot => gap(point_of(spot), taken)) else panic("the grid has spots")
 }
 
 fn grid() -> List<Spot> {

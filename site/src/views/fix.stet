@@ -55,7 +55,7 @@ view NothingToSuggest() {
     }
     if not unwanted.is_empty() {
       <p>
-        "No organization accepts {words.people(unwanted.size)}. Only a change of conditions can help them."
+        "No referral can help {words.people(unwanted.size)} whom every organization refuses. Try changing a condition."
       </p>
       <div class="row" data-outcome="dead_end">
         for journey in unwanted { <NameChip id={journey.id} name={journey.person.name}/> }

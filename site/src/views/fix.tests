@@ -63,7 +63,7 @@ test "the suggestions run out when only those whom nobody accepts are left" {
 
   expect tab.texts(css(".notice h2")) == ["No single change would place more"]
   expect tab.texts(css(".notice p"))
-    == ["No organization accepts 3 people. Only a change of conditions can help them."]
+    == ["No referral can help 3 people whom every organization refuses. Try changing a condition."]
   expect tab.texts(css(".notice button")) == ["Samir", "Greta", "Noor"]
   expect tab.texts(css(".log .score")) == ["+10 −2", "+10 −0", "+5 −0", "+1 −0"]
   expect tab.count(css(".teaser")) == 0

@@ -95,7 +95,9 @@ test "removing an organization says who starts elsewhere, and can be undone" {
 
 test "a form can't save a referral to an organization that another tab has removed" {
   (first, second) = (open_form("Food Bank"), open_form("Reading Buddies"))
+  expect first.count(css(".stale")) == 0
   second.click("Remove")
+  expect first.count(css(".stale")) == 1
   first.click("Save")
   expect first.texts(css("dialog .alert.danger"))
     == ["The organization that it referred to has gone. Choose another."]

@@ -90,3 +90,20 @@ test "a proposal is drawn on the map, and becomes the road once it's made" {
   expect road_from(tab, 0) == proposed and tab.count(css(".proposed, .stake")) == 0
   expect tab.texts(css(".circle .caught")) == ["14"]
 }
+
+test "an arrow points the way that people are sent" {
+  tab = open_tab("/")
+
+  // Reading Buddies is 180 to the right of the Food Bank, and 150 above it.
+  expect (tab.attribute(css(".road[data-from='0'] .head"), "transform") else "").contains(
+    "rotate(-39.8"
+  )
+}
+
+test "a door's tip gives its conditions, and the keyboard can open it" {
+  tab = open_tab("/")
+  expect tab.attribute("Edit Parks Trust", "data-tip")
+    == "Parks Trust needs: age 16 to 70 · weekends · an interest in the outdoors"
+  tab.press_in("Edit Parks Trust", "enter")
+  expect tab.value("Name") == "Parks Trust"
+}

@@ -62,5 +62,9 @@ fn every_change(directory: Directory) -> List<Change> {
 
   ids = directory.organizations.keys()
   pairs = ids.flat_map(from => ids.map(to => Change { from, to }))
+  prove every from in ids {
+    every to in ids { pairs.has(Change { from, to }) }
+  }
+
   pairs.filter(change => directory.allows(change))
 }

@@ -23,13 +23,22 @@ pub Directory is Json
 
 pub fn Directory.new() -> Directory { Directory {} }
 
-pub fn Directory.has(self, id: OrganizationId) -> Bool { @organizations.has(id) }
+// The code and its claims share the next three, so each has a claim of its own.
+pub fn Directory.has(self, id: OrganizationId) -> Bool {
+  claim result == any recorded, _ in @organizations { recorded == id }
+
+  @organizations.has(id)
+}
 
 pub fn Directory.at(self, id: OrganizationId) -> read Organization {
+  claim @organizations.get(id) == result
+
   @organizations.get(id) else panic("no organization has this id")
 }
 
 pub fn Directory.can_refer(self, from: OrganizationId, to: OrganizationId?) -> Bool {
+  claim result == (to is none or any id, _ in @organizations { to == id and id != from })
+
   if to is some(next) { next != from and @has(next) } else { true }
 }
 

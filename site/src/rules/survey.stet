@@ -3,13 +3,17 @@ import ./applicant { Applicant, ApplicantId, OrganizationId }
 import ./city { City }
 import ./directory { Directory }
 import ./impact { placed_by }
-import ./trail { Trail, follow }
+import ./trail { Trail, follow, qualifies }
 
 pub type Outcome = placed | runaround | dead_end
 
 pub data Journey { key id: ApplicantId, person: Applicant, trail: Trail }
 
 pub fn Journey.outcome(self) -> Outcome {
+  claim (result == :placed) == (@trail.ending is :placed)
+  claim (result == :runaround) == (@trail.ending is :runaround(_))
+  claim (result == :dead_end) == (@trail.ending is :dead_end)
+
   match @trail.ending {
     :placed => :placed
     :runaround(_) => :runaround
@@ -19,12 +23,39 @@ pub fn Journey.outcome(self) -> Outcome {
 
 // Each door that's knocked on. A runaround's last is one that has been tried before.
 pub fn Journey.route(self) -> List<OrganizationId> {
+  claim result.size == @trail.stops.size + if @outcome() == :runaround { 1 } else { 0 }
+  claim result[..@trail.stops.size] == @trail.stops
+  claim if @trail.ending is :runaround(again) { result.last() == again }
+
   if @trail.ending is :runaround(again) { @trail.stops + [again] } else { @trail.stops }
 }
 
 pub fn journeys_in(city: City) -> List<Journey> {
   claim result.size == city.applicants.size
   claim result.count(it => it.outcome() == :placed) == placed_by(city.directory, city)
+
+  // Everyone is listed once and in order, as they're recorded, with the whole of their own trail.
+  claim result.map(it => it.id) == city.applicants.keys()
+  claim every it in result {
+    city.applicants.get(it.id) == it.person and it.trail == follow(city.directory, it.person)
+  }
+
+  // Nobody is shown as placed at an organization that refuses them, or as refused by one that would
+  // take them.
+  claim every it in result {
+    every id in it.trail.stops {
+      qualifies(it.person, city.directory, id)
+        == (it.outcome() == :placed and id == it.trail.last_stop())
+    }
+  }
+
+  // Someone who isn't placed is shown as sent in circles just when they're sent back to a stop.
+  claim every it in result {
+    if it.outcome() != :placed {
+      (it.outcome() == :runaround)
+        == any id in it.trail.stops { city.directory.at(it.trail.last_stop()).referral == id }
+    }
+  }
 
   var journeys = List<Journey>()
   for id, person in city.applicants {

@@ -11,15 +11,20 @@ pub type Ending =
 // `stops` has each organization that was asked, once and in order.
 pub data Trail { stops: List<OrganizationId>, ending: Ending } where not stops.is_empty()
 
-pub fn Trail.last_stop(self) -> OrganizationId { @stops[@stops.size - 1] }
+pub fn Trail.last_stop(self) -> OrganizationId {
+  claim @stops.last() == result
 
-spec fn qualifies(person: Applicant, directory: Directory, id: OrganizationId) -> Bool {
+  @stops[@stops.size - 1]
+}
+
+pub spec fn qualifies(person: Applicant, directory: Directory, id: OrganizationId) -> Bool {
   meets_every_condition(person, directory.at(id).conditions)
 }
 
 pub fn follow(directory: Directory, person: Applicant) -> Trail {
   require directory.has(person.first_stop)
   claim terminates
+  claim never panics
 
   // The trail starts at the applicant's first stop, and moves on only by a refusal and its
   // referral.

@@ -13,7 +13,17 @@ pub spec fn placed_by(directory: Directory, city: City) -> Int {
   city.applicants.values().count(person => is_placed(directory, person))
 }
 
+// Those who have a place in one directory and none in the other, in the city's order.
+pub spec fn placed_only_by(directory: Directory, other: Directory, city: City) -> [ApplicantId] {
+  city.applicants.entry_list()
+    .filter(it => is_placed(directory, it.value) and not is_placed(other, it.value))
+    .map(it => it.key)
+}
+
 pub fn impact_of(changed: Directory, city: City) -> Impact {
+  claim result.gained == placed_only_by(changed, city.directory, city)
+  claim result.lost == placed_only_by(city.directory, changed, city)
+
   // The counts are exact.
   claim result.gained.size == city.applicants.values().count(person => {
     is_placed(changed, person) and not is_placed(city.directory, person)

@@ -1,13 +1,18 @@
 // Tries every single change of referral, to find those that would place the most applicants.
 import ./city { City }
 import ./directory { Change, Directory }
-import ./impact { Impact, impact_of, placed_by }
+import ./impact { Impact, impact_of, placed_by, placed_only_by }
 
 pub data Proposal { change: Change, impact: Impact }
 
 pub fn propose(change: Change, city: City) -> Proposal {
   claim result.change == change
   claim placed_after(change, city) == placed_by(city.directory, city) + result.impact.net()
+
+  // It names everyone who would gain or lose a place, once each, and nobody else.
+  spec changed = city.directory.after(change)
+  claim result.impact.gained == placed_only_by(changed, city.directory, city)
+  claim result.impact.lost == placed_only_by(city.directory, changed, city)
 
   Proposal { change, impact: impact_of(city.directory.after(change), city) }
 }

@@ -2,7 +2,7 @@
 import json { Json }
 import ./city { City }
 import ./directory { Change }
-import ./impact { impact_of, placed_by }
+import ./impact { impact_of, placed_by, placed_only_by }
 
 // An entry has names and not ids, so that it can still be read after an organization has gone.
 pub data Entry { from: Text, was: Text?, to: Text, gained: Size, lost: Size }
@@ -17,6 +17,24 @@ pub fn Workbook.make_change(edit self, change: Change) {
   claim @log.size == old @log.size + 1
   claim placed_by(@city.directory, @city) - placed_by(old @city.directory, old @city)
     == @log[@log.size - 1].gained - @log[@log.size - 1].lost
+
+  // The entry names the change, and each of its counts is exact. Earlier entries stay as they were.
+  spec before = old @city.directory
+  claim @log[..@log.size - 1] == old @log
+  claim if @log.last() is some(entry) {
+    entry.gained == placed_only_by(@city.directory, before, @city).size
+      and entry.lost == placed_only_by(before, @city.directory, @city).size
+      and entry.from == before.at(change.from).name
+      and entry.to == before.at(change.to).name
+      and match before.at(change.from).referral {
+        some(id) => entry.was == before.at(id).name
+        none => entry.was is none
+      }
+  }
+
+  // That change is made, and no other.
+  claim identical(@city.directory, before.after(change))
+  claim identical(@city.applicants, old @city.applicants)
 
   directory = @city.directory
   impact = impact_of(directory.after(change), @city)

@@ -16,11 +16,23 @@ pub type City {
 
 pub City is Json
 
-pub fn City.new(take directory: Directory) -> City { City { directory } }
+pub fn City.new(take directory: Directory) -> City {
+  claim identical(result.directory, old directory) and result.applicants.is_empty()
+
+  City { directory }
+}
 
 // Adds an applicant, or replaces the one who has this id.
 pub fn City.put_applicant(edit self, id: ApplicantId, take person: Applicant) {
   require @directory.has(person.first_stop)
+  claim @applicants.get(id) == old person
+  claim every other: ApplicantId {
+    other == id or @applicants.get(other) == (old @applicants).get(other)
+  }
+
+  claim @applicants.keys()
+    == (old @applicants).keys() + if old @applicants.has(id) { [] } else { [id] }
+  claim identical(@directory, old @directory)
 
   @applicants[id] = person
 }
@@ -34,11 +46,23 @@ pub fn City.apply(edit self, change: Change) {
 }
 
 pub fn City.remove_applicant(edit self, id: ApplicantId) {
+  claim @applicants.keys() == (old @applicants).keys().filter(other => other != id)
+  claim every other, person in @applicants { (old @applicants).get(other) == person }
+  claim identical(@directory, old @directory)
+
   @applicants.retain((other, _) => other != id)
 }
 
 pub fn City.put_organization(edit self, id: OrganizationId, take organization: Organization) {
   require @directory.can_refer(id, organization.referral)
+  claim @directory.organizations.get(id) == old organization
+  claim every other: OrganizationId {
+    other == id or @directory.organizations.get(other) == (old @directory).organizations.get(other)
+  }
+
+  claim @directory.organizations.keys()
+    == (old @directory).organizations.keys() + if old @directory.has(id) { [] } else { [id] }
+  claim identical(@applicants, old @applicants)
 
   @directory.put(id, organization)
 }
@@ -47,6 +71,11 @@ pub fn City.put_organization(edit self, id: OrganizationId, take organization: O
 // first of the others. It's none for the only organization, which can't be removed.
 pub fn City.successor_of(self, id: OrganizationId) -> OrganizationId? {
   claim if result is some(next) { next != id and @directory.has(next) }
+  claim result == match @directory.organizations.get(id) {
+    none => none
+    some(it) if it.referral is not none => it.referral
+    some(_) => @directory.organizations.keys().filter(other => other != id).first()
+  }
 
   organization = try @directory.organizations.get(id)
   organization.referral else try @directory.organizations.keys().first_where(other => other != id)
@@ -55,6 +84,26 @@ pub fn City.successor_of(self, id: OrganizationId) -> OrganizationId? {
 pub fn City.remove_organization(edit self, id: OrganizationId) {
   // No applicant goes with it.
   claim every other, _ in old @applicants { @applicants.has(other) }
+  claim @applicants.keys() == (old @applicants).keys()
+
+  // Those who started there start at its successor, and nothing else about anyone changes.
+  spec next = (old self).successor_of(id)
+  claim every other, person in old @applicants {
+    @applicants.get(other)
+      == if person.first_stop == id and next is some(stop) {
+        Applicant { ..person, first_stop: stop }
+      } else {
+        person
+      }
+  }
+
+  claim identical(
+    @directory,
+    if next is none { old @directory } else { (old @directory).without(id) },
+  )
+
+  // It goes unless it's the only one.
+  claim @directory.has(id) == ((old @directory).organizations.keys() == [id])
 
   successor = @successor_of(id) else return
   for _, edit person in @applicants {

@@ -36,3 +36,9 @@ test "removing an applicant keeps the rest in order" {
   expect city.applicants.keys() == people_ids([1, 2])
   expect city.unused_applicant_id() == ApplicantId(0)
 }
+
+test "removing an organization leaves every other referral as it was" {
+  var city = city_of([door(20, 1), door(30, 2), door(40, 3), door(50, 1)], [])
+  city.remove_organization(OrganizationId(1))
+  expect city.directory.organizations.map((_, it) => it.referral) == [none, OrganizationId(3), none]
+}

@@ -50,6 +50,9 @@ pub fn Directory.put(edit self, id: OrganizationId, take organization: Organizat
     other == id or @organizations.get(other) == (old @organizations).get(other)
   }
 
+  // Ties go by the directory's order, so an edit keeps its place, and a new one comes last.
+  claim @organizations.keys() == (old @organizations).keys() + if old @has(id) { [] } else { [id] }
+
   @organizations[id] = organization
 }
 
@@ -70,6 +73,8 @@ pub fn Directory.after(self, change: Change) -> Directory {
     other == change.from or result.organizations.get(other) == @organizations.get(other)
   }
 
+  claim result.organizations.keys() == @organizations.keys()
+
   var changed = copy self
   changed.put(change.from, Organization { ..@at(change.from), referral: change.to })
   changed
@@ -78,6 +83,13 @@ pub fn Directory.after(self, change: Change) -> Directory {
 // Those that referred to the organization are left with no referral.
 pub fn Directory.without(self, gone: OrganizationId) -> Directory {
   claim every id: OrganizationId { result.has(id) == (@has(id) and id != gone) }
+
+  // The others keep their order and all that's recorded of them, apart from a referral to it.
+  claim result.organizations.keys() == @organizations.keys().filter(id => id != gone)
+  claim every id, kept in result.organizations {
+    kept
+      == if @at(id).referral == gone { Organization { ..@at(id), referral: none } } else { @at(id) }
+  }
 
   var kept = copy @organizations
   kept.retain((id, _) => id != gone)

@@ -90,6 +90,20 @@ test "a file that isn't a city changes nothing" {
   expect tab.has_text(css(".toast"), "That isn't a city") and tab.is_disabled("Undo")
 }
 
+test "a file with two of one name isn't opened, but such a city that's already saved still loads" {
+  tab = open_tab("/")
+  make_best_change(tab)
+  twins = (tab.stored(:local, "runaround") else "").replace("Willa", "Amara")
+  other = open_tab("/", browser: "colleague")
+  open_file(other, twins)
+  expect other.is_visible("Two applicants are named “Amara”.")
+  expect placed(other) == ["Placed 21"] and other.is_disabled("Undo")
+
+  tab.store(:local, "runaround", twins)
+  tab.reload()
+  expect placed(tab) == ["Placed 29"] and tab.count(css(".crowd button", text: "Amara")) == 2
+}
+
 test "a blank city says what to do next on every screen" {
   tab = open_tab("/")
   tab.click("More")

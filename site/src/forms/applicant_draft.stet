@@ -2,7 +2,8 @@
 import unicode
 import ../rules/applicant { Applicant, ApplicantId, Interest, Language, OrganizationId, Shift }
 import ../rules/city { City, most_applicants }
-import ./reading { Problem, read_age, read_hours, read_name }
+import ../rules/validity { are_alike, is_valid }
+import ./reading { Problem, read_age, read_hours, read_name, says }
 
 pub data ApplicantDraft {
   id: ApplicantId? = none,  // It's none for one who is being added.
@@ -30,8 +31,46 @@ pub fn ApplicantDraft.from(id: ApplicantId, person: Applicant) -> ApplicantDraft
   }
 }
 
+spec fn ApplicantDraft.describes(self, person: Applicant) -> Bool {
+  person.name == unicode.trim(@name)
+    and person.about == unicode.trim(@about)
+    and says(@age, person.age)
+    and says(@weekly_hours, person.weekly_hours)
+    and person.languages == @languages
+    and person.shifts == @shifts
+    and person.interests == @interests
+    and @first_stop == Int(person.first_stop)
+}
+
+// Returns the id that the applicant was saved under.
+pub fn ApplicantDraft.save_in(self, edit city: City) -> ApplicantId {
+  // The record says what the form does, and nobody else's is changed or written over.
+  claim if succeeds {
+    city.applicants.get(result) is some(person) and @describes(person)
+  }
+
+  claim if succeeds and @id is some(id) { result == id }
+  claim every other, person in old city.applicants {
+    @id == other or city.applicants.get(other) == person
+  }
+
+  claim identical(city.directory, old city.directory)
+  claim if fails { identical(city, old city) }
+  claim if is_valid(old city) { is_valid(city) }
+
+  (id, person) = @read_in(city)
+  city.put_applicant(id, person)
+  id
+}
+
 // The applicant whom the form describes, and the id to save them under.
 pub fn ApplicantDraft.read_in(self, city: City) -> (ApplicantId, Applicant) {
+  claim if succeeds {
+    every other, it in city.applicants {
+      other == result.0 or not are_alike(it.name, result.1.name)
+    }
+  }
+
   id = @id else city.unused_applicant_id()
   if not city.applicants.has(id) and city.applicants.size >= most_applicants {
     fail Problem { text: "A city can have up to {most_applicants} applicants." }
@@ -39,6 +78,10 @@ pub fn ApplicantDraft.read_in(self, city: City) -> (ApplicantId, Applicant) {
 
   var taken = List<Text>()
   for other, person in city.applicants {
+    invariant every seen, it in city.applicants {
+      _rest.has(seen) or seen == id or taken.has(it.name)
+    }
+
     if other != id { taken.push(person.name) }
   }
 

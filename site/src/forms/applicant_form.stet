@@ -15,15 +15,14 @@ pub view ApplicantForm(opened: ApplicantDraft) {
 
   fn save() {
     @has_tried = true
-    (id, person) = @draft.read_in(records.city) catch _ { return }
     var city = copy records.city
-    city.put_applicant(id, person)
+    id = @draft.save_in(edit city) catch _ { return }
     records.replace_city(city)
     editing.close()
     if explorer.screen == :explore {
       explorer.follow(id)
     } else {
-      toasts.show("Saved {person.name}.")
+      toasts.show("Saved {city.applicants[id].name}.")
     }
   }
 

@@ -61,3 +61,13 @@ test "a form warns when another tab changes its record" {
   second.click("Save")
   expect first.count(css(".stale")) == 1
 }
+
+test "saving from the table says who was saved, and a name that's taken is refused" {
+  tab = open_tab("/")
+  tab.click("Applicants")
+  tab.click("Edit Bao")
+  tab.type("Name", "AMARA")
+  expect complaint_on_saving(tab) == "The name “AMARA” is taken."
+  tab.type("Name", " Bao Li ")
+  expect complaint_on_saving(tab) == "" and tab.is_visible("Saved Bao Li.")
+}

@@ -1,10 +1,12 @@
 // An organization's form, as it stands while it's being filled in.
+import unicode
 import ../map/room { emptiest_spot }
 import ../rules/applicant { Interest, Language, OrganizationId, Shift }
 import ../rules/city { City, most_organizations }
 import ../rules/conditions { Conditions }
 import ../rules/directory { Organization }
-import ./reading { Problem, field_text, read_age, read_hours, read_name }
+import ../rules/validity { is_valid }
+import ./reading { Problem, field_text, read_age, read_hours, read_name, says }
 
 pub data OrganizationDraft {
   id: OrganizationId? = none,  // It's none for one that's being added.
@@ -33,9 +35,36 @@ pub fn OrganizationDraft.from(id: OrganizationId, organization: Organization) ->
   }
 }
 
+spec fn OrganizationDraft.describes(self, organization: Organization) -> Bool {
+  stated = organization.conditions
+  organization.name == unicode.trim(@name)
+    and says(@min_age, stated.min_age)
+    and says(@max_age, stated.max_age)
+    and says(@min_hours, stated.min_hours)
+    and stated.languages == @languages
+    and stated.shifts == @shifts
+    and stated.interests == @interests
+    and organization.referral.map(next => Int(next)) == @referral
+}
+
 // The city as it would be with this form saved. Another tab may have changed it since the form was
 // opened, so nothing about it is taken for granted.
 pub fn OrganizationDraft.saved_in(self, city: City) -> City {
+  // The record says what the form does, and nobody else's is changed or written over.
+  spec saved = @id else city.unused_organization_id()
+  claim if succeeds {
+    result.directory.has(saved) and @describes(result.directory.at(saved))
+  }
+
+  claim if succeeds {
+    every other, it in city.directory.organizations {
+      @id == other or result.directory.organizations.get(other) == it
+    }
+  }
+
+  claim if succeeds { identical(result.applicants, city.applicants) }
+  claim if succeeds and is_valid(city) { is_valid(result) }
+
   organizations = city.directory.organizations
   id = @id else city.unused_organization_id()
   if not organizations.has(id) and organizations.size >= most_organizations {

@@ -1,10 +1,15 @@
 // Reads what someone typed into a field, or says what's wrong with it.
 import unicode
 import ../rules/applicant { Age, Name, WeeklyHours, hours_in_a_week, longest_name, oldest_age }
+import ../rules/validity { are_alike }
 
 pub data Problem { text: Text }
 
 pub fn read_name(typed: Str, taken: [Text]) -> Name {
+  claim if succeeds {
+    result == unicode.trim(typed) and every other in taken { not are_alike(other, result) }
+  }
+
   trimmed = unicode.trim(typed)
   if trimmed.is_empty() { fail Problem { text: "Give a name." } }
   if taken.any(other => unicode.name_key(other) == unicode.name_key(trimmed)) {
@@ -15,14 +20,23 @@ pub fn read_name(typed: Str, taken: [Text]) -> Name {
     else fail Problem { text: "A name can have up to {longest_name} characters." }
 }
 
+// Whether a field holds this number, or is blank if there's none.
+pub spec fn says(typed: Str, number: Int?) -> Bool {
+  if number is none { typed.is_blank() } else { typed.trim().to_int() == number }
+}
+
 // This is none only for a blank field, so that a slip of the keys can't drop a condition.
 pub fn read_age(typed: Str) -> Age? {
+  claim if succeeds { says(typed, result) }
+
   if typed.is_blank() { return none }
   if typed.trim().to_int() is some(number) and Age.of(number) is some(age) { return age }
   fail Problem { text: "An age is a whole number from 0 to {oldest_age}." }
 }
 
 pub fn read_hours(typed: Str) -> WeeklyHours? {
+  claim if succeeds { says(typed, result) }
+
   if typed.is_blank() { return none }
   if typed.trim().to_int() is some(number) and WeeklyHours.of(number) is some(hours) {
     return hours

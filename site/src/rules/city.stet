@@ -2,6 +2,7 @@
 import json { Json }
 import ./applicant { Applicant, ApplicantId, OrganizationId }
 import ./directory { Change, Directory, Organization }
+import ./validity { is_valid }
 
 // The map has no room for more, and every change is tried on every applicant after each edit.
 pub const most_organizations = 24
@@ -41,6 +42,7 @@ pub fn City.apply(edit self, change: Change) {
   require @directory.allows(change)
   claim identical(@directory, (old @directory).after(change))
   claim identical(@applicants, old @applicants)
+  claim if is_valid(old self) { is_valid(self) }
 
   @directory = @directory.after(change)
 }
@@ -49,6 +51,7 @@ pub fn City.remove_applicant(edit self, id: ApplicantId) {
   claim @applicants.keys() == (old @applicants).keys().filter(other => other != id)
   claim every other, person in @applicants { (old @applicants).get(other) == person }
   claim identical(@directory, old @directory)
+  claim if is_valid(old self) { is_valid(self) }
 
   @applicants.retain((other, _) => other != id)
 }
@@ -104,6 +107,7 @@ pub fn City.remove_organization(edit self, id: OrganizationId) {
 
   // It goes unless it's the only one.
   claim @directory.has(id) == ((old @directory).organizations.keys() == [id])
+  claim if is_valid(old self) { is_valid(self) }
 
   successor = @successor_of(id) else return
   for _, edit person in @applicants {
@@ -111,6 +115,10 @@ pub fn City.remove_organization(edit self, id: OrganizationId) {
   }
 
   @directory = @directory.without(id)
+  prove every other, person in @applicants { (old @applicants).get(other)?.name == person.name }
+  prove every other, it in @directory.organizations {
+    (old @directory).organizations.get(other)?.name == it.name
+  }
 }
 
 pub fn City.unused_organization_id(self) -> OrganizationId {

@@ -25,6 +25,18 @@ pub spec fn meets_every_condition(person: Applicant, stated: Conditions) -> Bool
     and (stated.interests.is_empty() or any it in stated.interests { person.interests.has(it) })
 }
 
+// The one condition that a reason is about, with the others left out.
+pub spec fn only_about(reason: Reason, stated: Conditions) -> Conditions {
+  match reason {
+    :too_young => Conditions { min_age: stated.min_age }
+    :too_old => Conditions { max_age: stated.max_age }
+    :language => Conditions { languages: stated.languages }
+    :shift => Conditions { shifts: stated.shifts }
+    :hours => Conditions { min_hours: stated.min_hours }
+    :interest => Conditions { interests: stated.interests }
+  }
+}
+
 pub fn Conditions.accept(self, person: Applicant) -> Bool {
   claim result == meets_every_condition(person, self)
 
@@ -35,6 +47,12 @@ pub fn Conditions.accept(self, person: Applicant) -> Bool {
 pub fn Conditions.reasons_to_refuse(self, person: Applicant) -> List<Reason> {
   // Nobody is turned away without a reason, and nobody who qualifies is given one.
   claim result.is_empty() == meets_every_condition(person, self)
+
+  // Each reason is given just when its own condition is unmet, and only once.
+  claim every reason: Reason {
+    result.count(it => it == reason)
+      == if meets_every_condition(person, only_about(reason, self)) { 0 } else { 1 }
+  }
 
   Reason.all.filter(reason => @refuse_for(reason, person))
 }

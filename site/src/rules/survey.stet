@@ -67,15 +67,44 @@ pub fn journeys_in(city: City) -> List<Journey> {
 
 // The organizations that would accept this person, whether or not a referral leads there.
 pub fn open_doors(directory: Directory, person: Applicant) -> List<OrganizationId> {
+  claim every id: OrganizationId {
+    result.has(id) == (directory.has(id) and qualifies(person, directory, id))
+  }
+
   directory.organizations.keys().filter(id => directory.at(id).conditions.accept(person))
+}
+
+// How many times an organization sends this applicant on. It's every stop but the last, and that
+// one too in a runaround.
+spec fn times_sent_on(journey: Journey, id: OrganizationId) -> Int {
+  stops = journey.trail.stops
+  senders = if journey.trail.ending is :runaround(_) { stops } else { stops[..stops.size - 1] }
+  senders.count(stop => stop == id)
 }
 
 // How many applicants each organization sends along its referral.
 pub fn traffic(journeys: [Journey]) -> Map<OrganizationId, Int> {
+  claim every id: OrganizationId {
+    (result.get(id) else 0) == journeys.sum(it => times_sent_on(it, id))
+  }
+
   var sent = Map<OrganizationId, Int>()
-  for journey in journeys {
+  for at, journey in journeys {
+    invariant every id: OrganizationId {
+      (sent.get(id) else 0) == journeys[..at].sum(it => times_sent_on(it, id))
+    }
+
     route = journey.route()
-    for id in route[..route.size - 1] { sent.get_or_insert(id, 0) += 1 }
+    senders = route[..route.size - 1]
+    for done, sender in senders {
+      invariant every id: OrganizationId {
+        (sent.get(id) else 0)
+          == journeys[..at].sum(it => times_sent_on(it, id))
+            + senders[..done].count(stop => stop == id)
+      }
+
+      sent.get_or_insert(sender, 0) += 1
+    }
   }
 
   sent
@@ -85,8 +114,13 @@ pub fn traffic(journeys: [Journey]) -> Map<OrganizationId, Int> {
 pub data Circle { stops: List<OrganizationId>, caught: Int }
 
 pub fn circles(journeys: [Journey]) -> List<Circle> {
+  // Everyone who gets the runaround is counted in just one circle.
+  claim result.sum(it => it.caught) == journeys.count(it => it.outcome() == :runaround)
+
   var caught = Map<List<OrganizationId>, Int>()
-  for journey in journeys {
+  for at, journey in journeys {
+    invariant caught.values().sum() == journeys[..at].count(it => it.outcome() == :runaround)
+
     :runaround(again) = journey.trail.ending else continue
     caught.get_or_insert(ring_in(journey.trail.stops, again), 0) += 1
   }

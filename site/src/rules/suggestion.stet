@@ -21,6 +21,10 @@ spec fn placed_after(change: Change, city: City) -> Int {
   placed_by(city.directory.after(change), city)
 }
 
+spec fn is_better(a: Impact, b: Impact) -> Bool {
+  a.net() > b.net() or (a.net() == b.net() and a.lost.size < b.lost.size)
+}
+
 // The changes that place more applicants than are placed now, with the best first. Of two that
 // place as many, the one that costs fewer people their place comes first.
 pub fn suggestions(city: City) -> List<Proposal> {
@@ -44,6 +48,18 @@ pub fn suggestions(city: City) -> List<Proposal> {
           placed_after(result[0].change, city)
         }
     }
+  }
+
+  // Every change that would place more is listed.
+  claim every change: Change {
+    if city.directory.allows(change) and propose(change, city).impact.net() > 0 {
+      result.has(propose(change, city))
+    }
+  }
+
+  // None comes after a worse one.
+  claim every later in 0..result.size {
+    every earlier in 0..later { not is_better(result[later].impact, result[earlier].impact) }
   }
 
   changes = every_change(city.directory)

@@ -6,6 +6,8 @@ import ./impact { Impact, impact_of, placed_by, placed_only_by }
 pub data Proposal { change: Change, impact: Impact }
 
 pub fn propose(change: Change, city: City) -> Proposal {
+  require city.directory.allows(change)
+  claim never panics
   claim result.change == change
   claim placed_after(change, city) == placed_by(city.directory, city) + result.impact.net()
 
@@ -28,6 +30,9 @@ spec fn is_better(a: Impact, b: Impact) -> Bool {
 // The changes that place more applicants than are placed now, with the best first. Of two that
 // place as many, the one that costs fewer people their place comes first.
 pub fn suggestions(city: City) -> List<Proposal> {
+  claim terminates
+  claim never panics
+
   // Each is a change that can be made, and comes with its own impact.
   claim every it in result {
     city.directory.allows(it.change) and it == propose(it.change, city)

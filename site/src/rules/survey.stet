@@ -31,6 +31,8 @@ pub fn Journey.route(self) -> List<OrganizationId> {
 }
 
 pub fn journeys_in(city: City) -> List<Journey> {
+  claim terminates
+  claim never panics
   claim result.size == city.applicants.size
   claim result.count(it => it.outcome() == :placed) == placed_by(city.directory, city)
 

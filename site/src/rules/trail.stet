@@ -67,3 +67,31 @@ pub fn is_placed(directory: Directory, person: Applicant) -> Bool {
 
   follow(directory, person).ending is :placed
 }
+
+// Whether `cut` is `full` with some referrals taken away.
+spec fn is_cut_from(cut: Directory, full: Directory) -> Bool {
+  every id, it in cut.organizations {
+    full.organizations.get(id) is some(was)
+      and it.conditions == was.conditions
+      and (it.referral is none or it.referral == was.referral)
+  }
+}
+
+// Taking referrals away never gives anyone a place, so the search needn't try it.
+pub proof fn fewer_referrals_place_nobody_new(full: Directory, cut: Directory, person: Applicant) {
+  require is_cut_from(cut, full) and cut.has(person.first_stop)
+  claim if follow(cut, person).ending is :placed { follow(full, person).ending is :placed }
+
+  trails_agree_up_to(follow(cut, person).stops.size - 1, full, cut, person)
+}
+
+proof fn trails_agree_up_to(at: Int, full: Directory, cut: Directory, person: Applicant) {
+  require is_cut_from(cut, full) and cut.has(person.first_stop)
+  require 0 <= at < follow(cut, person).stops.size
+  claim at < follow(full, person).stops.size
+  claim every i in 0..=at {
+    follow(full, person).stops[i] == follow(cut, person).stops[i]
+  }
+
+  if at > 0 { trails_agree_up_to(at - 1, full, cut, person) }
+}

@@ -1,18 +1,42 @@
 // Compares the rules with a plain model on generated cities. The model works on numbers alone, and
 // shares no code with them.
-import ./fixtures { aged, city_of, door, refer }
+import ./applicant { Applicant }
+import ./city { City }
+import ./fixtures { aged, city_of, door, ids, refer }
 import ./suggestion { suggestions }
-import ./survey { journeys_in }
+import ./survey { circles, journeys_in }
 
-const doors = 5
+pub const doors = 5
 
-type Number = Int where 0 <= it < doors
+pub type Number = Int where 0 <= it < doors
 
 // Each door accepts one age. Each person has an age and a first door.
-data Model { ages: [Number; 5], referrals: [Number?; 5], people: List<(Number, Number)> }
+pub data Model { ages: [Number; 5], referrals: [Number?; 5], people: List<(Number, Number)> }
+
+// A directory can't hold a referral to oneself.
+pub fn without_self_referrals(drawn: Model) -> Model {
+  var model = copy drawn
+  for at in 0..doors {
+    if model.referrals[at] == at { model.referrals[at] = none }
+  }
+
+  model
+}
+
+pub fn city_for(model: Model) -> City {
+  var people = List<Applicant>()
+  for at, (age, start) in model.people {
+    people.push(Applicant { ..aged(age, first_stop: start), name: "Person {at}" })
+  }
+
+  city_of(
+    List.filled_by(doors, at => door(model.ages[at], model.referrals[at].map(it => Int(it)))),
+    people,
+  )
+}
 
 // Whoever is still walking after as many refusals as there are doors must have repeated one.
-fn ending_for(model: Model, age: Int, start: Int) -> Text {
+pub fn ending_for(model: Model, age: Int, start: Int) -> Text {
   var here = start
   for _ in 0..doors {
     if model.ages[here] == age { return "placed" }
@@ -22,11 +46,38 @@ fn ending_for(model: Model, age: Int, start: Int) -> Text {
   "runaround"
 }
 
-fn who_is_placed(model: Model) -> List<Bool> {
+// The doors that someone passes in that many steps, without the repeats.
+pub fn doors_tried(model: Model, age: Int, start: Int) -> List<Int> {
+  var here = start, tried = List<Int>()
+  for _ in 0..doors {
+    if not tried.has(here) { tried.push(here) }
+    if model.ages[here] != age { here = model.referrals[here] else here }
+  }
+
+  tried
+}
+
+// Each ring that catches anyone, from its lowest door, with how many it catches.
+pub fn rings_in(model: Model) -> List<(List<Int>, Int)> {
+  var rings = List<(List<Int>, Int)>()
+  for lowest in 0..doors {
+    ring = doors_tried(model, -1, lowest)
+    if model.referrals[ring[ring.size - 1]] != lowest or ring.min() != lowest { continue }
+    caught = model.people.count(((age, start)) => {
+      ending_for(model, age, start) == "runaround" and doors_tried(model, age, start).has(lowest)
+    })
+
+    if caught > 0 { rings.push((ring, caught)) }
+  }
+
+  rings
+}
+
+pub fn who_is_placed(model: Model) -> List<Bool> {
   model.people.map(((age, start)) => ending_for(model, age, start) == "placed")
 }
 
-fn gained_and_lost(model: Model, from: Int, to: Number?) -> (Int, Int) {
+pub fn gained_and_lost(model: Model, from: Int, to: Number?) -> (Int, Int) {
   var changed = copy model
   changed.referrals[from] = to
   (before, after) = (who_is_placed(model), who_is_placed(changed))
@@ -39,30 +90,41 @@ fn gained_and_lost(model: Model, from: Int, to: Number?) -> (Int, Int) {
   (gained, lost)
 }
 
-test "outcomes and suggestions match the model's" (drawn: Model) {
-  var model = copy drawn
+pub data Trial { from: Int, to: Int, gained: Int, lost: Int }
 
-  // A directory can't hold a referral to oneself.
-  for at in 0..doors {
-    if model.referrals[at] == at { model.referrals[at] = none }
-  }
-
-  city = city_of(
-    List.filled_by(doors, at => door(model.ages[at], model.referrals[at].map(it => Int(it)))),
-    model.people.map(((age, start)) => aged(age, first_stop: start)),
-  )
-  expect journeys_in(city).map(it => Text(it.outcome().name))
-    == model.people.map(((age, start)) => ending_for(model, age, start))
-
-  var expected = List<(Int, Int, Int, Int)>()
+// Every change of referral, with the best first.
+pub fn ranked_changes(model: Model) -> List<Trial> {
+  var trials = List<Trial>()
   for from in 0..doors {
-    expect gained_and_lost(model, from, none).0 == 0
     for to in 0..doors {
       (gained, lost) = gained_and_lost(model, from, to)
-      if gained > lost { expected.push((lost - gained, lost, from, to)) }
+      if from != to { trials.push(Trial { from, to, gained, lost }) }
     }
   }
 
+  trials.sorted_by(it => (it.lost - it.gained, it.lost, it.from, it.to))
+}
+
+test "outcomes and suggestions match the model's" (drawn: Model) {
+  model = without_self_referrals(drawn)
+  city = city_for(model)
+  expect journeys_in(city).map(it => Text(it.outcome().name))
+    == model.people.map(((age, start)) => ending_for(model, age, start))
+
+  for from in 0..doors {
+    expect gained_and_lost(model, from, none).0 == 0 and gained_and_lost(model, from, from).0 == 0
+  }
+
+  helpful = ranked_changes(model).filter(it => it.gained > it.lost)
   expect suggestions(city).map(it => (it.change, it.impact.gained.size, it.impact.lost.size))
-    == expected.sorted().map(((deficit, lost, from, to)) => (refer(from, to), lost - deficit, lost))
+    == helpful.map(it => (refer(it.from, it.to), it.gained, it.lost))
+}
+
+test "trails and circles match the model's" (drawn: Model) {
+  model = without_self_referrals(drawn)
+  journeys = journeys_in(city_for(model))
+  expect journeys.map(it => it.trail.stops)
+    == model.people.map(((age, start)) => ids(doors_tried(model, age, start)))
+  expect circles(journeys).map(it => (it.stops.map(id => Int(id)), it.caught)).sorted()
+    == rings_in(model)
 }

@@ -1,0 +1,160 @@
+// No claim says what a view draws, so these read the page back on random cities, and compare it
+// with the plain model.
+import random
+import test_tabs { BrowserTab, css, open_tab }
+import ../forms/city_file { write_file }
+import ../rules/model {
+  Model, Trial, city_for, doors, doors_tried, ending_for, ranked_changes, rings_in, who_is_placed,
+  without_self_referrals,
+}
+import ../rules/workbook { Workbook }
+
+with test_tabs
+
+// The last test says what these were picked for.
+const seeds = [0, 1, 2, 436]
+const crowd = 8
+
+// Generated values lean toward zero, which would place nearly everyone at the first door.
+fn model_from(seed: Int) -> Model {
+  var rng = random.new(seed)
+  var model = Model { ages: [0; 5], referrals: [none; 5], people: [] }
+  for at in 0..doors {
+    model.ages[at] = rng.below(doors)
+    model.referrals[at] = rng.below(doors)
+  }
+
+  for _ in 0..crowd { model.people.push((rng.below(doors), rng.below(doors))) }
+  without_self_referrals(model)
+}
+
+fn open_with(model: Model) -> BrowserTab {
+  tab = open_tab("/")
+  tab.store(:local, "runaround", write_file(Workbook { city: city_for(model) }))
+  tab
+}
+
+fn names_where(is_named: fn(Int) -> Bool) -> List<Text> {
+  List.filled_by(crowd, at => at).filter(is_named).map(at => "Person {at}")
+}
+
+test "the groups, the circles and everyone's trail are the model's" {
+  set_time_limit(120s)
+  model = model_from(seeds[each(0..seeds.size)])
+  tab = open_with(model)
+  endings = model.people.map(((age, start)) => ending_for(model, age, start))
+  for ending in ["placed", "runaround", "dead_end"] {
+    members = names_where(at => endings[at] == ending)
+    expect tab.texts(css(".group[data-outcome={ending}] button")) == members
+    expect tab.texts(css(".group[data-outcome={ending}] h2 b")) == ["{members.size}"]
+  }
+
+  expect tab.texts(css(".circle .caught")).sorted()
+    == rings_in(model).map(((_, caught)) => "{caught}").sorted()
+
+  for at, (age, start) in model.people {
+    tab.click("Person {at}")
+    tried = doors_tried(model, age, start)
+    last = tried[tried.size - 1]
+    expect tab.texts(css(".stop h3")) == tried.map(it => "Door {it}")
+    expect tab.texts(css(".refusal"))
+      == tried
+        .map(it => model.ages[it])
+        .filter(it => it != age)
+        .map(it => "Needs age {it} to {it}. Person {at} is {age}.")
+    expect tab.texts(css(".ending h3")) == [
+      match endings[at] {
+        "placed" => "Placed at Door {last}"
+        "dead_end" => "Dead end at Door {last}"
+        else =>
+          "Runaround: back to Door {model.referrals[last] else panic("a runaround is sent on")}"
+      },
+    ]
+  }
+}
+
+test "the tables' counts are the model's" {
+  set_time_limit(120s)
+  model = model_from(seeds[each(0..seeds.size)])
+  tab = open_with(model)
+  tab.click("Organizations")
+  for at in 0..doors {
+    asked = model.people.filter(((age, start)) => doors_tried(model, age, start).has(at))
+    placed = asked.count(((age, _)) => age == model.ages[at])
+    referral = if model.referrals[at] is some(next) { "Door {next}" } else { "Nowhere" }
+    expect tab.texts(css("tbody tr:nth-child({at + 1}) .sentence"))[4..]
+      == [referral, "{placed}", "{asked.size - placed}"]
+  }
+
+  tab.click("Applicants")
+  for at, (age, start) in model.people {
+    expect tab.texts(css("tbody tr:nth-child({at + 1}) .sentence"))[4..]
+      == ["Door {start}", "{doors_tried(model, age, start).size}"]
+    expect tab.attribute(css("tbody tr:nth-child({at + 1}) button[data-outcome]"), "data-outcome")
+      == ending_for(model, age, start)
+  }
+}
+
+fn score(trial: Trial) -> Text { "+{trial.gained} −{trial.lost}" }
+
+test "the suggestions and each organization's options are the model's" {
+  set_time_limit(120s)
+  model = model_from(seeds[each(0..seeds.size)])
+  tab = open_with(model)
+  tab.click("Fix a referral")
+  ranked = ranked_changes(model)
+  helpful = ranked.filter(it => it.gained > it.lost)
+  expect tab.texts(css(".teaser b"))
+    == helpful[..min(helpful.size, 1)].map(it => "{it.gained - it.lost} more")
+
+  firsts = helpful.filter(it => helpful.first_where(other => other.from == it.from) == it)
+  listed = firsts[..if firsts.size < 2 { 0 } else { min(firsts.size, 4) }]
+  expect tab.texts(css(".alternatives li"))
+    == listed.map(it => "Door {it.from} → Door {it.to} {score(it)}")
+
+  for from in 0..doors {
+    tab.type("Organization", "Door {from}")
+    options = ranked.filter(it => it.from == from)
+    expect tab.texts(css(".proposal h2")) == ["Have Door {from} refer to Door {options[0].to}"]
+    expect tab.texts(css(".pair label:nth-child(2) option"))
+      == options.sorted_by(it => it.to).map(it => "Door {it.to} ({score(it)})")
+  }
+}
+
+test "a change names who the model says would gain or lose, and then does just that" {
+  set_time_limit(120s)
+  model = model_from(seeds[each(0..seeds.size)])
+  tab = open_with(model)
+  tab.click("Fix a referral")
+
+  // The change that affects the most people, whether or not it helps.
+  trial = ranked_changes(model).max_by(it => it.gained + it.lost) else panic("there are changes")
+  var changed = copy model
+  changed.referrals[trial.from] = trial.to
+  (before, after) = (who_is_placed(model), who_is_placed(changed))
+  tab.type("Organization", "Door {trial.from}")
+  tab.type("Would refer to", "Door {trial.to} ({score(trial)})")
+  expect tab.texts(css(".affected h3 b")) == ["{trial.gained}", "{trial.lost}"]
+  expect tab.texts(css(".affected[data-outcome=placed] button"))
+    == names_where(at => after[at] and not before[at])
+  expect tab.texts(css(".affected[data-outcome=runaround] button"))
+    == names_where(at => before[at] and not after[at])
+  expect tab.texts(css(".total"))
+    == ["Placed: {before.count(it => it)} → {after.count(it => it)} of {crowd}"]
+
+  tab.click("Make this change")
+  expect tab.texts(css(".log .score")) == [score(trial)]
+  expect tab.texts(css(".group[data-outcome=placed] button")) == names_where(at => after[at])
+}
+
+test "those cities have every ending, two circles, a trade, and a change for every organization" {
+  models = seeds.map(model_from)
+  for ending in ["placed", "runaround", "dead_end"] {
+    expect models.any(it => it.people.any(((age, start)) => ending_for(it, age, start) == ending))
+  }
+
+  expect models.any(it => rings_in(it).size == 2)
+  helpful = models.map(model => ranked_changes(model).filter(it => it.gained > it.lost))
+  expect helpful.any(trials => trials.any(it => it.lost > 0))
+  expect helpful.any(trials => Set.of(trials.map(it => it.from)).size == doors)
+}

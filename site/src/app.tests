@@ -1,4 +1,7 @@
 import test_tabs { BrowserTab, css, open_tab }
+import ./forms/city_file { write_file }
+import ./rules/fixtures { aged, city_of, door }
+import ./rules/workbook { Workbook }
 
 with test_tabs
 
@@ -84,6 +87,29 @@ test "a downloaded city can be opened in another browser" {
   expect other.is_visible("Opened city.json.") and placed(other) == ["Placed 29"]
 }
 
+test "undo takes back the last 100 changes, and none after a reload" {
+  set_time_limit(120s)
+  tab = open_tab("/")
+  for age in 0..=100 {
+    open_file(tab, write_file(Workbook { city: city_of([door(20, none)], [aged(age)]) }))
+  }
+
+  for _ in 0..100 { tab.press("ctrl+z") }
+  expect tab.texts(css(".profile h2")) == ["Aged 0, 0"] and tab.is_disabled("Undo")
+  tab.click("Redo")
+  tab.reload()
+  expect tab.texts(css(".profile h2")) == ["Aged 1, 1"]
+  expect tab.is_disabled("Undo") and tab.is_disabled("Redo")
+}
+
+test "editing the city keeps the log of changes" {
+  tab = open_tab("/")
+  make_best_change(tab)
+  tab.click("Edit Youth Corps")
+  tab.click("Remove")
+  expect tab.texts(css(".log li")) == ["Food Bank → Youth Corps in place of Reading Buddies +10 −2"]
+}
+
 test "a file that isn't a city changes nothing" {
   tab = open_tab("/")
   open_file(tab, "name,age")
@@ -119,6 +145,8 @@ test "a blank city says what to do next on every screen" {
   expect tab.is_visible("Make up an applicant")
   tab.click("Fix a referral")
   expect tab.texts(css(".lead h2")) == ["No single change would place more"]
+  tab.click("Edit Soup Kitchen")
+  expect tab.is_visible("Save") and not tab.is_visible("Remove")
 }
 
 test "every screen fits a phone" {

@@ -54,6 +54,13 @@ test "a replay walks door to door, and lights each stop of the list as it's reac
   expect token_at(tab) == "translate(120.0 301.0)" and tab.count(css(".ahead")) == 0
 }
 
+test "with reduced motion, nobody walks" {
+  tab = open_tab("/")
+  tab.set_reduced_motion(true)
+  tab.click("Walk it")
+  expect token_at(tab) == "translate(120.0 301.0)" and tab.count(css(".ahead")) == 0
+}
+
 test "picking someone else in the middle of a replay starts theirs from the beginning" {
   tab = open_tab("/")
   tab.click("Send everyone")

@@ -1,0 +1,91 @@
+// The forms' claims would hold of a form that refused everything. So this fills them in at random,
+// and expects just the sound ones to be saved.
+import ../rules/applicant { ApplicantId, OrganizationId }
+import ../rules/city { City }
+import ../rules/directory { Directory }
+import ../rules/workbook { Workbook }
+import ./applicant_draft { ApplicantDraft }
+import ./city_file { read_file, write_file }
+import ./organization_draft { OrganizationDraft }
+
+// With so few, two edits often have the same id or name.
+type Few = Int where 0 <= it <= 2
+
+table Spelling | typed: Str | name: Str {
+  ada          | "Ada"      | "ada"
+  shouted      | " ADA "    | "ada"
+  bo           | "Bo"       | "bo"
+  cy           | "Cy"       | "cy"
+}
+
+type Edit =
+  | organization(id: Few, spelling: Spelling, youngest: Few, oldest: Few, referral: Few?)
+  | applicant(id: Few, spelling: Spelling, first_stop: Few)
+  | remove_organization(Few)
+  | remove_applicant(Few)
+
+type Edits = List<Edit> where it.size <= 16
+
+fn is_free(names: Map<Int, Text>, id: Int, spelling: Spelling) -> Bool {
+  names.all((other, name) => other == id or name != spelling.name)
+}
+
+test "just the sound edits are saved, and the city can then be downloaded and opened" (
+  edits: Edits,
+) {
+  var city = OrganizationDraft { name: "Cy" }.saved_in(City(Directory()))
+  var organizations = Map<Int, Text>.of_pairs([(0, "cy")]), applicants = Map<Int, Text>()
+  for step in edits {
+    match step {
+      :organization(id, spelling, youngest, oldest, referral) => {
+        draft = OrganizationDraft {
+          id: OrganizationId(id),
+          name: spelling.typed,
+          min_age: "{youngest}",
+          max_age: "{oldest}",
+          referral: referral.map(it => Int(it)),
+        }
+
+        can_refer = if referral is some(to) { to != id and organizations.has(to) } else { true }
+        if can_refer and youngest <= oldest and is_free(organizations, id, spelling) {
+          city = draft.saved_in(city)
+          organizations[id] = spelling.name
+        } else {
+          expect draft.saved_in(city) fails
+        }
+      }
+      :applicant(id, spelling, first_stop) => {
+        draft = ApplicantDraft {
+          id: ApplicantId(id),
+          name: spelling.typed,
+          age: "0",
+          weekly_hours: "168",
+          languages: [:sign],
+          shifts: [:evenings],
+          first_stop: Int(first_stop),
+        }
+
+        if organizations.has(first_stop) and is_free(applicants, id, spelling) {
+          expect draft.save_in(edit city) == ApplicantId(id)
+          applicants[id] = spelling.name
+        } else {
+          expect draft.save_in(edit city) fails
+        }
+      }
+      :remove_organization(id) => {
+        city.remove_organization(OrganizationId(id))
+        if organizations.size > 1 { organizations.retain((other, _) => other != id) }
+      }
+      :remove_applicant(id) => {
+        city.remove_applicant(ApplicantId(id))
+        applicants.retain((other, _) => other != id)
+      }
+    }
+  }
+
+  // `==` ignores a Map's order, which decides ties.
+  opened = read_file(write_file(Workbook { city })).city
+  expect opened == city
+  expect opened.directory.organizations.map((id, _) => Int(id)) == organizations.keys()
+  expect opened.applicants.map((id, _) => Int(id)) == applicants.keys()
+}

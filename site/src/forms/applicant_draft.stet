@@ -54,6 +54,10 @@ pub fn ApplicantDraft.save_in(self, edit city: City) -> ApplicantId {
     @id == other or city.applicants.get(other) == person
   }
 
+  claim if succeeds {
+    every other, _ in city.applicants { other == result or (old city.applicants).has(other) }
+  }
+
   claim identical(city.directory, old city.directory)
   claim if fails { identical(city, old city) }
   claim if is_valid(old city) { is_valid(city) }

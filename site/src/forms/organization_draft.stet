@@ -62,6 +62,10 @@ pub fn OrganizationDraft.saved_in(self, city: City) -> City {
     }
   }
 
+  claim if succeeds {
+    every other, _ in result.directory.organizations { other == saved or city.directory.has(other) }
+  }
+
   claim if succeeds { identical(result.applicants, city.applicants) }
   claim if succeeds and is_valid(city) { is_valid(result) }
 

@@ -7,6 +7,7 @@ pub data Proposal { change: Change, impact: Impact }
 
 pub fn propose(change: Change, city: City) -> Proposal {
   require city.directory.allows(change)
+  claim terminates
   claim never panics
   claim result.change == change
   claim placed_after(change, city) == placed_by(city.directory, city) + result.impact.net()
@@ -72,6 +73,12 @@ pub fn suggestions(city: City) -> List<Proposal> {
   for at, change in changes {
     invariant every tried in changes[..at] {
       propose(tried, city).impact.net() <= 0 or found.has(propose(tried, city))
+    }
+
+    // This ties each net to the places themselves, while its proposal is at hand.
+    invariant every tried in changes[..at] {
+      placed_after(tried, city)
+        == placed_by(city.directory, city) + propose(tried, city).impact.net()
     }
 
     proposal = propose(change, city)

@@ -18,15 +18,26 @@ The city is saved in the browser, and can be downloaded or opened as a file. Und
 
 ## The rules, and what's proved
 
-These are proved for every city, in site/src/rules/, of calls that return.
+These are proved for every city, by the claims in site/src/rules/ and site/src/forms/. They hold of the values that the page is given to draw.
 
-1. **An applicant is placed only where every stated condition is met,** and is placed at the first such organization on their trail. Nobody is refused without a reason. Which reasons are given is only tested.
-2. **Returning to an organization already visited ends the trail as a runaround.** A trail follows the recorded referrals, asks nobody twice, and always ends. It's a dead end only where the last organization refers nobody.
-3. **A change reports exactly how many applicants gain a place and how many lose one.** Everyone who gains or loses is named, and the two counts account for the whole difference in how many are placed.
-4. **No single referral pointed elsewhere places more than the first suggestion.** Every suggestion places more than are placed now, and there's none only when no such change does. Making a change alters that one referral and nothing else.
-5. **Every referral leads to another organization on record, and every applicant starts at one,** whatever is edited or removed. A saved city or a file is checked for this as it's read.
+1. **An applicant is placed only where every stated condition is met,** and is placed at the first such organization on their trail. A refusal gives a reason for each condition that's unmet, and no other. Those who "would have said yes" are just the organizations whose conditions are all met.
+2. **Returning to an organization already visited ends the trail as a runaround.** A trail follows the recorded referrals, asks nobody twice, and always ends. It's a dead end only where the last organization refers nobody. Every applicant is listed once, with their whole trail and the outcome that it really has.
+3. **A change reports exactly how many applicants gain a place and how many lose one.** A proposal names each of them once, and nobody else. Making it logs those same two counts, and alters that one referral and nothing else.
+4. **No single change of referral places more than the first suggestion.** The suggestions are all the changes that would place more than are placed now, in order of places and then of fewer losses. Taking a referral away never gives anyone a place.
+5. **Every referral leads to another organization on record, and every applicant starts at one,** whatever is edited or removed.
+6. **An edit changes only what it says.** A form that's saved records what its fields hold, and leaves every other record alone. Removing an applicant removes nobody else. Removing an organization ends only the referrals to it, and moves only those who started there.
+7. **A file is opened only if its city is valid, and every edit keeps a valid city valid.** That means that no two organizations and no two applicants share a name, no youngest age is above the oldest, every applicant has a language and a free time, and there are at most 24 organizations and 200 applicants. No valid city is refused, once its JSON has been read.
 
-All that the page draws is only tested: its words and figures, the map, the forms, saving, undo and files. So are the order of tied suggestions, the counts on the circles and in the tables, and the list of organizations that "would have said yes". The tests read the page back against answers worked out separately, compare the rules with a plain model on generated cities, try the largest city, and click at random.
+### Where the proofs stop
+
+- Finding everyone's trail, trying a change and searching for the best are proved to end without a panic. The other claims are about calls that return.
+- On the map, the number of people that each arrow carries is proved, and so is that the circles' counts add up to everyone who gets the runaround. Which circle each is counted in is only tested.
+- That no suggestion is listed twice is only tested, and so is the order of those that tie on both places and losses.
+- That a form accepts what's sound, and that a downloaded file reads back the same, are only tested.
+- A saved city or a file is checked at run time, as it's read, for rule 5 and for each field's range. A city that's already saved in the browser isn't checked for rule 7, so that one which an earlier version opened isn't lost. Its download won't open until it has been mended in the forms.
+- All that the page draws or does is only tested: its words, the map, saving and undo, and which values it passes to the rules. So are the figures that the views work out themselves, which are the totals, the tables' counts, "tied with", and each organization's best change.
+
+The tests read the page back against answers worked out separately for the sample, and against a plain model for four random cities. They also compare the rules with that model on generated cities, fill in the forms at random, try the largest city, and click at random. In the model, only age is a condition.
 
 ## Where the brief was silent
 
@@ -36,15 +47,16 @@ All that the page draws is only tested: its words and figures, the map, the form
 - An organization never fills up, so one applicant's place doesn't affect another's.
 - "Places the most" means the most in all, after losses. A tie goes to the change that costs fewer people their place, and then to the directory's order. Taking a referral away is never suggested, since it only cuts trails short.
 - Removing an organization ends the referrals to it. Those who started there start where it referred, or else at the first organization. The last one can't be removed.
+- Two names are the same if they differ only in case, in spaces at their ends, or in how an accent was typed. An applicant may share a name with an organization.
 - A city has up to 24 organizations and 200 applicants. At that size, the slowest search took about half a second in our test.
 
 ## The code
 
 | In site/src/ | |
 |-|-|
-| rules/ | Conditions, trails, impacts and suggestions, with their claims |
+| rules/ | Conditions, trails, impacts, suggestions and what makes a city valid, with their claims |
 | state/ | What's saved, what's selected, and the replay's clock |
-| views/, map/, forms/ | The screens, the map's layers and geometry, and the two forms |
+| views/, map/, forms/ | The screens, the map's layers and geometry, the two forms, and files |
 | sample.stet, words.stet | The made-up city, and the English for conditions and refusals |
 
 The page uses Stet's look, data_table, zoomable, undo, uploads, avatar and icons, and its dialog, toasts, tabs, menus, tooltips, shortcuts and combobox widgets. It leaves out range_slider, because an age limit may be absent and has to be exact. It leaves out panes, because the map has a fixed shape and stacks above the panel on a phone.

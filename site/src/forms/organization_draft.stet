@@ -66,6 +66,10 @@ pub fn OrganizationDraft.saved_in(self, city: City) -> City {
     every other, _ in result.directory.organizations { other == saved or city.directory.has(other) }
   }
 
+  claim if succeeds and city.directory.has(saved) {
+    result.directory.at(saved).spot == city.directory.at(saved).spot
+  }
+
   claim if succeeds { identical(result.applicants, city.applicants) }
   claim if succeeds and is_valid(city) { is_valid(result) }
 

@@ -114,3 +114,19 @@ test "a change that's being tried is dropped when its organization is removed" {
   tab.click("Remove")
   expect tab.texts(css(".lead h2")) == ["Have Food Bank refer to Youth Corps"]
 }
+
+test "a language that was typed but not picked stops the form, and isn't dropped" {
+  tab = open_form("Parks Trust")
+  tab.type("Knows one of these languages", "Spanish")
+  tab.press("tab")
+  expect forecast(tab) == "Complete the form to see whom it would affect."
+  tab.click("Save")
+  expect tab.texts(css("dialog .alert.danger"))
+    == ["“Spanish” hasn't been picked. Pick a language from the list, or clear what you typed."]
+
+  tab.type("Knows one of these languages", "Spanish")
+  tab.press("enter")
+  tab.click("Save")
+  expect tab.attribute("Edit Parks Trust", "data-tip")
+    == "Parks Trust needs: age 16 to 70 · Spanish · weekends · an interest in the outdoors"
+}

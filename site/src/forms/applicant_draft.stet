@@ -3,7 +3,7 @@ import unicode
 import ../rules/applicant { Applicant, ApplicantId, Interest, Language, OrganizationId, Shift }
 import ../rules/city { City, most_applicants }
 import ../rules/validity { are_alike, is_valid }
-import ./reading { Problem, read_age, read_hours, read_name, says }
+import ./reading { Problem, Unpicked, read_age, read_hours, read_name, says }
 
 pub data ApplicantDraft {
   id: ApplicantId? = none,  // It's none for one who is being added.
@@ -14,6 +14,7 @@ pub data ApplicantDraft {
   languages: List<Language> = [],
   shifts: List<Shift> = [],
   interests: List<Interest> = [],
+  unpicked: Unpicked = Unpicked {},
   first_stop: Int? = none,
 }
 
@@ -39,6 +40,7 @@ spec fn ApplicantDraft.describes(self, person: Applicant) -> Bool {
     and person.languages == @languages
     and person.shifts == @shifts
     and person.interests == @interests
+    and @unpicked.is_blank()
     and @first_stop == Int(person.first_stop)
 }
 

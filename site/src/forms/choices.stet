@@ -3,24 +3,26 @@ import text_search
 import widgets/combobox { MultiSelect, Option }
 import ../rules/applicant { Interest, Language, Shift }
 
-pub view LanguagesField(label: Str, placeholder: Str, edit chosen: List<Language>) {
+pub view LanguagesField(label: Str, placeholder: Str, edit chosen: List<Language>, edit typed: Text) {
   <Several
     id="languages"
     label={label}
     placeholder={placeholder}
     all={Language.all.map(it => Option { value: it.name, label: it.label })}
     chosen={@chosen.map(it => Text(it.name))}
+    typed={edit @typed}
     on.change={@chosen = value.filter_map(name => Language.from_name(name))}
   />
 }
 
-pub view InterestsField(label: Str, placeholder: Str, edit chosen: List<Interest>) {
+pub view InterestsField(label: Str, placeholder: Str, edit chosen: List<Interest>, edit typed: Text) {
   <Several
     id="interests"
     label={label}
     placeholder={placeholder}
     all={Interest.all.map(it => Option { value: it.name, label: it.label })}
     chosen={@chosen.map(it => Text(it.name))}
+    typed={edit @typed}
     on.change={@chosen = value.filter_map(name => Interest.from_name(name))}
   />
 }
@@ -31,10 +33,9 @@ view Several(
   placeholder: Str,
   all: [Option],
   chosen: [Text],
+  edit typed: Text,
   on.change: List<Text>,
 ) {
-  var typed = ""
-
   <div class="several">
     <label for={id}>{label}</label>
     <MultiSelect

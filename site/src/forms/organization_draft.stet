@@ -6,7 +6,7 @@ import ../rules/city { City, most_organizations }
 import ../rules/conditions { Conditions }
 import ../rules/directory { Organization }
 import ../rules/validity { is_valid }
-import ./reading { Problem, field_text, read_age, read_hours, read_name, says }
+import ./reading { Problem, Unpicked, field_text, read_age, read_hours, read_name, says }
 
 pub data OrganizationDraft {
   id: OrganizationId? = none,  // It's none for one that's being added.
@@ -17,6 +17,7 @@ pub data OrganizationDraft {
   languages: List<Language> = [],
   shifts: List<Shift> = [],
   interests: List<Interest> = [],
+  unpicked: Unpicked = Unpicked {},
   referral: Int? = none,
 }
 
@@ -44,6 +45,7 @@ spec fn OrganizationDraft.describes(self, organization: Organization) -> Bool {
     and stated.languages == @languages
     and stated.shifts == @shifts
     and stated.interests == @interests
+    and @unpicked.is_blank()
     and organization.referral.map(next => Int(next)) == @referral
 }
 

@@ -45,6 +45,11 @@ pub fn read_hours(typed: Str) -> WeeklyHours? {
   fail Problem { text: "Hours a week are a whole number from 1 to {hours_in_a_week}." }
 }
 
+// What has been typed to search the two lists, and hasn't been picked.
+pub data Unpicked { language: Text = "", interest: Text = "" }
+
+pub spec fn Unpicked.is_blank(self) -> Bool { @language.is_blank() and @interest.is_blank() }
+
 pub fn field_text(number: Int?) -> Text {
   if number is some(given) { "{given}" } else { "" }
 }

@@ -95,6 +95,7 @@ pub fn ApplicantDraft.read_in(self, city: City) -> (ApplicantId, Applicant) {
   age = read_age(@age) else fail Problem { text: "Give an age." }
   weekly_hours = read_hours(@weekly_hours) else fail Problem { text: "Give the hours a week." }
   if @shifts.is_empty() { fail Problem { text: "Tick at least one time." } }
+  @unpicked.check()
   if @languages.is_empty() { fail Problem { text: "Choose at least one language." } }
   (
     id,

@@ -44,8 +44,18 @@ pub view ApplicantForm(opened: ApplicantDraft) {
       "About them" <input maxlength="80" placeholder="Optional" value={edit @draft.about}/>
     </label>
     <ShiftsField label="Free at these times" chosen={edit @draft.shifts}/>
-    <LanguagesField label="Languages" placeholder="Choose…" chosen={edit @draft.languages} typed={edit @draft.unpicked.language}/>
-    <InterestsField label="Interests" placeholder="Choose…" chosen={edit @draft.interests} typed={edit @draft.unpicked.interest}/>
+    <LanguagesField
+      label="Languages"
+      placeholder="Choose…"
+      chosen={edit @draft.languages}
+      typed={edit @draft.unpicked.language}
+    />
+    <InterestsField
+      label="Interests"
+      placeholder="Choose…"
+      chosen={edit @draft.interests}
+      typed={edit @draft.unpicked.interest}
+    />
     <label>
       "Asks first at"
       <select value={edit @draft.first_stop}>

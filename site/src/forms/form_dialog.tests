@@ -1,41 +1,54 @@
 // What has to hold of both forms, whichever fields they have.
-import test_tabs { BrowserTab, css, open_tab }
+import test_tabs { css, open_tab }
 
 with test_tabs
 
-// Calls `try_field` for each text field of each form, in a browser of its own.
-fn with_each_text_field(try_field: fn(BrowserTab, Text)) {
-  for (record, fields) in [
-    (
-      "Parks Trust",
-      [
-        "Name",
-        "Youngest age",
-        "Oldest age",
-        "Least hours a week",
-        "Knows one of these languages",
-        "Has one of these interests",
-      ],
-    ),
-    ("Amara", ["Name", "Age", "Hours a week", "About them", "Languages", "Interests"]),
-  ] {
+const text_fields: List<(Text, List<Text>)> = [
+  (
+    "Parks Trust",
+    [
+      "Name",
+      "Youngest age",
+      "Oldest age",
+      "Least hours a week",
+      "Knows one of these languages",
+      "Has one of these interests",
+    ],
+  ),
+  ("Amara", ["Name", "Age", "Hours a week", "About them", "Languages", "Interests"]),
+]
+
+test "whatever is typed in a field is either saved or complained of" {
+  set_time_limit(120s)
+  tab = open_tab("/")
+  for (record, fields) in text_fields {
     for field in fields {
-      tab = open_tab("/", browser: "{record} {field}")
       tab.click("Edit {record}")
       expect tab.count(css("dialog input:not([type=checkbox]):not([type=hidden])")) == fields.size
-      try_field(tab, field)
-      tab.close()
+      tab.type(field, "Polish")
+      tab.press("tab")
+      tab.click("Save")
+      is_saved = (tab.stored(:local, "runaround") else "").contains("Polish")
+      expect is_saved != (tab.count(css("dialog .alert.danger")) == 1)
+      tab.click(if is_saved { "Undo" } else { "Cancel" })
     }
   }
 }
 
-test "whatever is typed in a field is either saved or complained of" {
+test "a list's words stop the form for just as long as they show" {
   set_time_limit(120s)
-  with_each_text_field((tab, field) => {
-    tab.type(field, "Polish")
-    tab.press("tab")
-    tab.click("Save")
-    is_saved = (tab.stored(:local, "runaround") else "").contains("Polish")
-    expect is_saved != (tab.count(css("dialog .alert.danger")) == 1)
-  })
+  tab = open_tab("/")
+  tab.click("Edit Amara")
+  tab.type("Languages", "Span")
+  step = each("click", "enter", "escape", "clear")
+  match step {
+    "click" => tab.click(css("[role=option]", text: "Spanish"))
+    "clear" => tab.type("Languages", "")
+    else => tab.press(step)
+  }
+
+  // Escape only closes the list.
+  expect tab.value("Languages") == if step == "escape" { "Span" } else { "" }
+  tab.click("Save")
+  expect tab.count(css("dialog")) == if step == "escape" { 1 } else { 0 }
 }

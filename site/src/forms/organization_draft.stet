@@ -104,6 +104,7 @@ fn OrganizationDraft.conditions(self) -> Conditions {
     fail Problem { text: "The youngest age can't be above the oldest." }
   }
 
+  @unpicked.check()
   Conditions {
     min_age,
     max_age,

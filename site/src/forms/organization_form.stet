@@ -46,12 +46,14 @@ pub view OrganizationForm(opened: OrganizationDraft) {
     <LanguagesField
       label="Knows one of these languages"
       placeholder="Any language"
-      chosen={edit @draft.languages} typed={edit @draft.unpicked.language}
+      chosen={edit @draft.languages}
+      typed={edit @draft.unpicked.language}
     />
     <InterestsField
       label="Has one of these interests"
       placeholder="Any interest"
-      chosen={edit @draft.interests} typed={edit @draft.unpicked.interest}
+      chosen={edit @draft.interests}
+      typed={edit @draft.unpicked.interest}
     />
     <label>
       "Sends everyone else to"

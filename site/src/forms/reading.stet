@@ -50,6 +50,20 @@ pub data Unpicked { language: Text = "", interest: Text = "" }
 
 pub spec fn Unpicked.is_blank(self) -> Bool { @language.is_blank() and @interest.is_blank() }
 
+// Saving without these words would drop a condition that the coordinator believes they've stated.
+pub fn Unpicked.check(self) {
+  claim succeeds == @is_blank()
+
+  if not @language.is_blank() { fail not_picked(@language, "a language") }
+  if not @interest.is_blank() { fail not_picked(@interest, "an interest") }
+}
+
+fn not_picked(typed: Str, noun: Str) -> Problem {
+  Problem {
+    text: "“{typed.trim()}” hasn't been picked. Pick {noun} from the list, or clear what you typed.",
+  }
+}
+
 pub fn field_text(number: Int?) -> Text {
   if number is some(given) { "{given}" } else { "" }
 }

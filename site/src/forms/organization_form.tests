@@ -130,3 +130,14 @@ test "a language that was typed but not picked stops the form, and isn't dropped
   expect tab.attribute("Edit Parks Trust", "data-tip")
     == "Parks Trust needs: age 16 to 70 · Spanish · weekends · an interest in the outdoors"
 }
+
+test "a form whose organization another tab has removed doesn't save over the next one added" {
+  (first, second) = (open_form("Youth Corps"), open_form("Youth Corps"))
+  second.click("Remove")
+  second.click("Organizations")
+  second.click("Add organization")
+  second.type("Name", "Open Door")
+  second.click("Save")
+  first.click("Save")
+  expect second.texts(css(".row-name"))[11..] == ["Open Door", "Youth Corps"]
+}

@@ -7,6 +7,7 @@ import ./reading { Problem, Unpicked, read_age, read_hours, read_name, says }
 
 pub data ApplicantDraft {
   id: ApplicantId? = none,  // It's none for one who is being added.
+  opened_as: Text = "",     // Their name when the form was opened.
   name: Text = "",
   about: Text = "",
   age: Text = "",
@@ -21,6 +22,7 @@ pub data ApplicantDraft {
 pub fn ApplicantDraft.from(id: ApplicantId, person: Applicant) -> ApplicantDraft {
   ApplicantDraft {
     id,
+    opened_as: person.name,
     name: person.name,
     about: person.about,
     age: "{person.age}",
@@ -53,7 +55,7 @@ pub fn ApplicantDraft.save_in(self, edit city: City) -> ApplicantId {
 
   claim if succeeds and @id is some(id) { result == id }
   claim every other, person in old city.applicants {
-    @id == other or city.applicants.get(other) == person
+    (@id == other and person.name == @opened_as) or city.applicants.get(other) == person
   }
 
   claim if succeeds {

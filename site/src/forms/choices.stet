@@ -3,7 +3,12 @@ import text_search
 import widgets/combobox { MultiSelect, Option }
 import ../rules/applicant { Interest, Language, Shift }
 
-pub view LanguagesField(label: Str, placeholder: Str, edit chosen: List<Language>, edit typed: Text) {
+pub view LanguagesField(
+  label: Str,
+  placeholder: Str,
+  edit chosen: List<Language>,
+  edit typed: Text,
+) {
   <Several
     id="languages"
     label={label}
@@ -15,7 +20,12 @@ pub view LanguagesField(label: Str, placeholder: Str, edit chosen: List<Language
   />
 }
 
-pub view InterestsField(label: Str, placeholder: Str, edit chosen: List<Interest>, edit typed: Text) {
+pub view InterestsField(
+  label: Str,
+  placeholder: Str,
+  edit chosen: List<Interest>,
+  edit typed: Text,
+) {
   <Several
     id="interests"
     label={label}

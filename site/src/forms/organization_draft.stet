@@ -10,6 +10,7 @@ import ./reading { Problem, Unpicked, field_text, read_age, read_hours, read_nam
 
 pub data OrganizationDraft {
   id: OrganizationId? = none,  // It's none for one that's being added.
+  opened_as: Text = "",        // Its name when the form was opened.
   name: Text = "",
   min_age: Text = "",
   max_age: Text = "",
@@ -25,6 +26,7 @@ pub fn OrganizationDraft.from(id: OrganizationId, organization: Organization) ->
   stated = organization.conditions
   OrganizationDraft {
     id,
+    opened_as: organization.name,
     name: organization.name,
     min_age: field_text(stated.min_age),
     max_age: field_text(stated.max_age),
@@ -60,7 +62,7 @@ pub fn OrganizationDraft.saved_in(self, city: City) -> City {
 
   claim if succeeds {
     every other, it in city.directory.organizations {
-      @id == other or result.directory.organizations.get(other) == it
+      (@id == other and it.name == @opened_as) or result.directory.organizations.get(other) == it
     }
   }
 

@@ -34,6 +34,17 @@ pub fn ApplicantDraft.from(id: ApplicantId, person: Applicant) -> ApplicantDraft
   }
 }
 
+// The applicant whom the form was opened on, if they're still on record. The id alone can't tell,
+// since another tab may have given it to someone new, or opened a different city.
+pub fn ApplicantDraft.record_in(self, city: City) -> ApplicantId? {
+  claim every id: ApplicantId {
+    (result == id) == (@id == id and city.applicants.get(id)?.name == @opened_as)
+  }
+
+  id = try @id
+  if city.applicants.get(id)?.name == @opened_as { id } else { none }
+}
+
 spec fn ApplicantDraft.describes(self, person: Applicant) -> Bool {
   person.name == unicode.trim(@name)
     and person.about == unicode.trim(@about)
@@ -53,7 +64,7 @@ pub fn ApplicantDraft.save_in(self, edit city: City) -> ApplicantId {
     city.applicants.get(result) is some(person) and @describes(person)
   }
 
-  claim if succeeds and @id is some(id) { result == id }
+  claim if succeeds and @record_in(old city) is some(id) { result == id }
   claim every other, person in old city.applicants {
     (@id == other and person.name == @opened_as) or city.applicants.get(other) == person
   }
@@ -79,7 +90,7 @@ pub fn ApplicantDraft.read_in(self, city: City) -> (ApplicantId, Applicant) {
     }
   }
 
-  id = @id else city.unused_applicant_id()
+  id = @record_in(city) else city.unused_applicant_id()
   if not city.applicants.has(id) and city.applicants.size >= most_applicants {
     fail Problem { text: "A city can have up to {most_applicants} applicants." }
   }

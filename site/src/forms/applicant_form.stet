@@ -11,6 +11,7 @@ import ./form_dialog { FormDialog }
 pub view ApplicantForm(opened: ApplicantDraft) {
   var draft = opened
   var has_tried = false
+  live record = opened.record_in(records.city)
   live problem = if @has_tried { problem_with(@draft) } else { none }
 
   fn save() {
@@ -30,10 +31,11 @@ pub view ApplicantForm(opened: ApplicantDraft) {
     title={if opened.id is none { "New applicant" } else { opened.name }}
     is_touched={@draft != opened}
     is_stale={opened.id is some(id) and editing.applicant_now(id) != opened}
+    has_gone={@record is none}
     problem={@problem}
-    can_remove={opened.id is not none}
+    can_remove={@record is not none}
     on.save={save()}
-    on.remove={if opened.id is some(id) { remove(id, opened.name) }}
+    on.remove={if @record is some(id) { remove(id, opened.name) }}
   >
     <div class="fields">
       <label>"Name" <input autocomplete="off" value={edit @draft.name}/></label>

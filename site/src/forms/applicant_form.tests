@@ -1,4 +1,7 @@
 import test_tabs { BrowserTab, css, open_tab }
+import ../rules/fixtures { aged, city_of, door }
+import ../rules/workbook { Workbook }
+import ./city_file { write_file }
 
 with test_tabs
 
@@ -59,7 +62,19 @@ test "a form warns when another tab changes its record" {
   expect first.count(css(".stale")) == 0
   second.type("Age", "35")
   second.click("Save")
-  expect first.count(css(".stale")) == 1
+  expect first.texts(css(".stale"))
+    == ["Another tab has changed this record. Saving replaces that change."]
+  expect first.is_visible("Remove")
+}
+
+test "a form can't save over or remove whoever has its id in another tab's city" {
+  tab = open_tab("/")
+  tab.click("Edit Amara")
+  city = city_of(List.filled(4, door(20, none)), [aged(20)])
+  tab.store(:local, "runaround", write_file(Workbook { city }))
+  expect not tab.is_visible("Remove")
+  tab.click("Save")
+  expect tab.texts(css(".crowd button")) == ["Aged 20", "Amara"]
 }
 
 test "saving from the table says who was saved, and a name that's taken is refused" {

@@ -18,9 +18,17 @@ table Spelling | typed: Str | name: Str {
   cy           | "Cy"       | "cy"
 }
 
+// A form that `is_stale` was opened on some other record, which had this id before.
 type Edit =
-  | organization(id: Few, spelling: Spelling, youngest: Few, oldest: Few, referral: Few?)
-  | applicant(id: Few, spelling: Spelling, first_stop: Few)
+  | organization(
+    id: Few,
+    is_stale: Bool,
+    spelling: Spelling,
+    youngest: Few,
+    oldest: Few,
+    referral: Few?,
+  )
+  | applicant(id: Few, is_stale: Bool, spelling: Spelling, first_stop: Few)
   | remove_organization(Few)
   | remove_applicant(Few)
 
@@ -30,6 +38,12 @@ fn is_free(names: Map<Int, Text>, id: Int, spelling: Spelling) -> Bool {
   names.all((other, name) => other == id or name != spelling.name)
 }
 
+// A form whose record has gone adds a new one, with the lowest id that's free.
+fn id_to_save(names: Map<Int, Text>, opened: Int, is_stale: Bool) -> Int {
+  if names.has(opened) and not is_stale { return opened }
+  [0, 1, 2, 3].first_where(id => not names.has(id)) else panic("there are only three names")
+}
+
 test "just the sound edits are saved, and the city can then be downloaded and opened" (
   edits: Edits,
 ) {
@@ -37,9 +51,12 @@ test "just the sound edits are saved, and the city can then be downloaded and op
   var organizations = Map<Int, Text>.of_pairs([(0, "cy")]), applicants = Map<Int, Text>()
   for step in edits {
     match step {
-      :organization(id, spelling, youngest, oldest, referral) => {
+      :organization(opened, is_stale, spelling, youngest, oldest, referral) => {
+        id = id_to_save(organizations, opened, is_stale)
+        recorded = city.directory.organizations.get(OrganizationId(opened))
         draft = OrganizationDraft {
-          id: OrganizationId(id),
+          id: OrganizationId(opened),
+          opened_as: if recorded is some(it) and not is_stale { Text(it.name) } else { "Gone" },
           name: spelling.typed,
           min_age: "{youngest}",
           max_age: "{oldest}",
@@ -54,9 +71,12 @@ test "just the sound edits are saved, and the city can then be downloaded and op
           expect draft.saved_in(city) fails
         }
       }
-      :applicant(id, spelling, first_stop) => {
+      :applicant(opened, is_stale, spelling, first_stop) => {
+        id = id_to_save(applicants, opened, is_stale)
+        recorded = city.applicants.get(ApplicantId(opened))
         draft = ApplicantDraft {
-          id: ApplicantId(id),
+          id: ApplicantId(opened),
+          opened_as: if recorded is some(it) and not is_stale { Text(it.name) } else { "Gone" },
           name: spelling.typed,
           age: "0",
           weekly_hours: "168",

@@ -6,6 +6,7 @@ pub view FormDialog(
   title: Str,
   is_touched: Bool,
   is_stale: Bool,
+  has_gone: Bool,
   problem: Str?,
   can_remove: Bool,
   on.save,
@@ -33,7 +34,11 @@ pub view FormDialog(
       <h2>{title}</h2>
       if is_stale {
         <p class="stale alert warning" role="alert">
-          "Another tab has changed this record. Saving replaces that change."
+          if has_gone {
+            "Another tab has removed or renamed this record. Saving adds it as a new one."
+          } else {
+            "Another tab has changed this record. Saving replaces that change."
+          }
         </p>
       }
       children()

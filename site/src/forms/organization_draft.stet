@@ -38,6 +38,17 @@ pub fn OrganizationDraft.from(id: OrganizationId, organization: Organization) ->
   }
 }
 
+// The organization that the form was opened on, if it's still on record. The id alone can't tell,
+// since another tab may have given it to a new organization, or opened a different city.
+pub fn OrganizationDraft.record_in(self, city: City) -> OrganizationId? {
+  claim every id: OrganizationId {
+    (result == id) == (@id == id and city.directory.organizations.get(id)?.name == @opened_as)
+  }
+
+  id = try @id
+  if city.directory.organizations.get(id)?.name == @opened_as { id } else { none }
+}
+
 spec fn OrganizationDraft.describes(self, organization: Organization) -> Bool {
   stated = organization.conditions
   organization.name == unicode.trim(@name)
@@ -55,7 +66,7 @@ spec fn OrganizationDraft.describes(self, organization: Organization) -> Bool {
 // opened, so nothing about it is taken for granted.
 pub fn OrganizationDraft.saved_in(self, city: City) -> City {
   // The record says what the form does, and nobody else's is changed or written over.
-  spec saved = @id else city.unused_organization_id()
+  spec saved = @record_in(city) else city.unused_organization_id()
   claim if succeeds {
     result.directory.has(saved) and @describes(result.directory.at(saved))
   }
@@ -78,7 +89,7 @@ pub fn OrganizationDraft.saved_in(self, city: City) -> City {
   claim if succeeds and is_valid(city) { is_valid(result) }
 
   organizations = city.directory.organizations
-  id = @id else city.unused_organization_id()
+  id = @record_in(city) else city.unused_organization_id()
   if not organizations.has(id) and organizations.size >= most_organizations {
     fail Problem { text: "The map has room for {most_organizations} organizations." }
   }

@@ -12,6 +12,7 @@ import ./organization_draft { OrganizationDraft }
 pub view OrganizationForm(opened: OrganizationDraft) {
   var draft = opened
   var has_tried = false
+  live record = opened.record_in(records.city)
   live problem = if @has_tried { problem_with(@draft) } else { none }
 
   fn save() {
@@ -24,10 +25,11 @@ pub view OrganizationForm(opened: OrganizationDraft) {
     title={if opened.id is none { "New organization" } else { opened.name }}
     is_touched={@draft != opened}
     is_stale={opened.id is some(id) and editing.organization_now(id) != opened}
+    has_gone={@record is none}
     problem={@problem}
-    can_remove={opened.id is some(id) and records.city.successor_of(id) is not none}
+    can_remove={@record is some(id) and records.city.successor_of(id) is not none}
     on.save={save()}
-    on.remove={if opened.id is some(id) { remove(id) }}
+    on.remove={if @record is some(id) { remove(id) }}
   >
     <label>"Name" <input autocomplete="off" value={edit @draft.name}/></label>
     <div class="fields">
@@ -60,7 +62,7 @@ pub view OrganizationForm(opened: OrganizationDraft) {
       <select value={edit @draft.referral}>
         <option value="">"Nowhere"</option>
         for id, other in records.city.directory.organizations key id {
-          if id != opened.id { <option value={Int(id)}>{other.name}</option> }
+          if id != @record { <option value={Int(id)}>{other.name}</option> }
         }
       </select>
     </label>

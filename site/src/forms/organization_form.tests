@@ -113,6 +113,14 @@ test "a change that's being tried is dropped when its organization is removed" {
   tab.click("Edit Night Shelter")
   tab.click("Remove")
   expect tab.texts(css(".lead h2")) == ["Have Food Bank refer to Youth Corps"]
+
+  // It doesn't come back as a change to the organization that's given the same id.
+  tab.click("Organizations")
+  tab.click("Add organization")
+  tab.type("Name", "Open Door")
+  tab.click("Save")
+  tab.click("Explore")
+  expect tab.texts(css(".lead h2")) == ["Have Food Bank refer to Open Door"]
 }
 
 test "a language that was typed but not picked stops the form, and isn't dropped" {
@@ -138,6 +146,9 @@ test "a form whose organization another tab has removed doesn't save over the ne
   second.click("Add organization")
   second.type("Name", "Open Door")
   second.click("Save")
+  expect first.texts(css(".stale"))
+    == ["Another tab has removed or renamed this record. Saving adds it as a new one."]
+  expect not first.is_visible("Remove")
   first.click("Save")
   expect second.texts(css(".row-name"))[11..] == ["Open Door", "Youth Corps"]
 }

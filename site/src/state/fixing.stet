@@ -5,8 +5,11 @@ import ../rules/suggestion { Proposal, propose }
 import ./explorer
 import ./records
 
-// A change that the coordinator picked in place of the best one.
-var idea: Change? = none
+// A change that the coordinator picked in place of the best one. Its ids may pass to other
+// organizations, so it holds only while they have the names that they had then.
+data Idea { change: Change, names: (Text, Text) }
+
+var idea: Idea? = none
 var made_at_revision: Int? = none
 
 // A change that has just been made stays in view, so that a second click can't make the next one.
@@ -18,8 +21,8 @@ pub live just_made = if @made_at_revision == records.revision {
 
 pub live proposal: Proposal? = if @just_made is not none {
   none
-} else if @idea is some(change) and records.city.directory.allows(change) {
-  propose(change, records.city)
+} else if @idea is some(picked) and idea_for(picked.change) == picked {
+  propose(picked.change, records.city)
 } else {
   records.suggestions.first()
 }
@@ -27,7 +30,12 @@ pub live proposal: Proposal? = if @just_made is not none {
 // The proposal that the map draws.
 pub live previewed: Proposal? = if explorer.panel == :fix { @proposal } else { none }
 
-pub fn consider(change: Change) { (@idea, @made_at_revision) = (change, none) }
+fn idea_for(change: Change) -> Idea? {
+  if not records.city.directory.allows(change) { return none }
+  Idea { change, names: (records.name_of(change.from), records.name_of(change.to)) }
+}
+
+pub fn consider(change: Change) { (@idea, @made_at_revision) = (idea_for(change), none) }
 
 pub fn show_best() {
   (@idea, @made_at_revision) = (none, none)

@@ -22,3 +22,35 @@ test "a tab that missed another's save catches up, and can then make its change"
   tab.click("Make this change")
   expect saved(tab).contains("Wanda") and tab.count(css(".log li")) == 1
 }
+
+// Each way that the page has to write, as the clicks that lead up to it.
+const writes: List<List<Text>> = [
+  ["Fix a referral", "Make this change"],
+  ["Edit Food Bank", "evenings", "Save"],
+  ["Edit Food Bank", "Remove"],
+  ["Edit Amara", "weekdays", "Save"],
+  ["Edit Amara", "Remove"],
+  ["Undo"],
+  ["Undo", "Redo"],
+  ["More", "Start a blank city"],
+  ["More", "Go back to the sample city"],
+]
+
+test "nothing is saved over work that this tab hasn't shown, or said to be done when it wasn't" {
+  set_time_limit(120s)
+  tab = open_tab("/")
+  tab.click("Edit Parks Trust")
+  tab.click("evenings")
+  tab.click("Save")
+  clicks = writes[each(0..writes.size)]
+  for target in clicks[..clicks.size - 1] { tab.click(target) }
+  forms_open = tab.count(css("dialog"))
+  theirs = save_unheard(tab)
+  tab.click(clicks[clicks.size - 1])
+
+  expect saved(tab) == theirs
+  expect tab.texts(css(".toast"))
+    == ["Another tab had changed the city, so nothing was done. Look again, and then retry. ×"]
+  expect tab.count(css("dialog")) == forms_open
+  expect tab.is_disabled("Undo") and tab.is_disabled("Redo")
+}

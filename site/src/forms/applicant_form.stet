@@ -18,7 +18,7 @@ pub view ApplicantForm(opened: ApplicantDraft) {
     @has_tried = true
     var city = copy records.city
     id = @draft.save_in(edit city) catch _ { return }
-    records.replace_city(city)
+    if not records.replace_city(city) { return }
     editing.close()
     if explorer.screen == :explore {
       explorer.follow(id)
@@ -76,9 +76,9 @@ fn problem_with(draft: ApplicantDraft) -> Text? {
 }
 
 fn remove(id: ApplicantId, name: Str) {
-  toasts.show("Removed {name}.")
   var city = copy records.city
   city.remove_applicant(id)
+  if not records.replace_city(city) { return }
   editing.close()
-  records.replace_city(city)
+  toasts.show("Removed {name}.")
 }

@@ -17,8 +17,8 @@ pub view OrganizationForm(opened: OrganizationDraft) {
 
   fn save() {
     @has_tried = true
-    records.replace_city(@draft.saved_in(records.city) catch _ { return })
-    editing.close()
+    city = @draft.saved_in(records.city) catch _ { return }
+    if records.replace_city(city) { editing.close() }
   }
 
   <FormDialog
@@ -98,7 +98,7 @@ fn remove(id: OrganizationId) {
 
   var city = copy records.city
   city.remove_organization(id)
+  if not records.replace_city(city) { return }
   editing.close()
-  records.replace_city(city)
   toasts.show(notice, duration: 8s)
 }

@@ -55,7 +55,7 @@ pub fn consider_best_for(from: OrganizationId) {
 
 pub fn make_change() {
   change = copy (@proposal else return).change
-  records.make_change(change)
+  if not records.make_change(change) { return }
   (@idea, @made_at_revision) = (none, records.revision)
   explorer.replay_everyone()
 }

@@ -1,6 +1,7 @@
 // The coordinator's workbook, which is saved in the browser, and what follows from it.
 import storage
 import extra/undo
+import widgets/toasts
 import ../rules/applicant { OrganizationId }
 import ../rules/city { City }
 import ../rules/directory { Change, Directory }
@@ -31,38 +32,60 @@ pub fn name_of(id: OrganizationId) -> Text { @city.directory.at(id).name }
 
 pub fn count_of(outcome: Outcome) -> Int { @journeys.count(it => it.outcome() == outcome) }
 
-pub fn make_change(change: Change) {
+// The next five return false if the change wasn't made, and have then told the coordinator why.
+pub fn make_change(change: Change) -> Bool {
   var next = copy @book
   next.make_change(change)
   replace_with(next)
 }
 
-pub fn replace_city(next: City) { replace_with(Workbook { city: next, log: @book.log }) }
+pub fn replace_city(next: City) -> Bool { replace_with(Workbook { city: next, log: @book.log }) }
 
-pub fn start_over() { replace_with(sample_book) }
+pub fn start_over() -> Bool { replace_with(sample_book) }
 
-pub fn start_blank() { replace_with(Workbook { city: City(Directory()) }) }
+pub fn start_blank() -> Bool { replace_with(Workbook { city: City(Directory()) }) }
 
 // Replaces the whole workbook, as one step that can be undone.
-pub fn replace_with(next: Workbook) {
-  if next == @book { return }
-  @history.record(@book)
-  save(next)
+pub fn replace_with(next: Workbook) -> Bool {
+  if next == @book { return true }
+  before = copy @book
+  if not save(next) { return false }
+  @history.record(before)
+  true
 }
 
 pub fn step_back() {
   var earlier = copy @book
-  if @history.undo(edit earlier) { save(earlier) }
+  if @history.undo(edit earlier) { _ = save(earlier) }
 }
 
 pub fn step_forward() {
   var later = copy @book
-  if @history.redo(edit later) { save(later) }
+  if @history.redo(edit later) { _ = save(later) }
 }
 
-fn save(next: Workbook) {
-  @store.set(next)
-  @revision += 1
+// `next` was made from what this tab shows. A tab that was frozen may have missed another's save,
+// and then it only catches up.
+fn save(next: Workbook) -> Bool {
+  shown = copy @book
+  is_saved = @store.change(newest => {
+    if newest != shown { return false }
+    newest = copy next
+    true
+  })
+
+  if is_saved {
+    @revision += 1
+  } else {
+    forget_history()
+    toasts.show(
+      "Another tab had changed the city, so nothing was done. Look again, and then retry.",
+      kind: :warning,
+      duration: 10s,
+    )
+  }
+
+  is_saved
 }
 
 // After another tab has saved, an undo here would erase its work.

@@ -54,3 +54,15 @@ test "nothing is saved over work that this tab hasn't shown, or said to be done 
   expect tab.count(css("dialog")) == forms_open
   expect tab.is_disabled("Undo") and tab.is_disabled("Redo")
 }
+
+test "changes that the browser couldn't save build on each other, and are saved once it can" {
+  tab = open_tab("/")
+  for is_full in [false, true, true, false] {
+    tab.set_storage_full(is_full)
+    tab.click(css(".teaser"))
+    tab.click("Make this change")
+  }
+
+  tab.reload()
+  expect tab.texts(css(".group[data-outcome=placed] h2")) == ["Placed 45"]
+}

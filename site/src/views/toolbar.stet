@@ -9,12 +9,12 @@ import ../state/explorer
 import ../state/records
 
 fn start_over() {
-  records.start_over()
+  if not records.start_over() { return }
   toasts.show("The sample city is back. Undo returns to yours.")
 }
 
 fn start_blank() {
-  records.start_blank()
+  if not records.start_blank() { return }
   explorer.show_screen(:organizations)
   toasts.show("This city is blank. Undo returns to the one before.")
 }
@@ -32,7 +32,7 @@ action open(file: File) {
     return
   }
 
-  records.replace_with(book)
+  if not records.replace_with(book) { return }
   toasts.show("Opened {Files.name(file)}.", kind: :success)
 }
 

@@ -1,5 +1,6 @@
 import test_tabs { BrowserTab, css, open_tab }
 import ../forms/city_file { write_file }
+import ../rules/applicant { ApplicantId }
 
 with test_tabs
 
@@ -65,4 +66,22 @@ test "changes that the browser couldn't save build on each other, and are saved 
 
   tab.reload()
   expect tab.texts(css(".group[data-outcome=placed] h2")) == ["Placed 45"]
+}
+
+// The sample, with its first applicant moved to the end.
+fn reordered() -> Workbook {
+  var moved = copy sample_book.city
+  amara = copy moved.applicants[ApplicantId(0)]
+  moved.remove_applicant(ApplicantId(0))
+  moved.put_applicant(ApplicantId(0), amara)
+  Workbook { city: moved }
+}
+
+test "a file that differs only in its order is opened, and is a step to undo" {
+  tab = open_tab("/")
+  tab.add_file("city.json", "application/json", write_file(reordered()).bytes)
+  tab.type(css("input[type=file]"), "city.json")
+  expect tab.texts(css(".profile h2")) == ["Bao, 68"]
+  tab.click("Undo")
+  expect tab.texts(css(".profile h2")) == ["Amara, 34"]
 }

@@ -10,6 +10,12 @@ pub data Entry { from: Text, was: Text?, to: Text, gained: Size, lost: Size }
 pub data Workbook { city: City, log: List<Entry> = [] }
 pub Workbook is Json
 
+pub fn Workbook.is_same_as(self, other: Workbook) -> Bool {
+  claim result == identical(self, other)
+
+  self == other
+}
+
 pub fn Workbook.make_change(edit self, change: Change) {
   require @city.directory.allows(change)
 

@@ -25,7 +25,7 @@ pub live suggestions = suggestion.suggestions(@city)
 
 pub live can_undo = @history.can_undo()
 pub live can_redo = @history.can_redo()
-pub live is_sample = @book == sample_book
+pub live is_sample = @book.is_same_as(sample_book)
 pub live is_unreadable = @store.is_unreadable
 
 pub fn name_of(id: OrganizationId) -> Text { @city.directory.at(id).name }
@@ -47,7 +47,7 @@ pub fn start_blank() -> Bool { replace_with(Workbook { city: City(Directory()) }
 
 // Replaces the whole workbook, as one step that can be undone.
 pub fn replace_with(next: Workbook) -> Bool {
-  if next == @book { return true }
+  if next.is_same_as(@book) { return true }
   before = copy @book
   if not save(next) { return false }
   @history.record(before)
@@ -69,7 +69,7 @@ pub fn step_forward() {
 fn save(next: Workbook) -> Bool {
   shown = copy @book
   is_saved = @store.change(newest => {
-    if newest != shown { return false }
+    if not newest.is_same_as(shown) { return false }
     newest = copy next
     true
   })

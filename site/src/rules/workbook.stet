@@ -10,10 +10,15 @@ pub data Entry { from: Text, was: Text?, to: Text, gained: Size, lost: Size }
 pub data Workbook { city: City, log: List<Entry> = [] }
 pub Workbook is Json
 
+// `==` ignores the order of the records, which decides ties.
 pub fn Workbook.is_same_as(self, other: Workbook) -> Bool {
   claim result == identical(self, other)
 
-  self == other
+  proof maps_go_by_entries()
+  @log == other.log
+    and @city.directory.organizations.entry_list()
+      == other.city.directory.organizations.entry_list()
+    and @city.applicants.entry_list() == other.city.applicants.entry_list()
 }
 
 pub fn Workbook.make_change(edit self, change: Change) {

@@ -1,4 +1,6 @@
 import test_tabs { BrowserTab, css, open_tab }
+import ../rules/fixtures { city_of, door }
+import ../rules/workbook { Workbook }
 
 with test_tabs
 
@@ -16,4 +18,41 @@ test "a slip onto a blank city, and then a reload, doesn't lose the coordinator'
   tab.click("Start a blank city")
   tab.reload()
   expect tab.count(css(".door .label", text: "Our Pantry")) == 1
+}
+
+// Each way to put another city in this one's place.
+type Way = blank | sample | file
+
+fn switch_city(tab: BrowserTab, way: Way) {
+  if way == :file {
+    text = write_file(Workbook { city: city_of([door(20, none)], []) })
+    tab.add_file("city.json", "application/json", text.bytes)
+    tab.type(css("input[type=file]"), "city.json")
+  } else {
+    tab.click("More")
+    tab.click(if way == :blank { "Start a blank city" } else { "Go back to the sample city" })
+  }
+}
+
+test "a city of one's own is replaced only after a yes, which can still be undone" {
+  tab = open_own_city()
+  way = each(Way.blank, :sample, :file)
+  own = tab.stored(:local, "runaround")
+  switch_city(tab, way)
+  expect tab.stored(:local, "runaround") == own
+  tab.click("Keep it")
+  expect tab.stored(:local, "runaround") == own and tab.count(css(".toast")) == 0
+
+  switch_city(tab, way)
+  tab.click("Replace it")
+  expect tab.stored(:local, "runaround") != own
+  tab.click("Undo")
+  expect tab.stored(:local, "runaround") == own
+}
+
+test "the sample and a blank city are replaced with no question" {
+  tab = open_tab("/")
+  switch_city(tab, :blank)
+  switch_city(tab, :file)
+  expect tab.texts(css(".row-name")) == ["Door 0"]
 }

@@ -41,6 +41,7 @@ test "going back to the sample can be undone" {
   make_best_change(tab)
   tab.click("More")
   tab.click("Go back to the sample city")
+  tab.click("Replace it")
   expect placed(tab) == ["Placed 21"]
   tab.click("Undo")
   expect placed(tab) == ["Placed 29"]
@@ -92,6 +93,7 @@ test "undo takes back the last 100 changes, and none after a reload" {
   tab = open_tab("/")
   for age in 0..=100 {
     open_file(tab, write_file(Workbook { city: city_of([door(20, none)], [aged(age)]) }))
+    if age > 0 { tab.click("Replace it") }
   }
 
   for _ in 0..100 { tab.press("ctrl+z") }

@@ -1,6 +1,7 @@
 // The coordinator's workbook, which is saved in the browser, and what follows from it.
 import storage
 import extra/undo
+import widgets/dialog
 import widgets/toasts
 import ../rules/applicant { OrganizationId }
 import ../rules/city { City }
@@ -10,7 +11,8 @@ import ../rules/survey { Outcome, journeys_in }
 import ../rules/workbook { Workbook }
 import ../sample { sample_city }
 
-const sample_book = Workbook { city: sample_city() }
+pub const sample_book = Workbook { city: sample_city() }
+pub const blank_book = Workbook { city: City(Directory()) }
 
 live store = storage.slot("runaround", sample_book, on.outside_change: forget_history())
 var history = undo.History<Workbook>.new(max_steps: 100)
@@ -32,7 +34,7 @@ pub fn name_of(id: OrganizationId) -> Text { @city.directory.at(id).name }
 
 pub fn count_of(outcome: Outcome) -> Int { @journeys.count(it => it.outcome() == outcome) }
 
-// The next five return false if the change wasn't made, and have then told the coordinator why.
+// The next three return false if the change wasn't made, and the coordinator then knows why.
 pub fn make_change(change: Change) -> Bool {
   var next = copy @book
   next.make_change(change)
@@ -41,12 +43,25 @@ pub fn make_change(change: Change) -> Bool {
 
 pub fn replace_city(next: City) -> Bool { replace_with(Workbook { city: next, log: @book.log }) }
 
-pub fn start_over() -> Bool { replace_with(sample_book) }
+// Puts another city in this one's place. Undo doesn't outlast a reload, so this asks before it
+// replaces anyone's work.
+pub fn switch_to(next: Workbook) -> Bool {
+  if not @is_sample and not @book.is_same_as(blank_book) {
+    is_agreed = await dialog.confirm(
+      "Replace your city?",
+      detail: "Undo brings it back only until this page is reloaded. To keep a copy, download it first.",
+      accept: "Replace it",
+      decline: "Keep it",
+      is_destructive: true,
+    )
+    if not is_agreed { return false }
+  }
 
-pub fn start_blank() -> Bool { replace_with(Workbook { city: City(Directory()) }) }
+  replace_with(next)
+}
 
 // Replaces the whole workbook, as one step that can be undone.
-pub fn replace_with(next: Workbook) -> Bool {
+fn replace_with(next: Workbook) -> Bool {
   if next.is_same_as(@book) { return true }
   before = copy @book
   if not save(next) { return false }

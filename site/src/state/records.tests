@@ -33,8 +33,8 @@ const writes: List<List<Text>> = [
   ["Edit Amara", "Remove"],
   ["Undo"],
   ["Undo", "Redo"],
-  ["More", "Start a blank city"],
-  ["More", "Go back to the sample city"],
+  ["More", "Start a blank city", "Replace it"],
+  ["More", "Go back to the sample city", "Replace it"],
 ]
 
 test "nothing is saved over work that this tab hasn't shown, or said to be done when it wasn't" {
@@ -45,14 +45,14 @@ test "nothing is saved over work that this tab hasn't shown, or said to be done 
   tab.click("Save")
   clicks = writes[each(0..writes.size)]
   for target in clicks[..clicks.size - 1] { tab.click(target) }
-  forms_open = tab.count(css("dialog"))
+  forms_open = tab.count(css("dialog.editor"))
   theirs = save_unheard(tab)
   tab.click(clicks[clicks.size - 1])
 
   expect saved(tab) == theirs
   expect tab.texts(css(".toast"))
     == ["Another tab had changed the city, so nothing was done. Look again, and then retry. ×"]
-  expect tab.count(css("dialog")) == forms_open
+  expect tab.count(css("dialog.editor")) == forms_open
   expect tab.is_disabled("Undo") and tab.is_disabled("Redo")
 }
 

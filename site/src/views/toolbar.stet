@@ -8,13 +8,17 @@ import ../forms/city_file { read_file, write_file }
 import ../state/explorer
 import ../state/records
 
-fn start_over() {
-  if not records.start_over() { return }
+action start_over() {
+  skip if running
+
+  if not await records.switch_to(records.sample_book) { return }
   toasts.show("The sample city is back. Undo returns to yours.")
 }
 
-fn start_blank() {
-  if not records.start_blank() { return }
+action start_blank() {
+  skip if running
+
+  if not await records.switch_to(records.blank_book) { return }
   explorer.show_screen(:organizations)
   toasts.show("This city is blank. Undo returns to the one before.")
 }
@@ -32,7 +36,7 @@ action open(file: File) {
     return
   }
 
-  if not records.replace_with(book) { return }
+  if not await records.switch_to(book) { return }
   toasts.show("Opened {Files.name(file)}.", kind: :success)
 }
 

@@ -52,3 +52,11 @@ test "a list's words stop the form for just as long as they show" {
   tab.click("Save")
   expect tab.count(css("dialog")) == if step == "escape" { 1 } else { 0 }
 }
+
+test "a reload asks before it throws away a half-filled form" {
+  tab = open_tab("/")
+  tab.click("Make up an applicant")
+  tab.type("Name", "Yara")
+  tab.reload()
+  expect tab.browser_messages() == ["Leave site?"]
+}

@@ -159,3 +159,22 @@ test "every screen fits a phone" {
     expect not tab.overflows_horizontally(css("html"))
   }
 }
+
+table Leaving | clicks: [Str]                            | is_storage_full: Bool | is_at_risk: Bool {
+  untouched   | ["Edit Food Bank"]                       | false                 | false
+  touched     | ["Edit Food Bank", "evenings"]           | false                 | true
+  canceled    | ["Edit Food Bank", "evenings", "Cancel"] | false                 | false
+  saved       | ["Edit Food Bank", "evenings", "Save"]   | false                 | false
+  not_stored  | ["Edit Food Bank", "evenings", "Save"]   | true                  | true
+  other_form  | ["Edit Amara", "weekdays"]               | false                 | true
+  put_back    | ["Edit Amara", "weekdays", "weekdays"]   | false                 | false
+}
+
+test "the browser asks before leaving just when there's work that isn't saved" {
+  leaving = Leaving.all[each(0..Leaving.all.size)]
+  tab = open_tab("/")
+  tab.set_storage_full(leaving.is_storage_full)
+  for target in leaving.clicks { tab.click(target) }
+  tab.reload()
+  expect tab.browser_messages().has("Leave site?") == leaving.is_at_risk
+}

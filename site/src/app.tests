@@ -75,6 +75,7 @@ test "a change still shows when the browser can't save it" {
 
 fn open_file(tab: BrowserTab, text: Str) {
   tab.add_file("city.json", "application/json", text.bytes)
+  tab.click("Open a file")
   tab.type(css("input[type=file]"), "city.json")
 }
 

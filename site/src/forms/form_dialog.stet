@@ -1,4 +1,5 @@
 // The frame round a form, with its buttons and its complaint.
+import router
 import widgets/dialog { Dialog }
 import ../state/editing
 
@@ -13,6 +14,12 @@ pub view FormDialog(
   on.remove,
   children: view(),
 ) {
+  task guard_typing {
+    run while is_touched
+
+    await router.ask_before_leaving("Leave without saving?")
+  }
+
   // Escape or a stray click outside shouldn't throw away what was typed.
   action dismiss() {
     skip if running

@@ -1,4 +1,5 @@
 // The coordinator's workbook, which is saved in the browser, and what follows from it.
+import router
 import storage
 import extra/undo
 import widgets/dialog
@@ -29,6 +30,13 @@ pub live can_undo = @history.can_undo()
 pub live can_redo = @history.can_redo()
 pub live is_sample = @book.is_same_as(sample_book)
 pub live is_unreadable = @store.is_unreadable
+
+// Changes that the browser couldn't store are only in this tab.
+task guard_unstored_changes {
+  run while @store.has_failed
+
+  await router.ask_before_leaving("Leave without saving?")
+}
 
 pub fn name_of(id: OrganizationId) -> Text { @city.directory.at(id).name }
 

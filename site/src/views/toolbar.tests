@@ -27,6 +27,7 @@ fn switch_city(tab: BrowserTab, way: Way) {
   if way == :file {
     text = write_file(Workbook { city: city_of([door(20, none)], []) })
     tab.add_file("city.json", "application/json", text.bytes)
+    tab.click("Open a file")
     tab.type(css("input[type=file]"), "city.json")
   } else {
     tab.click("More")
@@ -38,6 +39,7 @@ test "a city of one's own is replaced only after a yes, which can still be undon
   tab = open_own_city()
   way = each(Way.blank, :sample, :file)
   own = tab.stored(:local, "runaround")
+  tab.reload()
   switch_city(tab, way)
   expect tab.stored(:local, "runaround") == own
   tab.click("Keep it")

@@ -42,6 +42,17 @@ test "a file is refused for what a form would refuse, and is told which record i
       `34,"languages":["english"],"shifts":[]`,
       "Amara needs at least one free time.",
     ),
+    (
+      `34,"languages":["english"]`,
+      `34,"languages":["english","english"]`,
+      "Amara lists English twice.",
+    ),
+    (
+      `["weekdays","evenings"]`,
+      `["weekdays","evenings","weekdays"]`,
+      "Reading Buddies lists weekdays twice.",
+    ),
+    (`["repairs","outdoors"]`, `["repairs","repairs"]`, "Amara lists repairs twice."),
   )
   expect complaint_about(good.replace(from, to)) == complaint
 }

@@ -3,7 +3,9 @@ import unicode
 import ../rules/applicant { Applicant, ApplicantId, Interest, Language, OrganizationId, Shift }
 import ../rules/city { City, most_applicants }
 import ../rules/validity { are_alike, is_valid }
-import ./reading { Problem, Unpicked, read_age, read_hours, read_name, says }
+import ./reading {
+  Problem, Unpicked, check_lists, once_each, read_age, read_hours, read_name, says,
+}
 
 pub data ApplicantDraft {
   id: ApplicantId? = none,  // It's none for one who is being added.
@@ -27,9 +29,9 @@ pub fn ApplicantDraft.from(id: ApplicantId, person: Applicant) -> ApplicantDraft
     about: person.about,
     age: "{person.age}",
     weekly_hours: "{person.weekly_hours}",
-    languages: person.languages,
-    shifts: person.shifts,
-    interests: person.interests,
+    languages: once_each(person.languages),
+    shifts: once_each(person.shifts),
+    interests: once_each(person.interests),
     first_stop: Int(person.first_stop),
   }
 }
@@ -109,6 +111,7 @@ pub fn ApplicantDraft.read_in(self, city: City) -> (ApplicantId, Applicant) {
   weekly_hours = read_hours(@weekly_hours) else fail Problem { text: "Give the hours a week." }
   if @shifts.is_empty() { fail Problem { text: "Tick at least one time." } }
   @unpicked.check()
+  check_lists(@name, @languages, @shifts, @interests)
   if @languages.is_empty() { fail Problem { text: "Choose at least one language." } }
   (
     id,

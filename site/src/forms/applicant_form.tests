@@ -1,4 +1,5 @@
 import test_tabs { BrowserTab, css, open_tab }
+import ../rules/applicant { Applicant }
 import ../rules/fixtures { aged, city_of, door }
 import ../rules/workbook { Workbook }
 import ./city_file { write_file }
@@ -85,4 +86,19 @@ test "saving from the table says who was saved, and a name that's taken is refus
   expect complaint_on_saving(tab) == "The name “AMARA” is taken."
   tab.type("Name", " Bao Li ")
   expect complaint_on_saving(tab) == "" and tab.is_visible("Saved Bao Li.")
+}
+
+test "repeats in a city that's already saved are mended by saving the form" {
+  tab = open_tab("/")
+  twice = Applicant {
+    ..aged(20),
+    languages: [:hindi, :hindi, :sign],
+    shifts: [:weekends, :weekends],
+  }
+
+  tab.store(:local, "runaround", write_file(Workbook { city: city_of([door(20, none)], [twice]) }))
+  tab.click("Edit Aged 20")
+  expect complaint_on_saving(tab) == ""
+  expect tab.texts(css(".fact dd"))
+    == ["Hindi and Sign language", "food", "weekends", "2 hours a week"]
 }

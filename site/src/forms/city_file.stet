@@ -4,7 +4,7 @@ import unicode
 import ../rules/city { City, most_applicants, most_organizations }
 import ../rules/validity { are_alike, is_valid }
 import ../rules/workbook { Workbook }
-import ./reading { Problem }
+import ./reading { Problem, check_lists }
 
 pub fn write_file(book: Workbook) -> Text { json.encode(book) }
 
@@ -49,6 +49,8 @@ fn check_city(city: City) {
         and least > most {
       fail Problem { text: "The youngest age at {it.name} is above the oldest." }
     }
+
+    check_lists(it.name, it.conditions.languages, it.conditions.shifts, it.conditions.interests)
   }
 
   for _, it in city.applicants {
@@ -59,6 +61,8 @@ fn check_city(city: City) {
     if it.languages.is_empty() {
       fail Problem { text: "{it.name} needs at least one language." }
     }
+
+    check_lists(it.name, it.languages, it.shifts, it.interests)
   }
 }
 

@@ -6,7 +6,9 @@ import ../rules/city { City, most_organizations }
 import ../rules/conditions { Conditions }
 import ../rules/directory { Organization }
 import ../rules/validity { is_valid }
-import ./reading { Problem, Unpicked, field_text, read_age, read_hours, read_name, says }
+import ./reading {
+  Problem, Unpicked, check_lists, field_text, once_each, read_age, read_hours, read_name, says,
+}
 
 pub data OrganizationDraft {
   id: OrganizationId? = none,  // It's none for one that's being added.
@@ -31,9 +33,9 @@ pub fn OrganizationDraft.from(id: OrganizationId, organization: Organization) ->
     min_age: field_text(stated.min_age),
     max_age: field_text(stated.max_age),
     min_hours: field_text(stated.min_hours),
-    languages: stated.languages,
-    shifts: stated.shifts,
-    interests: stated.interests,
+    languages: once_each(stated.languages),
+    shifts: once_each(stated.shifts),
+    interests: once_each(stated.interests),
     referral: organization.referral.map(next => Int(next)),
   }
 }
@@ -118,6 +120,7 @@ fn OrganizationDraft.conditions(self) -> Conditions {
   }
 
   @unpicked.check()
+  check_lists(@name, @languages, @shifts, @interests)
   Conditions {
     min_age,
     max_age,

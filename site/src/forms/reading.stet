@@ -1,7 +1,9 @@
 // Reads what someone typed into a field, or says what's wrong with it.
 import unicode
-import ../rules/applicant { Age, Name, WeeklyHours, hours_in_a_week, longest_name, oldest_age }
-import ../rules/validity { are_alike }
+import ../rules/applicant {
+  Age, Interest, Language, Name, Shift, WeeklyHours, hours_in_a_week, longest_name, oldest_age,
+}
+import ../rules/validity { are_alike, has_no_repeats, lists_each_once }
 
 pub data Problem { text: Text }
 
@@ -62,6 +64,38 @@ fn not_picked(typed: Str, noun: Str) -> Problem {
   Problem {
     text: "“{typed.trim()}” hasn't been picked. Pick {noun} from the list, or clear what you typed.",
   }
+}
+
+pub fn check_lists(owner: Str, languages: [Language], shifts: [Shift], interests: [Interest]) {
+  claim succeeds == lists_each_once(languages, shifts, interests)
+
+  if repeat_in(languages) is some(it) { fail Problem { text: "{owner} lists {it.label} twice." } }
+  if repeat_in(shifts) is some(it) { fail Problem { text: "{owner} lists {it.label} twice." } }
+  if repeat_in(interests) is some(it) { fail Problem { text: "{owner} lists {it.label} twice." } }
+}
+
+fn repeat_in<T: Equal + Copy>(items: [T]) -> T? {
+  claim (result is none) == has_no_repeats(items)
+
+  for at, item in items {
+    if items[..at].has(item) { return item }
+  }
+
+  none
+}
+
+// A city that's already saved may have repeats, which saving its form then mends.
+pub fn once_each<T: Equal + Copy>(items: [T]) -> List<T> {
+  claim has_no_repeats(result)
+  claim every it in items { result.has(it) }
+  claim every it in result { items.has(it) }
+
+  var kept = List<T>()
+  for item in items {
+    if not kept.has(item) { kept.push(item) }
+  }
+
+  kept
 }
 
 pub fn field_text(number: Int?) -> Text {

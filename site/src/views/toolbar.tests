@@ -58,3 +58,18 @@ test "the sample and a blank city are replaced with no question" {
   switch_city(tab, :file)
   expect tab.texts(css(".row-name")) == ["Door 0"]
 }
+
+// Downloads the sample after an earlier version has saved it with this edit.
+fn download_with(from: Str, to: Str) -> BrowserTab {
+  tab = open_tab("/")
+  tab.store(:local, "runaround", write_file(records.sample_book).replace(from, to))
+  tab.click("More")
+  tab.click("Download this city")
+  tab
+}
+
+test "a download that won't open again says why" {
+  expect download_with("Willa", "Amara").texts(css(".toast")) == [
+    "This file won't open again. Two applicants are named “Amara”. Mend that, and download another. ×",
+  ]
+}

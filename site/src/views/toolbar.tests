@@ -1,4 +1,4 @@
-import test_tabs { BrowserTab, css, open_tab }
+import test_tabs { BrowserTab, css, open_tab, wait }
 import ../rules/fixtures { city_of, door }
 import ../rules/workbook { Workbook }
 
@@ -72,4 +72,23 @@ test "a download that won't open again says why" {
   expect download_with("Willa", "Amara").texts(css(".toast")) == [
     "This file won't open again. Two applicants are named “Amara”. Mend that, and download another. ×",
   ]
+}
+
+test "every download either opens again or comes with a warning that stays" {
+  (from, to) = each(
+    ("Willa", "Wanda"),
+    ("Willa", "Amara"),
+    ("City Museum", "Food Bank"),
+    (`"max_age":70`, `"max_age":15`),
+    (`["sign"]`, `[]`),
+    (`["sign"]`, `["sign","sign"]`),
+  )
+  tab = download_with(from, to)
+  wait(1m)
+  text = tab.downloads()[0].text()
+  if tab.count(css(".toast")) == 0 {
+    expect read_file(text) succeeds
+  } else {
+    expect read_file(text) fails
+  }
 }

@@ -23,8 +23,16 @@ action start_blank() {
   toasts.show("This city is blank. Undo returns to the one before.")
 }
 
+// A city that an earlier version saved may not be valid. It's still downloaded, since it may be the
+// only copy.
 fn download() {
-  Files.download(File([write_file(records.book)], "runaround.json"))
+  text = write_file(records.book)
+  Files.download(File([text], "runaround.json"))
+  _ = read_file(text) catch problem {
+    warning = "This file won't open again. {problem.text} Mend that, and download another."
+    toasts.show(warning, kind: :warning, duration: 0s)
+    return
+  }
 }
 
 action open(file: File) {

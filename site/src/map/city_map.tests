@@ -1,4 +1,5 @@
 import test_tabs { BrowserTab, css, open_tab, wait }
+import ../forms/city_file { write_file }
 
 with test_tabs
 
@@ -113,4 +114,16 @@ test "a door's tip gives its conditions, and the keyboard can open it" {
     == "Parks Trust needs: age 16 to 70 · weekends · an interest in the outdoors"
   tab.press_in("Edit Parks Trust", "enter")
   expect tab.value("Name") == "Parks Trust"
+}
+
+test "names on the map are cut by their letters, in any alphabet" {
+  tab = open_tab("/")
+  renamed = write_file(records.sample_book)
+    .replace("Food Bank", "Волонтерський центр Львова")
+    .replace("Reading Buddies", "Reading Buddies of the North")
+    .replace("Amara", "E\u{301}mile")
+  tab.store(:local, "runaround", renamed)
+  expect tab.texts(css(".door .label"))[..3]
+    == ["Волонтерський центр…", "Reading Buddies of …", "Hospital Friends"]
+  expect tab.texts(css(".token text")) == ["E\u{301}"]
 }

@@ -1,5 +1,6 @@
 // The organizations on the map.
 import icons { Icon }
+import unicode
 import ../rules/applicant { OrganizationId }
 import ../rules/directory { Organization }
 import ../state/editing
@@ -34,7 +35,9 @@ view Door(id: OrganizationId, organization: Organization) {
   >
     <circle class="disc" r="26"/>
     <g transform="translate(-13 -13)"><Icon name={emblem_of(organization)} class="emblem"/></g>
-    <text class="label" y="32" dy="0.8em">{shortened(organization.name)}</text>
+    <text class="label" y="32" dy="0.8em">
+      {unicode.truncate(organization.name, longest_label)}
+    </text>
     if stop is some(at) {
       <g class="order" transform="translate(19 15)">
         <circle r="11"/>
@@ -42,12 +45,4 @@ view Door(id: OrganizationId, organization: Organization) {
       </g>
     }
   </g>
-}
-
-fn shortened(name: Str) -> Text {
-  if name.char_count() <= longest_label {
-    name
-  } else {
-    "{name.first_bytes(longest_label - 1).trim()}…"
-  }
 }

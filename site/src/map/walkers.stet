@@ -1,4 +1,5 @@
 // The applicants on the map. Between replays, each stands by the door where their trail ended.
+import unicode
 import ../rules/applicant { OrganizationId }
 import ../rules/survey { Journey, Outcome }
 import ../state/explorer
@@ -99,11 +100,6 @@ pub view Token() {
     transform="translate({position_of(walker).text()})"
   >
     <path d="M0 0C-5-9-15-14-15-26A15 15 0 0 1 15-26C15-14 5-9 0 0Z"/>
-    <text y="-26" dy="0.35em">{initial_of(walker.journey.person.name)}</text>
+    <text y="-26" dy="0.35em">{unicode.first_graphemes(walker.journey.person.name.trim(), 1)}</text>
   </g>
-}
-
-fn initial_of(name: Str) -> Text {
-  for letter in name.trim().chars { return "{letter}" }
-  ""
 }

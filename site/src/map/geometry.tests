@@ -20,3 +20,8 @@ test "nobody stands on anyone else, however large the crowd" {
     expect seats[..at].all(other => other.distance_to(seat) > 14.0)
   }
 }
+
+test "a hundred people at a door by the corner are all on the map" {
+  seats = List.filled_by(100, number => seat_at(Point { x: 90.0, y: 90.0 }, number))
+  expect seats.all(seat => seat.x > 0.0 and seat.y > 0.0)
+}

@@ -87,18 +87,32 @@ pub fn roads_in(directory: Directory) -> Map<OrganizationId, Road> {
 const first_row_radius = 39.0
 const seat_spacing = 15.0
 const row_arc = 4.4  // In radians. The gap at the bottom is for the organization's name.
+const seat_margin = 9.0
 
 // People stand in rows round the door where their trail ended, outward from the top of each row.
+// Places that are off the map are skipped.
 pub fn seat_at(door: Point, number: Int) -> Point {
   var radius = first_row_radius, place = number
-  while place >= seats_in_row(radius) {
-    place -= seats_in_row(radius)
+  loop {
+    row = List
+      .filled_by(seats_in_row(radius), at => seat_in_row(door, radius, at))
+      .filter(is_on_map)
+    if place < row.size { return row[place] }
+    if radius > F64(map_width) { panic("the map has a seat for every applicant") }
+    place -= row.size
     radius += seat_spacing
   }
+}
 
+fn seat_in_row(door: Point, radius: F64, place: Int) -> Point {
   steps_from_top = if place % 2 == 0 { -place / 2 } else { (place + 1) / 2 }
   angle = F64(steps_from_top) * seat_spacing / radius
   Point { x: door.x + radius * angle.sin(), y: door.y - radius * angle.cos() }
+}
+
+fn is_on_map(seat: Point) -> Bool {
+  seat_margin <= seat.x <= F64(map_width) - seat_margin
+    and seat_margin <= seat.y <= F64(map_height) - seat_margin
 }
 
 fn seats_in_row(radius: F64) -> Int { (radius * row_arc / seat_spacing).to_int_clamped(1, 1000) }

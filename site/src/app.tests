@@ -179,3 +179,12 @@ test "the browser asks before leaving just when there's work that isn't saved" {
   tab.reload()
   expect tab.browser_messages().has("Leave site?") == leaving.is_at_risk
 }
+
+test "a proposal for an organization with a long word in its name fits a phone" {
+  tab = open_tab("/")
+  long = "Lebensmittelverteilungsgemeinschaft Nord"
+  tab.store(:local, "runaround", write_file(records.sample_book).replace("Food Bank", long))
+  tab.resize(360, 740)
+  tab.click("Fix a referral")
+  expect not tab.overflows_horizontally(css("html"))
+}

@@ -1,5 +1,6 @@
 import test_tabs { BrowserTab, css, open_tab }
 import ./forms/city_file { write_file }
+import ./rules/applicant { longest_name }
 import ./rules/fixtures { aged, city_of, door }
 import ./rules/workbook { Workbook }
 
@@ -187,4 +188,33 @@ test "a proposal for an organization with a long word in its name fits a phone" 
   tab.resize(360, 740)
   tab.click("Fix a referral")
   expect not tab.overflows_horizontally(css("html"))
+}
+
+test "every screen fits a phone when all the names are as wide as can be" {
+  set_time_limit(120s)
+  var text = write_file(records.sample_book)
+  city = records.sample_book.city
+  names = city.directory.organizations.map((_, it) => Text(it.name))
+    + city.applicants.map((_, it) => Text(it.name))
+  for name in names {
+    text = text.replace("\"{name}\"", "\"{name.replace(" ", "").pad_end(longest_name, 'W')}\"")
+  }
+
+  tab = open_tab("/")
+  tab.set_reduced_motion(true)
+  tab.store(:local, "runaround", text)
+  tab.resize(360, 740)
+  for step in [
+    "Follow someone",
+    "Fix a referral",
+    "Make this change",
+    "Look for the next change",
+    "Organizations",
+    "Applicants",
+    "Explore",
+    "Edit {"FoodBank".pad_end(longest_name, 'W')}",
+  ] {
+    tab.click(step)
+    expect not tab.overflows_horizontally(css("html, dialog"))
+  }
 }

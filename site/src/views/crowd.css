@@ -6,6 +6,7 @@ h2 b { color: var(--outcome); }
 
 .name {
   width: auto;
+  max-width: 100%;
   min-height: 0;
   padding: 0.15rem 0.6rem;
   border-radius: 1rem;

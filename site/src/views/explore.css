@@ -15,7 +15,7 @@
 .teaser span { flex: 1; text-align: start; }
 .teaser:hover { background: color-mix(in srgb, var(--proposed) 20%, var(--card)); }
 
-.stage { display: grid; grid-template-rows: auto 1fr; grid-template-columns: minmax(0, 1fr) 27rem; align-items: start; gap: 1.1rem 1.4rem; }
+.stage { display: grid; grid-template-rows: auto 1fr; grid-template-columns: minmax(0, 1fr) 27rem; align-items: start; gap: 1.1rem 1.4rem; overflow-wrap: anywhere; }
 
 .panel {
   position: relative;

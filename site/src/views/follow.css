@@ -13,7 +13,7 @@
 }
 
 .portrait { width: 2.9rem; height: 2.9rem; font-size: 1.2rem; }
-hgroup { margin-left: 0.5rem; overflow-wrap: anywhere; }
+hgroup { margin-left: 0.5rem; }
 h2 { margin: 0; font-size: 1.35rem; }
 hgroup p { margin: 0; color: var(--muted-foreground); }
 

@@ -102,3 +102,15 @@ test "repeats in a city that's already saved are mended by saving the form" {
   expect tab.texts(css(".fact dd"))
     == ["Hindi and Sign language", "food", "weekends", "2 hours a week"]
 }
+
+test "a blank city's table of applicants asks for an organization first" {
+  tab = open_tab("/")
+  tab.click("More")
+  tab.click("Start a blank city")
+  tab.click("Applicants")
+  expect not tab.is_visible("Add applicant")
+  tab.click("Add an organization first")
+  tab.type("Name", "Soup Kitchen")
+  tab.click("Save")
+  expect tab.is_visible("Add applicant")
+}

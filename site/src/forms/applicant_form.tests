@@ -114,3 +114,16 @@ test "a blank city's table of applicants asks for an organization first" {
   tab.click("Save")
   expect tab.is_visible("Add applicant")
 }
+
+test "each screen offers a new applicant's form just when it could be saved" {
+  set_time_limit(120s)
+  (doors, people) = each((0, 0), (1, 0), (1, 199), (1, 200))
+  applicants = List.filled_by(people, at => Applicant { ..aged(20), name: "Person {at}" })
+  city = city_of(List.filled(doors, door(20, none)), applicants)
+  tab = open_tab("/")
+  tab.store(:local, "runaround", write_file(Workbook { city }))
+  for (screen, button) in [("Explore", "Make up an applicant"), ("Applicants", "Add applicant")] {
+    tab.click(screen)
+    expect (tab.is_visible(button) and tab.is_enabled(button)) == (doors > 0 and people < 200)
+  }
+}

@@ -61,14 +61,18 @@ pub view Applicants() {
   </hgroup>
   <DataTable table={@table} label="Applicants" empty="There are no applicants yet.">
     view buttons() {
-      <button
-        class="primary"
-        disabled={@rows.size >= most_applicants}
-        on.click={editing.add_applicant()}
-      >
-        <Icon name={icons.plus}/>
-        if @rows.size >= most_applicants { "The list is full" } else { "Add applicant" }
-      </button>
+      if records.city.directory.organizations.is_empty() {
+        <button on.click={editing.add_organization()}>"Add an organization first"</button>
+      } else {
+        <button
+          class="primary"
+          disabled={@rows.size >= most_applicants}
+          on.click={editing.add_applicant()}
+        >
+          <Icon name={icons.plus}/>
+          if @rows.size >= most_applicants { "The list is full" } else { "Add applicant" }
+        </button>
+      }
     }
     view cell(row, field) {
       match field {

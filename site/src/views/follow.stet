@@ -4,6 +4,7 @@ import icons { Icon }
 import text_search
 import widgets/combobox { Combobox }
 import ../rules/applicant { Applicant, ApplicantId }
+import ../rules/city { most_applicants }
 import ../rules/survey { Journey }
 import ../state/editing
 import ../state/explorer
@@ -61,6 +62,7 @@ view Picker() {
       class="icon"
       aria-label="Make up an applicant"
       data-tip="Make up an applicant"
+      disabled={records.journeys.size >= most_applicants}
       on.click={editing.add_applicant()}
     >
       <Icon name={icons.user_plus}/>

@@ -67,6 +67,14 @@ test "a saved city with a referral or a first stop that leads nowhere isn't load
   }
 }
 
+test "a saved city that can't be read is set aside by the next change, and not erased" {
+  tab = open_tab("/")
+  unreadable = write_file(records.sample_book).replace(`"age":34`, `"age":340`)
+  tab.store(:local, "runaround", unreadable)
+  make_best_change(tab)
+  expect placed(tab) == ["Placed 29"] and tab.stored(:local, "runaround.unread") == unreadable
+}
+
 test "a change still shows when the browser can't save it" {
   tab = open_tab("/")
   tab.set_storage_full(true)

@@ -90,6 +90,25 @@ pub fn gained_and_lost(model: Model, from: Int, to: Number?) -> (Int, Int) {
   (gained, lost)
 }
 
+// Where those who started at a door start once it has gone.
+pub fn next_start(model: Model, gone: Int) -> Number {
+  model.referrals[gone] else (if gone == 0 { 1 } else { 0 })
+}
+
+// The door keeps its number, but nobody starts there or is sent there.
+pub fn without_door(model: Model, gone: Int) -> Model {
+  var changed = copy model
+  for edit referral in changed.referrals {
+    if referral == gone { referral = none }
+  }
+
+  for edit person in changed.people {
+    if person.1 == gone { person.1 = next_start(model, gone) }
+  }
+
+  changed
+}
+
 pub data Trial { from: Int, to: Int, gained: Int, lost: Int }
 
 // Every change of referral, with the best first.

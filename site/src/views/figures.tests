@@ -4,15 +4,15 @@ import random
 import test_tabs { BrowserTab, css, open_tab }
 import ../forms/city_file { write_file }
 import ../rules/model {
-  Model, Trial, city_for, doors, doors_tried, ending_for, ranked_changes, rings_in, who_is_placed,
-  without_self_referrals,
+  Model, Trial, city_for, doors, doors_tried, ending_for, next_start, ranked_changes, rings_in,
+  who_is_placed, without_door, without_self_referrals,
 }
 import ../rules/workbook { Workbook }
 
 with test_tabs
 
-// The last test says what these were picked for.
-const seeds = [0, 1, 2, 436]
+// The last two tests say what these were picked for.
+const seeds = [0, 1, 2, 3, 436]
 const crowd = 8
 
 // Generated values lean toward zero, which would place nearly everyone at the first door.
@@ -145,6 +145,65 @@ test "a change names who the model says would gain or lose, and then does just t
   tab.click("Make this change")
   expect tab.texts(css(".log .score")) == [score(trial)]
   expect tab.texts(css(".group[data-outcome=placed] button")) == names_where(at => after[at])
+}
+
+// As in ": a, b and c".
+fn roll_call(names: [Text]) -> Text {
+  match names {
+    [] => ""
+    [only] => ": {only}"
+    else => ": {names[..names.size - 1].join(", ")} and {names[names.size - 1]}"
+  }
+}
+
+test "no removal gives or costs anyone a place before a question has named them" {
+  set_time_limit(120s)
+  model = model_from(seeds[each(0..seeds.size)])
+  tab = open_with(model)
+  before = who_is_placed(model)
+  for gone in 0..doors {
+    after = who_is_placed(without_door(model, gone))
+    gained = names_where(at => after[at] and not before[at])
+    lost = names_where(at => before[at] and not after[at])
+    start = if gained.is_empty() {
+      ""
+    } else {
+      ", who would start at Door {next_start(model, gone)}"
+    }
+
+    tab.press_in("Edit Door {gone}", "enter")  // These doors are all on one spot.
+    tab.click("Remove")
+    if after != before {
+      expect tab.count(css(".door")) == doors
+      expect tab.texts(css(".confirm p")) == [
+        "{gained.size} would gain a place{roll_call(gained)}{start}. "
+          + "{lost.size} would lose one{roll_call(lost)}. "
+          + "Placed would go from {before.count(it => it)} to {after.count(it => it)}.",
+      ]
+      tab.click("Remove it")
+    }
+
+    expect tab.count(css("dialog")) == 0 and tab.count(css(".door")) == doors - 1
+    expect tab.texts(css(".group[data-outcome=placed] button")) == names_where(at => after[at])
+    tab.click("Undo")
+  }
+}
+
+test "those cities have removals that only give places, only cost them, do both and do neither" {
+  var kinds = Set<(Bool, Bool)>()
+  for model in seeds.map(model_from) {
+    for gone in 0..doors {
+      (before, after) = (who_is_placed(model), who_is_placed(without_door(model, gone)))
+      _ = kinds.add(
+        (
+          not names_where(at => after[at] and not before[at]).is_empty(),
+          not names_where(at => before[at] and not after[at]).is_empty(),
+        )
+      )
+    }
+  }
+
+  expect kinds.size == 4
 }
 
 test "those cities have every ending, two circles, a trade, and a change for every organization" {

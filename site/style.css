@@ -30,3 +30,7 @@
 .fields { display: flex; align-items: end; gap: 0.7rem; }
 .fields > * { flex: 1; min-width: 0; }
 .fields input { width: 100%; }
+
+/* A question may list many names, or long ones. Its title and buttons stay in view. */
+.confirm { overflow-wrap: anywhere; }
+.confirm p { max-height: 50dvh; overflow-y: auto; white-space: pre-line; }

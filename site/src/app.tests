@@ -119,6 +119,7 @@ test "editing the city keeps the log of changes" {
   make_best_change(tab)
   tab.click("Edit Youth Corps")
   tab.click("Remove")
+  tab.click("Remove it")
   expect tab.texts(css(".log li")) == ["Food Bank → Youth Corps in place of Reading Buddies +10 −2"]
 }
 
@@ -221,6 +222,7 @@ test "every screen fits a phone when all the names are as wide as can be" {
     "Applicants",
     "Explore",
     "Edit {"FoodBank".pad_end(longest_name, 'W')}",
+    "Remove",
   ] {
     tab.click(step)
     expect not tab.overflows_horizontally(css("html, dialog"))

@@ -41,6 +41,22 @@ test "the largest city is searched in full" {
   expect tab.texts(css("h1")) == ["200 people offered to help. Nobody got the runaround."]
 }
 
+test "a removal that strands all 200 names them, and can be answered on a phone" {
+  set_time_limit(120s)
+  var city = largest_city()
+  city.apply(refer(0, most_organizations - 1))
+  tab = open_tab("/")
+  tab.resize(360, 740)
+  tab.store(:local, "runaround", write_file(Workbook { city }))
+  tab.press_in("Edit Organization {most_organizations - 1}", "enter")
+  tab.click("Remove")
+  asked = tab.texts(css(".confirm p")).join("")
+  expect asked.contains("200 would lose one") and asked.split_text("Aged ").list().size == 201
+  expect tab.bounding_box(css(".confirm h2")).y >= 0.0
+  tab.click("Remove it")
+  expect tab.has_text(css(".headline"), "0 found a place, and 200 hit a dead end.")
+}
+
 test "random clicking and typing never breaks the page" {
   set_time_limit(120s)
   tab = open_tab("/")

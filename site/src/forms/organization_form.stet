@@ -1,7 +1,8 @@
 // The form for an organization, which says what saving it would do before it's saved.
+import widgets/dialog
 import widgets/toasts
-import ../rules/applicant { OrganizationId }
-import ../rules/impact { impact_of }
+import ../rules/applicant { ApplicantId, OrganizationId }
+import ../rules/impact { Impact, impact_between, impact_of }
 import ../state/editing
 import ../state/records
 import ../words
@@ -81,14 +82,14 @@ fn forecast_for(draft: OrganizationDraft) -> Text {
   }
 
   impact = impact_of(changed.directory, records.city)
-  if impact.gained.is_empty() and impact.lost.is_empty() {
-    return "Nobody would gain or lose a place."
-  }
+  if impact.affects_nobody() { return "Nobody would gain or lose a place." }
 
   "{words.people(impact.gained.size)} would gain a place, and {impact.lost.size} would lose one."
 }
 
-fn remove(id: OrganizationId) {
+action remove(id: OrganizationId) {
+  skip if running
+
   successor = records.city.successor_of(id) else return
   starters = records.city.applicants.count((_, person) => person.first_stop == id)
   var notice = "Removed {records.name_of(id)}."
@@ -98,7 +99,48 @@ fn remove(id: OrganizationId) {
 
   var city = copy records.city
   city.remove_organization(id)
+  impact = impact_between(records.city, city)
+  if not impact.affects_nobody() and not await agrees_to(id, successor, impact) { return }
   if not records.replace_city(city) { return }
   editing.close()
   toasts.show(notice, duration: 8s)
+}
+
+// A yes counts only for the city that the question was about.
+fn agrees_to(id: OrganizationId, successor: OrganizationId, impact: Impact) -> Bool {
+  asked_at = copy records.revision
+  is_agreed = await dialog.confirm(
+    "Remove {records.name_of(id)}?",
+    detail: consequences(impact, successor),
+    accept: "Remove it",
+    decline: "Keep it",
+    is_destructive: true,
+  )
+  if is_agreed and records.revision != asked_at {
+    toasts.show(
+      "The city changed while you were being asked, so nothing was removed. Look again, and then retry.",
+      kind: :warning,
+      duration: 10s,
+    )
+    return false
+  }
+
+  is_agreed
+}
+
+// Only those who started there can gain, since anyone else's trail is at most cut short.
+fn consequences(impact: Impact, successor: OrganizationId) -> Text {
+  var text = "{impact.gained.size} would gain a place"
+  if not impact.gained.is_empty() {
+    text.add(": {names_of(impact.gained)}, who would start at {records.name_of(successor)}")
+  }
+
+  text.add(".\n{impact.lost.size} would lose one")
+  if not impact.lost.is_empty() { text.add(": {names_of(impact.lost)}") }
+  placed = records.count_of(:placed)
+  "{text}.\nPlaced would go from {placed} to {placed + impact.net()}."
+}
+
+fn names_of(ids: [ApplicantId]) -> Text {
+  words.listed(ids.map(id => Text(records.city.applicants[id].name)), "and")
 }

@@ -87,6 +87,7 @@ test "a new organization that accepts anyone becomes the best place to refer to"
 test "removing an organization says who starts elsewhere, and can be undone" {
   tab = open_form("Night Shelter")
   tab.click("Remove")
+  tab.click("Remove it")
   expect tab.is_visible("Removed Night Shelter. 5 people will start at City Museum instead.")
   expect tab.count(css(".door")) == 11 and placed(tab) == "Placed 20"
   tab.click("Undo")
@@ -97,6 +98,7 @@ test "a form can't save a referral to an organization that another tab has remov
   (first, second) = (open_form("Food Bank"), open_form("Reading Buddies"))
   expect first.count(css(".stale")) == 0
   second.click("Remove")
+  second.click("Remove it")
   expect first.count(css(".stale")) == 1
   first.click("Save")
   expect first.texts(css("dialog .alert.danger"))
@@ -112,6 +114,7 @@ test "a change that's being tried is dropped when its organization is removed" {
   tab.type("Organization", "Night Shelter")
   tab.click("Edit Night Shelter")
   tab.click("Remove")
+  tab.click("Remove it")
   expect tab.texts(css(".lead h2")) == ["Have Food Bank refer to Youth Corps"]
 
   // It doesn't come back as a change to the organization that's given the same id.
@@ -142,6 +145,7 @@ test "a language that was typed but not picked stops the form, and isn't dropped
 test "a form whose organization another tab has removed doesn't save over the next one added" {
   (first, second) = (open_form("Youth Corps"), open_form("Youth Corps"))
   second.click("Remove")
+  second.click("Remove it")
   second.click("Organizations")
   second.click("Add organization")
   second.type("Name", "Open Door")

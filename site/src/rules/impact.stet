@@ -8,6 +8,8 @@ pub data Impact { gained: List<ApplicantId>, lost: List<ApplicantId> }
 
 pub fn Impact.net(self) -> Int { @gained.size - @lost.size }
 
+pub fn Impact.affects_nobody(self) -> Bool { @gained.is_empty() and @lost.is_empty() }
+
 // How many of the city's applicants this directory places.
 pub spec fn placed_by(directory: Directory, city: City) -> Int {
   city.applicants.values().count(person => is_placed(directory, person))
@@ -48,6 +50,43 @@ pub fn impact_of(changed: Directory, city: City) -> Impact {
   var gained = List<ApplicantId>(), lost = List<ApplicantId>()
   for id, person in city.applicants {
     match (is_placed(city.directory, person), is_placed(changed, person)) {
+      (false, true) => gained.push(id)
+      (true, false) => lost.push(id)
+      else => {}
+    }
+  }
+
+  Impact { gained, lost }
+}
+
+// Whether this city places this applicant, from the first stop that they have in it.
+spec fn has_place(id: ApplicantId, city: City) -> Bool {
+  city.applicants.get(id) is some(person) and is_placed(city.directory, person)
+}
+
+// For a change that also moves people's first stops, as removing an organization does.
+pub fn impact_between(before: City, after: City) -> Impact {
+  require after.applicants.keys() == before.applicants.keys()
+
+  // It names everyone who gains or loses a place, once each, and nobody else.
+  claim result.gained
+    == before.applicants.keys().filter(id => has_place(id, after) and not has_place(id, before))
+  claim result.lost
+    == before.applicants.keys().filter(id => has_place(id, before) and not has_place(id, after))
+
+  // No place goes unaccounted for.
+  claim placed_by(after.directory, after) == placed_by(before.directory, before) + result.net()
+
+  var gained = List<ApplicantId>(), lost = List<ApplicantId>()
+  ids = before.applicants.keys()
+  (was, now) = (before.applicants.values(), after.applicants.values())
+  for at, id in ids {
+    invariant gained == ids[..at].filter(it => has_place(it, after) and not has_place(it, before))
+    invariant lost == ids[..at].filter(it => has_place(it, before) and not has_place(it, after))
+    invariant now[..at].count(person => is_placed(after.directory, person))
+      == was[..at].count(person => is_placed(before.directory, person)) + gained.size - lost.size
+
+    match (is_placed(before.directory, was[at]), is_placed(after.directory, now[at])) {
       (false, true) => gained.push(id)
       (true, false) => lost.push(id)
       else => {}

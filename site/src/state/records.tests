@@ -28,7 +28,7 @@ test "a tab that missed another's save catches up, and can then make its change"
 const writes: List<List<Text>> = [
   ["Fix a referral", "Make this change"],
   ["Edit Food Bank", "evenings", "Save"],
-  ["Edit Food Bank", "Remove"],
+  ["Edit Food Bank", "Remove", "Remove it"],
   ["Edit Amara", "weekdays", "Save"],
   ["Edit Amara", "Remove"],
   ["Undo"],

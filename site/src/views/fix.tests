@@ -103,6 +103,20 @@ test "a change that helps, but less than the best, says by how much" {
   ]
 }
 
+test "a change that places as many as the best, but costs more people their place, says so" {
+  tab = open_fix_panel()
+  tab.click("Edit Animal Rescue")
+  tab.type("Sends everyone else to", "City Museum")
+  tab.click("Save")
+  expect tab.texts(css(".total")) == ["Placed: 20 → 28 of 48"]
+  expect tab.texts(css(".standing, .proposal h2, .affected h3 b"))
+    == ["The best single change", "Have City Museum refer to Senior Center", "8", "0"]
+
+  tab.click("Food Bank → Youth Corps +10 −2")
+  expect tab.texts(css(".standing"))
+    == ["Places as many as the best change, but 2 more people lose a place"]
+}
+
 test "with nothing to suggest, it says who could still be placed, and a trade can be tried" {
   tab = open_fix_panel()
   city = city_of(

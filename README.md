@@ -39,7 +39,7 @@ These are proved for every city, by the claims in site/src/rules/ and site/src/f
 - A saved city or a file is checked at run time, as it's read, for rule 5 and for each field's range. A city that's already saved in the browser isn't checked for rule 7, so that one which an earlier version opened isn't lost. Its download won't open until it has been mended in the forms, and the page says so as it's downloaded.
 - All that the page draws or does is only tested: its words, the map, saving, undo, other tabs, and which values it passes to the rules. So are the figures that the views work out themselves, which are the totals, the tables' counts, "tied with", and each organization's best change.
 
-The tests read the page back against answers worked out separately for the sample, and against a plain model for five random cities. They also compare the rules with that model on generated cities, fill in the forms at random, try the largest city, and click at random. In the model, only age is a condition.
+The tests read the page back against answers worked out separately for the sample, and against a plain model for six random cities. They also compare the rules with that model on generated cities, fill in the forms at random, try the largest city, and click at random. In the model, only age is a condition.
 
 ## Questions for the owner
 

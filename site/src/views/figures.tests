@@ -12,7 +12,7 @@ import ../rules/workbook { Workbook }
 with test_tabs
 
 // The last two tests say what these were picked for.
-const seeds = [0, 1, 2, 3, 436]
+const seeds = [0, 1, 2, 3, 436, 1424]
 const crowd = 8
 
 // Generated values lean toward zero, which would place nearly everyone at the first door.
@@ -121,6 +121,37 @@ test "the suggestions and each organization's options are the model's" {
   }
 }
 
+fn heading_for(trial: Trial, trials: [Trial]) -> Text {
+  net = trial.gained - trial.lost
+  if net <= 0 {
+    return if net < 0 { "Worse than now" } else { "No better than now" }
+  }
+
+  most = trials.map(it => it.gained - it.lost).max() else net
+  if net < most { return "Places {most - net} fewer than the best change" }
+  losses = trials.filter(it => it.gained - it.lost == net).map(it => it.lost)
+  match (trial.lost - (losses.min() else trial.lost), losses.count(it => it == trial.lost) - 1) {
+    (0, 0) => "The best single change"
+    (0, 1) => "The best single change, tied with 1 other"
+    (0, ties) => "The best single change, tied with {ties} others"
+    (1, _) => "Places as many as the best change, but 1 more person loses a place"
+    (more, _) => "Places as many as the best change, but {more} more people lose a place"
+  }
+}
+
+test "every change is headed by how it compares with all the others, in places and in losses" {
+  set_time_limit(120s)
+  model = model_from(seeds[each(0..seeds.size)])
+  tab = open_with(model)
+  tab.click("Fix a referral")
+  trials = ranked_changes(model)
+  for trial in trials {
+    tab.type("Organization", "Door {trial.from}")
+    tab.type("Would refer to", "Door {trial.to} ({score(trial)})")
+    expect tab.texts(css(".standing")) == [heading_for(trial, trials)]
+  }
+}
+
 test "a change names who the model says would gain or lose, and then does just that" {
   set_time_limit(120s)
   model = model_from(seeds[each(0..seeds.size)])
@@ -215,5 +246,6 @@ test "those cities have every ending, two circles, a trade, and a change for eve
   expect models.any(it => rings_in(it).size == 2)
   helpful = models.map(model => ranked_changes(model).filter(it => it.gained > it.lost))
   expect helpful.any(trials => trials.any(it => it.lost > 0))
+  expect helpful.any(trials => trials.any(it => heading_for(it, trials).contains("1 more person")))
   expect helpful.any(trials => Set.of(trials.map(it => it.from)).size == doors)
 }

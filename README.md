@@ -11,7 +11,7 @@ It's written in Stet, whose pages are experimental. It has only been tried in Ch
 ## Using it
 
 - **Follow someone.** Pick a name, or a dot on the map, to walk that person's trail and read every reason for each refusal. *Send everyone* walks them all at once.
-- **Fix a referral.** See the best single change, with the names of those who would gain or lose a place. Make it, or try any other.
+- **Fix a referral.** See the best single change, with the names of those who would gain or lose a place. Make it, or try any other. Only a change that matches the best in both places and losses is said to be tied with it, and one that places as many says how many more people lose a place.
 - **Make it your city.** Edit, add or remove organizations and applicants, or start from a blank city. An organization's form says how many would gain or lose before you save. If removing one would give or cost anyone a place, the page names them and asks first. It goes by the saved city, and not by what's typed in the form, and a yes removes nothing if the city has changed since the question was asked.
 
 The city is saved in the browser, and can be downloaded or opened as a file. Undo (Ctrl+Z) takes back the last 100 changes, until the page is reloaded or another tab saves. So the page asks before it replaces your city with another, and the browser asks before you leave a half-filled form or changes that it had no room to store.
@@ -25,7 +25,7 @@ These are proved for every city, by the claims in site/src/rules/ and site/src/f
 1. **An applicant is placed only where every stated condition is met,** and is placed at the first such organization on their trail. A refusal gives a reason for each condition that's unmet, and no other. Those who "would have said yes" are just the organizations whose conditions are all met.
 2. **Returning to an organization already visited ends the trail as a runaround.** A trail follows the recorded referrals, asks nobody twice, and always ends. It's a dead end only where the last organization refers nobody. Every applicant is listed once, with their whole trail and the outcome that it really has.
 3. **A change reports exactly how many applicants gain a place and how many lose one.** A proposal names each of them once, and nobody else. Making it logs those same two counts, and alters that one referral and nothing else. Those who gain or lose by an organization's removal are found just as exactly, each from their new first stop.
-4. **No single change of referral places more than the first suggestion.** The suggestions are all the changes that would place more than are placed now, in order of places and then of fewer losses. Taking a referral away never gives anyone a place.
+4. **No single change of referral places more than the first suggestion.** The suggestions are all the changes that would place more than are placed now, in order of places and then of fewer losses. The first is called the best, and no change is called so if another places more, or places as many with fewer losses. Taking a referral away never gives anyone a place.
 5. **Every referral leads to another organization on record, and every applicant starts at one,** whatever is edited or removed.
 6. **An edit changes only what it says.** A form that's saved records what its fields hold, and isn't saved while a language or an interest has been typed but not picked. It changes no record but the one with the id and the name that it was opened on. Removing an applicant removes nobody else. Removing an organization ends only the referrals to it, and moves only those who started there.
 7. **A file is opened only if its city is valid, and every edit keeps a valid city valid.** That means that no two organizations and no two applicants share a name, no youngest age is above the oldest, every applicant has a language and a free time, no record lists a language, a time or an interest twice, and there are at most 24 organizations and 200 applicants. No valid city is refused, once its JSON has been read.
@@ -37,13 +37,12 @@ These are proved for every city, by the claims in site/src/rules/ and site/src/f
 - That no suggestion is listed twice is only tested, and so is the order of those that tie on both places and losses.
 - That a form opens with all that its record holds, that it accepts what's sound, and that a downloaded file reads back the same, are only tested.
 - A saved city or a file is checked at run time, as it's read, for rule 5 and for each field's range. A city that's already saved in the browser isn't checked for rule 7, so that one which an earlier version opened isn't lost. Its download won't open until it has been mended in the forms, and the page says so as it's downloaded.
-- All that the page draws or does is only tested: its words, the map, saving, undo, other tabs, and which values it passes to the rules. So are the figures that the views work out themselves, which are the totals, the tables' counts, "tied with", and each organization's best change.
+- All that the page draws or does is only tested: its words, the map, saving, undo, other tabs, and which values it passes to the rules. So are the figures that the views work out themselves, which are the totals, the tables' counts and each organization's best change, and the numbers in a change's heading, such as "tied with".
 
 The tests read the page back against answers worked out separately for the sample, and against a plain model for six random cities. They also compare the rules with that model on generated cities, fill in the forms at random, try the largest city, and click at random. In the model, only age is a condition.
 
 ## Questions for the owner
 
-- **Should a change that costs more people their place be called "the best"?** One that gains 2 and loses 1 is headed "The best single change, tied with…", as is one that gains 1 and loses nobody. The second is suggested first. The heading could be kept for it alone.
 - **Should a saved city outlast a crash?** A browser that's killed can lose its last minute of saves. Stet's `:unsent` storage would keep them, but cities that are already saved would have to be moved there.
 - **Should a saved city that can't be read be offered as a download?** The page says so and shows the sample. The next change sets the old text aside, under the storage key "runaround.unread", which only the browser's developer tools can reach.
 

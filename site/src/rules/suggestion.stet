@@ -89,6 +89,46 @@ pub fn suggestions(city: City) -> List<Proposal> {
   found
 }
 
+// How a change compares with leaving things alone, and with the best change.
+pub type Standing =
+  | worse
+  | no_better
+  | places_fewer(count: Int)
+  | loses_more(count: Int)  // It places as many as the best.
+  | best(ties: Int)
+
+// `ranked` is the suggestions for the city that the change is to.
+pub fn standing_of(impact: Impact, ranked: [Proposal]) -> Standing {
+  if impact.net() < 0 { return :worse }
+  if impact.net() == 0 { return :no_better }
+  best = ranked[0].impact
+  if impact.net() < best.net() { return :places_fewer(best.net() - impact.net()) }
+  if impact.lost.size > best.lost.size { return :loses_more(impact.lost.size - best.lost.size) }
+  equals =
+    ranked.count(it => it.impact.net() == best.net() and it.impact.lost.size == best.lost.size)
+  :best(equals - 1)
+}
+
+// No change is called the best if another places more, or places as many with fewer losses. The
+// first suggestion always is.
+pub proof fn only_the_best_is_called_so(change: Change, other: Change, city: City) {
+  require city.directory.allows(change) and city.directory.allows(other)
+  claim if suggestions(city) returns ranked
+      and propose(change, city) returns mine
+      and propose(other, city) returns theirs
+      and standing_of(mine.impact, ranked) is :best(_) {
+    theirs.impact.net() < mine.impact.net()
+      or (theirs.impact.net() == mine.impact.net()
+        and theirs.impact.lost.size >= mine.impact.lost.size)
+  }
+
+  claim if suggestions(city) returns ranked
+      and propose(change, city) returns mine
+      and ranked.first() == mine {
+    standing_of(mine.impact, ranked) is :best(_)
+  }
+}
+
 // Taking a referral away isn't among these, since that only cuts trails short.
 fn every_change(directory: Directory) -> List<Change> {
   claim every change: Change { result.has(change) == directory.allows(change) }

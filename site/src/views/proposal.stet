@@ -2,7 +2,7 @@
 import icons { Icon }
 import ../rules/applicant { ApplicantId }
 import ../rules/directory { Directory }
-import ../rules/suggestion { Proposal }
+import ../rules/suggestion { Proposal, Standing, standing_of }
 import ../rules/survey { Outcome }
 import ../rules/trail { follow }
 import ../state/fixing
@@ -17,7 +17,7 @@ pub view ProposalCard(proposal: Proposal) {
 
   <div class="proposal">
     <hgroup>
-      <p class="standing">{standing_of(proposal)}</p>
+      <p class="standing">{heading_for(standing_of(impact, records.suggestions))}</p>
       <h2>"Have {records.name_of(change.from)} refer to {records.name_of(change.to)}"</h2>
       <p class="current">
         if current is some(id) {
@@ -46,17 +46,14 @@ pub view ProposalCard(proposal: Proposal) {
   </div>
 }
 
-fn standing_of(proposal: Proposal) -> Text {
-  net = proposal.impact.net()
-  if net < 0 { return "Worse than now" }
-  if net == 0 { return "No better than now" }
-  best = records.suggestions[0].impact.net()
-  if net < best { return "Places {best - net} fewer than the best change" }
-  ties = records.suggestions.count(it => it.impact.net() == best) - 1
-  if ties == 0 {
-    "The best single change"
-  } else {
-    "The best single change, tied with {ties.with_noun("other", "others")}"
+fn heading_for(standing: Standing) -> Text {
+  match standing {
+    :worse => "Worse than now"
+    :no_better => "No better than now"
+    :places_fewer(count) => "Places {count} fewer than the best change"
+    :loses_more(count) => "Places as many as the best change, but {count.with_noun("more person loses", "more people lose")} a place"
+    :best(0) => "The best single change"
+    :best(ties) => "The best single change, tied with {ties.with_noun("other", "others")}"
   }
 }
 

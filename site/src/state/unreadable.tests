@@ -37,3 +37,62 @@ test "a saved city that can't be read is offered by the warning, and then under 
   expect tab.texts(css(".group[data-outcome=placed] h2")) == ["Placed 29"]
   expect offered_under_more(tab) == text
 }
+
+fn make_a_change(tab: BrowserTab) {
+  tab.click("Edit Food Bank")
+  tab.click("evenings")
+  tab.click("Save")
+}
+
+// What may be found in storage, one after another.
+const histories: List<List<Text>> = [
+  ["", "\u{feff} \{\r\n\t\"city\": \"Львів\u{0}🙂\" \n", "null"],
+  ["a", "b", "a", "a", "c", "b"],
+  ["1", "2", "3", "4", "5", "6", "7", "8", "9", "10", "11"],
+]
+
+test "every tab offers the latest unreadable text exactly, however many came before it" {
+  set_time_limit(120s)
+  (tab, other) = (open_tab("/"), open_tab("/"))
+  var set_aside: Text? = none
+  for text in histories[each(0..histories.size)] {
+    tab.store(:local, "runaround", text)
+    expect download(tab, in_warning) == text and offered_under_more(tab) == set_aside
+    make_a_change(tab)
+    set_aside = text
+    expect offered_under_more(tab) == text and offered_under_more(other) == text
+  }
+
+  make_a_change(other)
+  tab.reload()
+  expect offered_under_more(tab) == set_aside
+}
+
+test "the warning still offers the text after a change that couldn't be stored" {
+  tab = open_tab("/")
+  tab.store(:local, "runaround", "torn")
+  tab.set_storage_full(true)
+  make_a_change(tab)
+  expect download(tab, in_warning) == "torn"
+  tab.set_storage_full(false)
+  make_a_change(tab)
+  expect offered_under_more(tab) == "torn"
+}
+
+test "a warning in a tab that missed another's change doesn't offer the new city" {
+  tab = open_tab("/")
+  tab.store(:local, "runaround", "torn")
+  tab.store(:local, "runaround.unread", "torn", is_heard: false)
+  tab.store(:local, "runaround", write_file(records.blank_book), is_heard: false)
+  expect download(tab, in_warning) == "torn"
+}
+
+test "the last of those that an earlier version set aside is offered" {
+  tab = open_tab("/")
+  for (suffix, text) in [("", "first"), (".2", "second"), (".10", "last")] {
+    tab.store(:local, "runaround.unread{suffix}", text, is_heard: false)
+  }
+
+  tab.reload()
+  expect offered_under_more(tab) == "last"
+}

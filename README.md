@@ -16,6 +16,8 @@ It's written in Stet, whose pages are experimental. It has only been tried in Ch
 
 The city is saved in the browser, and can be downloaded or opened as a file. Undo (Ctrl+Z) takes back the last 100 changes, until the page is reloaded or another tab saves. So the page asks before it replaces your city with another, and the browser asks before you leave a half-filled form or changes that it had no room to store.
 
+If the saved city can't be read, the page shows the sample, and its warning offers the text as a download, exactly as it was stored. The next change sets that text aside, and More then offers the latest that has been set aside.
+
 Tabs share one city. One that has missed another's save catches up and says so, in place of saving over it. If a form's record is removed or renamed in another tab, saving the form adds a new record.
 
 ## The rules, and what's proved
@@ -44,7 +46,6 @@ The tests read the page back against answers worked out separately for the sampl
 ## Questions for the owner
 
 - **Should a saved city outlast a crash?** A browser that's killed can lose its last minute of saves. Stet's `:unsent` storage would keep them, but cities that are already saved would have to be moved there.
-- **Should a saved city that can't be read be offered as a download?** The page says so and shows the sample. The next change sets the old text aside, under the storage key "runaround.unread", which only the browser's developer tools can reach.
 
 ## Where the brief was silent
 

@@ -10,6 +10,7 @@ import ./forms/organization_form { OrganizationForm }
 import ./state/editing
 import ./state/explorer { Screen }
 import ./state/records
+import ./state/unreadable
 import ./views/applicants { Applicants }
 import ./views/explore { Explore }
 import ./views/organizations { Organizations }
@@ -52,6 +53,7 @@ view Page() {
       if records.is_unreadable {
         <p class="alert warning" role="alert">
           "The city that was saved in this browser couldn't be read, so this is the sample."
+          <button class="link" on.click={unreadable.download_latest()}>"Download what was saved"</button>
         </p>
       }
       <tabs.Panel id="screen" class="screen">

@@ -11,11 +11,14 @@ import ../rules/suggestion
 import ../rules/survey { Outcome, journeys_in }
 import ../rules/workbook { Workbook }
 import ../sample { sample_city }
+import ./unreadable
 
 pub const sample_book = Workbook { city: sample_city() }
 pub const blank_book = Workbook { city: City(Directory()) }
 
-live store = storage.slot("runaround", sample_book, on.outside_change: forget_history())
+pub const storage_key = "runaround"
+
+live store = storage.slot(storage_key, sample_book, on.outside_change: forget_history())
 var history = undo.History<Workbook>.new(max_steps: 100)
 
 // This goes up whenever the records change, for whatever shouldn't outlast that.
@@ -91,12 +94,14 @@ pub fn step_forward() {
 // and then it only catches up.
 fn save(next: Workbook) -> Bool {
   shown = copy @book
+  unread = unreadable.in_place()
   is_saved = @store.change(newest => {
     if not newest.is_same_as(shown) { return false }
     newest = copy next
     true
   })
 
+  unreadable.after_save(unread)
   if is_saved {
     @revision += 1
   } else {

@@ -1,22 +1,25 @@
-import test_tabs { BrowserTab, css, open_tab }
+import test_tabs { BrowserTab, becomes_true, css, open_tab }
 import ../forms/city_file { write_file }
 import ./records
 
 with test_tabs
 
-const in_warning = "Download it"
+const in_warning = "Download what was saved"
 const under_more = "Download the city that couldn't be read"
 
-fn download(tab: BrowserTab, button: Str) -> Text? {
+fn fetch_by(tab: BrowserTab, button: Str) -> Text {
   earlier = tab.downloads().size
   tab.click(button)
-  tab.downloads().get(earlier).map(file => file.text())
+
+  // After ten downloads in a row, the next waits its turn.
+  expect becomes_true(2s, () => tab.downloads().size == earlier + 1)
+  tab.downloads()[earlier].text()
 }
 
 // This is none if the menu has no such item.
 fn offered_under_more(tab: BrowserTab) -> Text? {
   tab.click("More")
-  if tab.is_visible(under_more) { return download(tab, under_more) else "no download" }
+  if tab.is_visible(under_more) { return fetch_by(tab, under_more) }
   tab.press("escape")
   none
 }
@@ -28,7 +31,7 @@ test "a saved city that can't be read is offered by the warning, and then under 
   tab.store(:local, "runaround", text)
   tab.reload()
   expect tab.texts(css(".group[data-outcome=placed] h2")) == ["Placed 21"]
-  expect download(tab, in_warning) == text
+  expect fetch_by(tab, in_warning) == text
 
   tab.click(css(".teaser"))
   tab.click("Make this change")
@@ -39,6 +42,7 @@ test "a saved city that can't be read is offered by the warning, and then under 
 }
 
 fn make_a_change(tab: BrowserTab) {
+  tab.click("Organizations")
   tab.click("Edit Food Bank")
   tab.click("evenings")
   tab.click("Save")
@@ -54,18 +58,18 @@ const histories: List<List<Text>> = [
 test "every tab offers the latest unreadable text exactly, however many came before it" {
   set_time_limit(120s)
   (tab, other) = (open_tab("/"), open_tab("/"))
-  var set_aside: Text? = none
+  var latest: Text? = none
   for text in histories[each(0..histories.size)] {
     tab.store(:local, "runaround", text)
-    expect download(tab, in_warning) == text and offered_under_more(tab) == set_aside
+    expect fetch_by(tab, in_warning) == text and offered_under_more(tab) == latest
     make_a_change(tab)
-    set_aside = text
+    latest = text
     expect offered_under_more(tab) == text and offered_under_more(other) == text
   }
 
   make_a_change(other)
   tab.reload()
-  expect offered_under_more(tab) == set_aside
+  expect offered_under_more(tab) == latest
 }
 
 test "the warning still offers the text after a change that couldn't be stored" {
@@ -73,7 +77,7 @@ test "the warning still offers the text after a change that couldn't be stored" 
   tab.store(:local, "runaround", "torn")
   tab.set_storage_full(true)
   make_a_change(tab)
-  expect download(tab, in_warning) == "torn"
+  expect fetch_by(tab, in_warning) == "torn"
   tab.set_storage_full(false)
   make_a_change(tab)
   expect offered_under_more(tab) == "torn"
@@ -84,7 +88,7 @@ test "a warning in a tab that missed another's change doesn't offer the new city
   tab.store(:local, "runaround", "torn")
   tab.store(:local, "runaround.unread", "torn", is_heard: false)
   tab.store(:local, "runaround", write_file(records.blank_book), is_heard: false)
-  expect download(tab, in_warning) == "torn"
+  expect fetch_by(tab, in_warning) == "torn"
 }
 
 test "the last of those that an earlier version set aside is offered" {

@@ -7,6 +7,7 @@ import widgets/toasts
 import ../forms/city_file { read_file, write_file }
 import ../state/explorer
 import ../state/records
+import ../state/unreadable
 
 action start_over() {
   skip if running
@@ -81,6 +82,12 @@ pub view Toolbar() {
     <Menu class="ghost icon" aria-label="More">
       view label() { <Icon name={icons.ellipsis}/> }
       <MenuItem on.click={download()}><Icon name={icons.download}/>"Download this city"</MenuItem>
+      if unreadable.set_aside is some(text) {
+        <MenuItem on.click={unreadable.download(text)}>
+          <Icon name={icons.download}/>
+          "Download the city that couldn't be read"
+        </MenuItem>
+      }
       <MenuItem on.click={start_blank()}>
         <Icon name={icons.file_plus}/>"Start a blank city"
       </MenuItem>

@@ -1,0 +1,47 @@
+// Saved cities that couldn't be read. Any of them may be a coordinator's only copy.
+import browser
+import json
+import storage
+import ../rules/workbook { Workbook }
+import ./records { storage_key }
+
+// Before the slot saves over such a text, it copies it to this key, or else to the same with ".2",
+// ".3" and so on.
+const first_key = "{storage_key}.unread"
+
+// The latest text that a change has set aside.
+pub var set_aside: Text? = last_set_aside()
+
+live other_tabs = storage.watch(first_key, on.outside_change: @set_aside = last_set_aside())
+
+// The text that's stored in the city's place, if it can't be read.
+pub fn in_place() -> Text? {
+  text = try Storage.get(:local, storage_key)
+  if json.try_decode<Workbook>(text) is none { text } else { none }
+}
+
+// `before` is what `in_place` gave before the save. The slot doesn't copy a text that it has set
+// aside once already, so one that has come back is copied here, to keep the latest last.
+pub fn after_save(before: Text?) {
+  if before is some(text) and in_place() is none and last_set_aside() != text {
+    _ = Storage.set(:local, key_for(last_number() + 1), text)
+  }
+
+  @set_aside = last_set_aside()
+}
+
+// A tab that was frozen may still be warning of a text that another has set aside.
+pub fn download_latest() { download(in_place() else (last_set_aside() else return)) }
+
+pub fn download(text: Str) { Files.download(File([text], "runaround-unreadable.json")) }
+
+fn last_set_aside() -> Text? { Storage.get(:local, key_for(last_number())) }
+
+fn last_number() -> Int {
+  Storage.keys(:local).filter_map(key => (try key.strip_prefix("{first_key}.")).to_int()).max()
+    else 1
+}
+
+fn key_for(number: Int) -> Text {
+  if number == 1 { first_key } else { "{first_key}.{number}" }
+}

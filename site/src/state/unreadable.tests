@@ -100,3 +100,13 @@ test "the last of those that an earlier version set aside is offered" {
   tab.reload()
   expect offered_under_more(tab) == "last"
 }
+
+test "the warning says that this is the sample only when it is" {
+  tab = open_tab("/")
+  make_a_change(tab)
+  tab.store(:local, "runaround", "torn")
+  expect tab.has_text(css("tbody tr:first-child"), "evenings")
+  expect tab.has_text(css(".alert"), "so this is the one that this tab had.")
+  tab.reload()
+  expect tab.has_text(css(".alert"), "so this is the sample.")
+}

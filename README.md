@@ -16,7 +16,7 @@ It's written in Stet, whose pages are experimental. It has only been tried in Ch
 
 The city is saved in the browser, and can be downloaded or opened as a file. Undo (Ctrl+Z) takes back the last 100 changes, until the page is reloaded or another tab saves. So the page asks before it replaces your city with another, and the browser asks before you leave a half-filled form or changes that it had no room to store.
 
-If the saved city can't be read, the page shows the sample, and its warning offers the text as a download, exactly as it was stored. The next change sets that text aside, and More then offers the latest that has been set aside.
+If the saved city can't be read, the page opens with the sample, and a tab that's already open keeps the city that it had. The warning offers the text as a download, exactly as it was stored. The next change sets that text aside, and More then offers the latest that has been set aside.
 
 Tabs share one city. One that has missed another's save catches up and says so, in place of saving over it. If a form's record is removed or renamed in another tab, saving the form adds a new record.
 

@@ -52,7 +52,9 @@ view Page() {
     <main>
       if records.is_unreadable {
         <p class="alert warning" role="alert">
-          "The city that was saved in this browser couldn't be read, so this is the sample."
+          shown = if records.is_sample { "the sample" } else { "the one that this tab had" }
+
+          "The city that was saved in this browser couldn't be read, so this is {shown}."
           <button class="link" on.click={unreadable.download_latest()}>"Download what was saved"</button>
         </p>
       }

@@ -33,3 +33,11 @@ test "the applicants' table gives each one's details, and leads to their trail" 
   tab.click("Placed: follow Idris")
   expect tab.texts(css(".ending h3")) == ["Placed at Food Bank"]
 }
+
+test "an organization's icon isn't cut off by its cell" {
+  tab = open_tab("/")
+  tab.resize(1400, 900)
+  tab.click("Organizations")
+  cell = "tbody tr:first-child > :first-child"
+  expect tab.bounding_box(css("{cell} svg")).x >= tab.bounding_box(css(cell)).x
+}

@@ -41,3 +41,21 @@ test "an organization's icon isn't cut off by its cell" {
   cell = "tbody tr:first-child > :first-child"
   expect tab.bounding_box(css("{cell} svg")).x >= tab.bounding_box(css(cell)).x
 }
+
+test "no icon, mark or button in either table sticks out of its cell, at any width" {
+  set_time_limit(120s)
+  tab = open_tab("/")
+  tab.resize(each(1400, 800, 360), 900)
+  for screen in ["Organizations", "Applicants"] {
+    tab.click(screen)
+    cells = tab.bounding_boxes(css("tbody tr > *"))
+    for part in tab.bounding_boxes(css("tbody :is(svg, .mark, button)")) {
+      expect cells.any(cell => {
+        cell.x <= part.x
+          and part.x + part.width <= cell.x + cell.width + 0.1
+          and cell.y <= part.y
+          and part.y + part.height <= cell.y + cell.height + 0.1
+      })
+    }
+  }
+}

@@ -22,6 +22,7 @@
 
 /* The two tables. */
 .row-name { display: inline-flex; align-items: center; gap: 0.5rem; font-weight: 600; vertical-align: top; }
+.row-name svg { margin-inline-start: 0; } /* The look pulls it into padding that a link lacks. */
 .row-name[data-outcome] { color: var(--outcome); font-weight: 400; }
 .sentence { display: inline-block; }
 .sentence::first-letter { text-transform: uppercase; }

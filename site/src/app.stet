@@ -55,7 +55,9 @@ view Page() {
           shown = if records.is_sample { "the sample" } else { "the one that this tab had" }
 
           "The city that was saved in this browser couldn't be read, so this is {shown}."
-          <button class="link" on.click={unreadable.download_latest()}>"Download what was saved"</button>
+          <button class="link" on.click={unreadable.download_latest()}>
+            "Download what was saved"
+          </button>
         </p>
       }
       <tabs.Panel id="screen" class="screen">

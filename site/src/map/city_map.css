@@ -1,7 +1,5 @@
 .map {
   --land: light-dark(#f1ead8, #201e1a);
-  --map-text: 15px;
-  container-type: inline-size;
   overflow: hidden;
   margin: 0;
   border: 1px solid var(--border);
@@ -22,7 +20,5 @@ figcaption {
 
 figcaption button { flex: none; min-width: 8.6rem; }
 
-/* A small map has larger lettering, and a strip for the zoom buttons so that they cover nothing. */
-@container (max-width: 36rem) {
-  svg { --map-text: 23px; padding-bottom: 2rem; background: var(--land); }
-}
+/* A small map has a strip for the zoom buttons, so that they cover nothing. */
+.compact svg { padding-bottom: 2rem; background: var(--land); }

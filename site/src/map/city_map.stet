@@ -7,18 +7,20 @@ import ../state/fixing
 import ../state/records
 import ../state/replay
 import ./doors { Doors }
-import ./roads { Circles, ProposedRoad, Roads }
+import ./layout
+import ./roads { Captions, Circles, ProposedRoad, Roads }
 import ./scenery { Scenery }
 import ./walkers { Token, Walkers }
 
 pub view CityMap() {
-  <figure class="map">
+  <figure class="map" class.compact={layout.is_small} style.--map-text="{layout.text_size}px">
     <Zoomable label="Map of the referrals" most={4.0}>
       <svg viewBox="0 0 {map_width} {map_height}">
         <Scenery/>
         <Circles/>
         <Roads/>
         <ProposedRoad/>
+        <Captions/>
         <Walkers/>
         <Doors/>
         <Token/>

@@ -1,6 +1,5 @@
 // The organizations on the map.
 import icons { Icon }
-import unicode
 import ../rules/applicant { OrganizationId }
 import ../rules/directory { Organization }
 import ../state/editing
@@ -9,8 +8,8 @@ import ../state/records
 import ../views/marks { emblem_of }
 import ../words
 import ./geometry { point_of }
-
-const longest_label = 20
+import ./layout
+import ./lettering { door_radius, name_drop }
 
 pub view Doors() {
   for id, organization in records.city.directory.organizations key id {
@@ -33,11 +32,9 @@ view Door(id: OrganizationId, organization: Organization) {
     class.visited={stop is not none}
     transform="translate({point_of(organization.spot).text()})"
   >
-    <circle class="disc" r="26"/>
+    <circle class="disc" r={door_radius}/>
     <g transform="translate(-13 -13)"><Icon name={emblem_of(organization)} class="emblem"/></g>
-    <text class="label" y="32" dy="0.8em">
-      {unicode.truncate(organization.name, longest_label)}
-    </text>
+    <text class="label" y={name_drop} dy="0.8em">{layout.lettering.names[id]}</text>
     if stop is some(at) {
       <g class="order" transform="translate(19 15)">
         <circle r="11"/>

@@ -110,3 +110,13 @@ test "the sample's names are whole and clear of each other, in any window" {
     expect clashes(tab) == []
   }
 }
+
+test "the lettering is larger just when the map is small" {
+  tab = open_tab("/")
+  for width in [360, 600, 620, 992, 1000, 1080, 1100, 1400] {
+    tab.resize(width, 900)
+    map = tab.bounding_box(css(".map"))
+    name = tab.bounding_box(css(".label", text: "Food Bank"))
+    expect (name.width / map.width > 0.1) == (map.width < 580.0)
+  }
+}

@@ -13,6 +13,16 @@
 
 @keyframes flow { to { stroke-dashoffset: -20; } }
 
-.circle path { fill: var(--runaround); fill-rule: evenodd; opacity: 0.11; }
-.circle text { fill: var(--runaround); font: italic var(--map-text) var(--font-heading); text-anchor: middle; }
+.shade { fill: var(--runaround); fill-rule: evenodd; opacity: 0.11; }
+
+.circle text {
+  fill: var(--runaround);
+  stroke: color-mix(in srgb, var(--runaround) 11%, var(--land));
+  stroke-width: 5;
+  stroke-linejoin: round;
+  paint-order: stroke;
+  font: italic var(--map-text) var(--font-heading);
+  text-anchor: middle;
+}
+
 .caught { font-size: 2em; font-weight: 700; }

@@ -1,13 +1,13 @@
 // The referrals, and the circles that they make.
 import ../rules/applicant { OrganizationId }
-import ../rules/survey { Circle, Journey, circles, traffic }
+import ../rules/survey { Journey, traffic }
 import ../state/explorer
 import ../state/fixing
 import ../state/records
 import ./geometry { Road, path_along, road_between, roads_in }
-import ./room { room_inside }
+import ./layout
 
-live roads = roads_in(records.city.directory)
+pub live roads = roads_in(records.city.directory)
 
 // The roads that lead out of these organizations.
 pub fn roads_from(ids: [OrganizationId]) -> List<Road> {
@@ -15,19 +15,21 @@ pub fn roads_from(ids: [OrganizationId]) -> List<Road> {
 }
 
 pub view Circles() {
-  for at, circle in circles(records.journeys) key at { <CircleShade circle={circle}/> }
+  for at, circle in layout.rings key at {
+    <path class="shade" d={path_along(roads_from(circle.stops))}/>
+  }
 }
 
-view CircleShade(circle: Circle) {
-  ring = roads_from(circle.stops)
-
-  <g class="circle">
-    <path d={path_along(ring)}/>
-    <text transform="translate({room_inside(ring, records.city.directory).text()})">
-      <tspan class="caught" x="0">"{circle.caught}"</tspan>
-      <tspan x="0" dy="1.2em">" sent in circles"</tspan>
-    </text>
-  </g>
+// On a crowded map a caption may have to cross a road, so these are drawn over the roads.
+pub view Captions() {
+  for at, circle in layout.rings key at {
+    <g class="circle" transform="translate({layout.lettering.captions[at].text()})">
+      <text>
+        <tspan class="caught" x="0">"{circle.caught}"</tspan>
+        <tspan x="0" dy="1.2em">" sent in circles"</tspan>
+      </text>
+    </g>
+  }
 }
 
 pub view Roads() {

@@ -24,7 +24,7 @@ pub fn emptiest_spot(directory: Directory) -> Spot {
   grid().max_by(spot => gap(point_of(spot), taken)) else panic("the grid has spots")
 }
 
-fn grid() -> List<Spot> {
+pub fn grid() -> List<Spot> {
   var spots = List<Spot>()
   for y in margin..=map_height - margin by grid_step {
     for x in margin..=map_width - margin by grid_step { spots.push(Spot { x, y }) }

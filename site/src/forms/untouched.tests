@@ -95,3 +95,19 @@ test "each form shows all of the fullest record, and saves it as it was" {
     save_untouched(tab)
   }
 }
+
+test "spaces and line breaks that came from a file are kept by a form that's saved untouched" {
+  text = write_file(Workbook { city: sample_city() })
+    .replace(`"Food Bank"`, `" Food Bank "`)
+    .replace(`"Amara"`, `"Amara "`)
+    .replace(`"Retired postal worker"`, `" Retired\npostal worker\n"`)
+  tab = open_tab("/")
+  tab.add_file("city.json", "application/json", text.bytes)
+  tab.type(css("input[type=file]"), "city.json")
+  tab.reload()
+  (screen, row) = each(("Organizations", 1), ("Applicants", 1), ("Applicants", 2))
+  tab.click(screen)
+  tab.click(css("tbody tr:nth-child({row}) > :first-child button"))
+  expect tab.stored(:local, "runaround") == text
+  save_untouched(tab)
+}

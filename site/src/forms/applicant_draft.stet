@@ -79,6 +79,13 @@ pub fn ApplicantDraft.save_in(self, edit city: City) -> ApplicantId {
   claim if fails { identical(city, old city) }
   claim if is_valid(old city) { is_valid(city) }
 
+  // A form that's just as it was opened is accepted, and leaves a valid city as it was.
+  claim every opened, person in old city.applicants {
+    if is_valid(old city) and self == ApplicantDraft.from(opened, person) {
+      succeeds and city.applicants.entry_list() == (old city.applicants).entry_list()
+    }
+  }
+
   (id, person) = @read_in(city)
   city.put_applicant(id, person)
   id

@@ -90,6 +90,14 @@ pub fn OrganizationDraft.saved_in(self, city: City) -> City {
   claim if succeeds { identical(result.applicants, city.applicants) }
   claim if succeeds and is_valid(city) { is_valid(result) }
 
+  // A form that's just as it was opened is accepted, and leaves a valid city as it was.
+  claim every opened, it in city.directory.organizations {
+    if is_valid(city) and self == OrganizationDraft.from(opened, it) {
+      succeeds
+        and result.directory.organizations.entry_list() == city.directory.organizations.entry_list()
+    }
+  }
+
   organizations = city.directory.organizations
   id = @record_in(city) else city.unused_organization_id()
   if not organizations.has(id) and organizations.size >= most_organizations {

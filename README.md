@@ -29,7 +29,7 @@ These are proved for every city, by the claims in site/src/rules/ and site/src/f
 3. **A change reports exactly how many applicants gain a place and how many lose one.** A proposal names each of them once, and nobody else. Making it logs those same two counts, and alters that one referral and nothing else. Those who gain or lose by an organization's removal are found just as exactly, each from their new first stop.
 4. **No single change of referral places more than the first suggestion.** The suggestions are all the changes that would place more than are placed now, in order of places and then of fewer losses. The first is called the best, and no change is called so if another places more, or places as many with fewer losses. Taking a referral away never gives anyone a place.
 5. **Every referral leads to another organization on record, and every applicant starts at one,** whatever is edited or removed.
-6. **An edit changes only what it says.** A form that's saved records what its fields hold, and isn't saved while a language or an interest has been typed but not picked. It changes no record but the one with the id and the name that it was opened on. Removing an applicant removes nobody else. Removing an organization ends only the referrals to it, and moves only those who started there.
+6. **An edit changes only what it says.** A form that's saved records what its fields hold, and isn't saved while a language or an interest has been typed but not picked. It changes no record but the one with the id and the name that it was opened on. A form opens with all that its record holds, and saving it untouched is accepted and leaves a valid city as it was. Removing an applicant removes nobody else. Removing an organization ends only the referrals to it, and moves only those who started there.
 7. **A file is opened only if its city is valid, and every edit keeps a valid city valid.** That means that no two organizations and no two applicants share a name, no youngest age is above the oldest, every applicant has a language and a free time, no record lists a language, a time or an interest twice, and there are at most 24 organizations and 200 applicants. No valid city is refused, once its JSON has been read.
 
 ### Where the proofs stop
@@ -37,7 +37,7 @@ These are proved for every city, by the claims in site/src/rules/ and site/src/f
 - Finding everyone's trail, trying a change and searching for the best are proved to end without a panic. The other claims are about calls that return.
 - On the map, the number of people that each arrow carries is proved, and so is that the circles' counts add up to everyone who gets the runaround. Which circle each is counted in is only tested.
 - That no suggestion is listed twice is only tested, and so is the order of those that tie on both places and losses.
-- That a form opens with all that its record holds, that it accepts what's sound, and that a downloaded file reads back the same, are only tested.
+- That a form's controls show what it opened with, that it accepts any sound edit, and that a downloaded file reads back the same, are only tested.
 - A saved city or a file is checked at run time, as it's read, for rule 5 and for each field's range. A city that's already saved in the browser isn't checked for rule 7, so that one which an earlier version opened isn't lost. Its download won't open until it has been mended in the forms, and the page says so as it's downloaded.
 - All that the page draws or does is only tested: its words, the map, saving, undo, other tabs, and which values it passes to the rules. So are the figures that the views work out themselves, which are the totals, the tables' counts and each organization's best change, and the numbers in a change's heading, such as "tied with".
 
@@ -56,6 +56,7 @@ The tests read the page back against answers worked out separately for the sampl
 - "Places the most" means the most in all, after losses. A tie goes to the change that costs fewer people their place, and then to the directory's order. Taking a referral away is never suggested, since it only cuts trails short.
 - Removing an organization ends the referrals to it. Those who started there start where it referred, or else at the first organization. The last one can't be removed.
 - Two names are the same if they differ only in case, in spaces at their ends, or in how an accent was typed. An applicant may share a name with an organization.
+- A name or an "About them" that's typed loses the spaces at its ends. One from a file keeps them until that field is changed.
 - On the map, a circle's caption moves aside for the names, and a name is shortened where it would still run into another or into a caption. Its tip has all of it. Widths are estimated, so a very wide font could still overlap. Doors that a file puts on one spot get no names.
 - A city has up to 24 organizations and 200 applicants. At that size, the slowest search took about half a second in our test.
 

@@ -1,15 +1,15 @@
 // An applicant's form, as it stands while it's being filled in.
-import unicode
 import ../rules/applicant { Applicant, ApplicantId, Interest, Language, OrganizationId, Shift }
 import ../rules/city { City, most_applicants }
-import ../rules/validity { are_alike, is_valid }
+import ../rules/validity { are_alike, is_valid, lists_each_once }
 import ./reading {
-  Problem, Unpicked, check_lists, once_each, read_age, read_hours, read_name, says,
+  Problem, Unpicked, check_lists, once_each, read_age, read_hours, read_name, says, tidied,
 }
 
 pub data ApplicantDraft {
   id: ApplicantId? = none,  // It's none for one who is being added.
   opened_as: Text = "",     // Their name when the form was opened.
+  opened_about: Text = "",  // And what was said about them.
   name: Text = "",
   about: Text = "",
   age: Text = "",
@@ -22,9 +22,16 @@ pub data ApplicantDraft {
 }
 
 pub fn ApplicantDraft.from(id: ApplicantId, person: Applicant) -> ApplicantDraft {
+  // A form opens with all that its record holds.
+  claim result.id == id and result.opened_as == person.name
+  claim if lists_each_once(person.languages, person.shifts, person.interests) {
+    result.describes(person)
+  }
+
   ApplicantDraft {
     id,
     opened_as: person.name,
+    opened_about: person.about,
     name: person.name,
     about: person.about,
     age: "{person.age}",
@@ -48,8 +55,8 @@ pub fn ApplicantDraft.record_in(self, city: City) -> ApplicantId? {
 }
 
 spec fn ApplicantDraft.describes(self, person: Applicant) -> Bool {
-  person.name == unicode.trim(@name)
-    and person.about == unicode.trim(@about)
+  person.name == tidied(@name, @opened_as)
+    and person.about == tidied(@about, @opened_about)
     and says(@age, person.age)
     and says(@weekly_hours, person.weekly_hours)
     and person.languages == @languages
@@ -99,6 +106,10 @@ pub fn ApplicantDraft.read_in(self, city: City) -> (ApplicantId, Applicant) {
     }
   }
 
+  claim if is_valid(city) and @record_in(city) is some(id) and @describes(city.applicants[id]) {
+    succeeds and result == (id, city.applicants[id])
+  }
+
   id = @record_in(city) else city.unused_applicant_id()
   if not city.applicants.has(id) and city.applicants.size >= most_applicants {
     fail Problem { text: "A city can have up to {most_applicants} applicants." }
@@ -110,10 +121,14 @@ pub fn ApplicantDraft.read_in(self, city: City) -> (ApplicantId, Applicant) {
       _rest.has(seen) or seen == id or taken.has(it.name)
     }
 
+    invariant every name in taken {
+      any seen, it in city.applicants { seen != id and it.name == name }
+    }
+
     if other != id { taken.push(person.name) }
   }
 
-  name = read_name(@name, taken)
+  name = read_name(@name, taken, opened_as: @opened_as)
   age = read_age(@age) else fail Problem { text: "Give an age." }
   weekly_hours = read_hours(@weekly_hours) else fail Problem { text: "Give the hours a week." }
   if @shifts.is_empty() { fail Problem { text: "Tick at least one time." } }
@@ -124,7 +139,7 @@ pub fn ApplicantDraft.read_in(self, city: City) -> (ApplicantId, Applicant) {
     id,
     Applicant {
       name,
-      about: unicode.trim(@about),
+      about: tidied(@about, @opened_about),
       age,
       languages: @languages,
       shifts: @shifts,

@@ -1,13 +1,13 @@
 // An organization's form, as it stands while it's being filled in.
-import unicode
 import ../map/room { emptiest_spot }
 import ../rules/applicant { Interest, Language, OrganizationId, Shift }
 import ../rules/city { City, most_organizations }
 import ../rules/conditions { Conditions }
 import ../rules/directory { Organization }
-import ../rules/validity { is_valid }
+import ../rules/validity { is_valid, lists_each_once }
 import ./reading {
   Problem, Unpicked, check_lists, field_text, once_each, read_age, read_hours, read_name, says,
+  tidied,
 }
 
 pub data OrganizationDraft {
@@ -25,6 +25,13 @@ pub data OrganizationDraft {
 }
 
 pub fn OrganizationDraft.from(id: OrganizationId, organization: Organization) -> OrganizationDraft {
+  // A form opens with all that its record holds.
+  claim result.id == id and result.opened_as == organization.name
+  spec lists = organization.conditions
+  claim if lists_each_once(lists.languages, lists.shifts, lists.interests) {
+    result.describes(organization)
+  }
+
   stated = organization.conditions
   OrganizationDraft {
     id,
@@ -53,7 +60,7 @@ pub fn OrganizationDraft.record_in(self, city: City) -> OrganizationId? {
 
 spec fn OrganizationDraft.describes(self, organization: Organization) -> Bool {
   stated = organization.conditions
-  organization.name == unicode.trim(@name)
+  organization.name == tidied(@name, @opened_as)
     and says(@min_age, stated.min_age)
     and says(@max_age, stated.max_age)
     and says(@min_hours, stated.min_hours)
@@ -112,7 +119,11 @@ pub fn OrganizationDraft.saved_in(self, city: City) -> City {
   others = organizations.keys().filter(other => other != id)
   var changed = copy city
   changed.put_organization(id, Organization {
-    name: read_name(@name, others.map(other => Text(city.directory.at(other).name))),
+    name: read_name(
+      @name,
+      others.map(other => Text(city.directory.at(other).name)),
+      opened_as: @opened_as,
+    ),
     conditions: @conditions(),
     referral,
     spot: organizations.get(id)?.spot else emptiest_spot(city.directory),

@@ -7,24 +7,40 @@ import ../rules/validity { are_alike, has_no_repeats, lists_each_once }
 
 pub data Problem { text: Text }
 
-pub fn read_name(typed: Str, taken: [Text]) -> Name {
+// Text from a file may have spaces at its ends, and keeps them until its field is changed.
+pub fn tidied(typed: Str, opened_with: Str) -> Str {
+  // Nothing but those spaces is ever lost.
+  claim result == typed or result == unicode.trim(typed)
+  claim typed == opened_with or result == unicode.trim(typed)
+
+  if typed == opened_with { typed } else { unicode.trim(typed) }
+}
+
+pub fn read_name(typed: Str, taken: [Text], opened_as: Str = "") -> Name {
   claim if succeeds {
-    result == unicode.trim(typed) and every other in taken { not are_alike(other, result) }
+    result == tidied(typed, opened_as) and every other in taken { not are_alike(other, result) }
   }
 
-  trimmed = unicode.trim(typed)
-  if trimmed.is_empty() { fail Problem { text: "Give a name." } }
-  if taken.any(other => unicode.name_key(other) == unicode.name_key(trimmed)) {
-    fail Problem { text: "The name “{trimmed}” is taken." }
+  claim if Name.of(Text(tidied(typed, opened_as))) is some(name) {
+    succeeds or any other in taken { are_alike(other, name) }
   }
 
-  Name.of(Text(trimmed))
-    else fail Problem { text: "A name can have up to {longest_name} characters." }
+  name = tidied(typed, opened_as)
+  if name.is_empty() { fail Problem { text: "Give a name." } }
+  if taken.any(other => unicode.name_key(other) == unicode.name_key(name)) {
+    fail Problem { text: "The name “{name}” is taken." }
+  }
+
+  Name.of(Text(name)) else fail Problem { text: "A name can have up to {longest_name} characters." }
 }
 
 // Whether a field holds this number, or is blank if there's none.
 pub spec fn says(typed: Str, number: Int?) -> Bool {
-  if number is none { typed.is_blank() } else { typed.trim().to_int() == number }
+  if number is none {
+    typed.is_blank()
+  } else {
+    not typed.is_blank() and typed.trim().to_int() == number
+  }
 }
 
 // This is none only for a blank field, so that a slip of the keys can't drop a condition.
@@ -89,6 +105,7 @@ pub fn once_each<T: Equal + Copy>(items: [T]) -> List<T> {
   claim has_no_repeats(result)
   claim every it in items { result.has(it) }
   claim every it in result { items.has(it) }
+  claim if has_no_repeats(items) { result == items }
 
   var kept = List<T>()
   for item in items {

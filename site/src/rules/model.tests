@@ -1,8 +1,9 @@
 // Compares the rules with a plain model on generated cities. The model works on numbers alone, and
 // shares no code with them.
-import ./applicant { Applicant }
+import ./applicant { Applicant, OrganizationId }
 import ./city { City }
-import ./fixtures { aged, city_of, door, ids, refer }
+import ./fixtures { aged, city_of, door, ids, people_ids, refer }
+import ./impact { impact_between }
 import ./suggestion { suggestions }
 import ./survey { circles, journeys_in }
 
@@ -146,4 +147,19 @@ test "trails and circles match the model's" (drawn: Model) {
     == model.people.map(((age, start)) => ids(doors_tried(model, age, start)))
   expect circles(journeys).map(it => (it.stops.map(id => Int(id)), it.caught)).sorted()
     == rings_in(model)
+}
+
+test "a removal's gains and losses are the model's, and only those who started there gain" (
+  drawn: Model,
+  gone: Number,
+) {
+  model = without_self_referrals(drawn)
+  var city = city_for(model)
+  city.remove_organization(OrganizationId(gone))
+  impact = impact_between(city_for(model), city)
+  (before, after) = (who_is_placed(model), who_is_placed(without_door(model, gone)))
+  everyone = List.filled_by(model.people.size, at => at)
+  expect impact.gained == people_ids(everyone.filter(at => after[at] and not before[at]))
+  expect impact.lost == people_ids(everyone.filter(at => before[at] and not after[at]))
+  expect impact.gained.all(id => model.people[Int(id)].1 == gone)
 }

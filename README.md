@@ -14,7 +14,7 @@ It's written in Stet, whose pages are experimental. It has only been tried in Ch
 - **Fix a referral.** See the best single change, with the names of those who would gain or lose a place. Make it, or try any other. Only a change that matches the best in both places and losses is said to be tied with it, and one that places as many says how many more people lose a place.
 - **Make it your city.** Edit, add or remove organizations and applicants, or start from a blank city. An organization's form says how many would gain or lose before you save. If removing one would give or cost anyone a place, the page names them and asks first. It goes by the saved city, and not by what's typed in the form, and a yes removes nothing if the city has changed since the question was asked.
 
-The city is saved in the browser, and can be downloaded or opened as a file. Undo (Ctrl+Z) takes back the last 100 changes, until the page is reloaded or another tab saves. So the page asks before it replaces your city with another, and the browser asks before you leave a half-filled form or changes that it had no room to store.
+The city is saved in the browser, and can be downloaded or opened as a file. Undo (Ctrl+Z) takes back the last 100 changes, until the page is reloaded or another tab saves. So the page asks before it replaces your city with another, and the browser asks before you leave a half-filled form or changes that it had no room to store. A browser that's killed may lose its last minute of saves.
 
 If the saved city can't be read, the page opens with the sample, and a tab that's already open keeps the city that it had. The warning offers the text as a download, exactly as it was stored. The next change sets that text aside, and More then offers the latest that has been set aside.
 
@@ -39,13 +39,9 @@ These are proved for every city, by the claims in site/src/rules/ and site/src/f
 - That no suggestion is listed twice is only tested, and so is the order of those that tie on both places and losses.
 - That a form's controls show what it opened with, that it accepts any sound edit, and that a downloaded file reads back the same, are only tested.
 - A saved city or a file is checked at run time, as it's read, for rule 5 and for each field's range. A city that's already saved in the browser isn't checked for rule 7, so that one which an earlier version opened isn't lost. Its download won't open until it has been mended in the forms, and the page says so as it's downloaded.
-- All that the page draws or does is only tested: its words, the map, saving, undo, other tabs, and which values it passes to the rules. So are the figures that the views work out themselves, which are the totals, the tables' counts and each organization's best change, and the numbers in a change's heading, such as "tied with".
+- All that the page draws or does is only tested: its words, the map, saving, a removal's question, the downloads of an unreadable city, undo, other tabs, and which values it passes to the rules. So are the figures that the views work out themselves, which are the totals, the tables' counts and each organization's best change, and the numbers in a change's heading, such as "tied with".
 
 The tests read the page back against answers worked out separately for the sample, and against a plain model for six random cities. They also compare the rules with that model on generated cities, fill in the forms at random, try the largest city, and click at random. In the model, only age is a condition.
-
-## Questions for the owner
-
-- **Should a saved city outlast a crash?** A browser that's killed can lose its last minute of saves. Stet's `:unsent` storage would keep them, but cities that are already saved would have to be moved there.
 
 ## Where the brief was silent
 

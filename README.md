@@ -20,6 +20,17 @@ If the saved city can't be read, the page opens with the sample, and a tab that'
 
 Tabs share one city. One that has missed another's save catches up and says so, in place of saving over it. If a form's record is removed or renamed in another tab, saving the form adds a new record.
 
+## Giving up
+
+A city's setting, *People give up after*, is Never or 1 to 24 refusals. An applicant may have a limit of their own, which replaces the city's whether it's higher or lower. The sample, a blank city and anything saved before there were limits have Never. A form or a file with a limit out of range is refused.
+
+- One organization's no is one refusal. Someone who has reached their limit tries no further door. That's still a dead end if the last organization refers nobody, and still a runaround if it sends them back. Otherwise they *gave up*, and count in no circle and on no arrow beyond that door.
+- A limit only cuts a trail short. Raising or lifting one never takes away or moves anyone's place.
+- Suggestions, proposals, forecasts, a removal's question and the tables all go by the limits, so someone can lose a place because their trail grew too long.
+- No referral can help someone whose limit is 1 and whose first stop refuses them, so the page doesn't say that they could still be placed.
+- Beside the setting are the numbers who would be placed under each city limit, from 1 to the first that places as many as Never. Applicants' own limits still apply in those.
+- Changing the setting says how many gained and lost a place, and is one step of Undo. It isn't listed in *Changes made here*, whose entries keep their figures.
+
 ## The rules, and what's proved
 
 These are proved for every city, by the claims in site/src/rules/ and site/src/forms/. They hold of the values that the page is given to draw.

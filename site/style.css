@@ -9,12 +9,14 @@
   --runaround: light-dark(#bf3d19, #ff9270);
   --proposed: light-dark(#2b50c4, #93b0ff);
   --dead-end: light-dark(#595f7d, #a9b0d6);
+  --gave-up: light-dark(#8f3a9e, #e2a0f0);
 }
 
 /* Whatever shows an outcome is drawn in `--outcome`. */
 [data-outcome="placed"] { --outcome: var(--placed); }
 [data-outcome="runaround"] { --outcome: var(--runaround); }
 [data-outcome="dead_end"] { --outcome: var(--dead-end); }
+[data-outcome="gave_up"] { --outcome: var(--gave-up); }
 
 .headline h1 { margin: 0; font-size: clamp(1.5rem, 2.5vw, 2.1rem); line-height: 1.15; }
 .headline em { color: var(--outcome); }

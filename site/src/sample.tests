@@ -3,7 +3,7 @@ import ./rules/suggestion { suggestions }
 import ./rules/trail { is_placed }
 
 fn placed_in(city: City) -> Int {
-  city.applicants.values().count(person => is_placed(city.directory, person))
+  city.applicants.values().count(person => is_placed(city.directory, person, city.limit))
 }
 
 test "taking each suggestion in turn places all but the three whom nobody accepts" {

@@ -82,7 +82,7 @@ pub fn ApplicantDraft.save_in(self, edit city: City) -> ApplicantId {
     every other, _ in city.applicants { other == result or (old city.applicants).has(other) }
   }
 
-  claim identical(city.directory, old city.directory)
+  claim identical(city.directory, old city.directory) and city.limit == old city.limit
   claim if fails { identical(city, old city) }
   claim if is_valid(old city) { is_valid(city) }
 

@@ -94,7 +94,10 @@ pub fn OrganizationDraft.saved_in(self, city: City) -> City {
     result.directory.at(saved).spot == city.directory.at(saved).spot
   }
 
-  claim if succeeds { identical(result.applicants, city.applicants) }
+  claim if succeeds {
+    identical(result.applicants, city.applicants) and result.limit == city.limit
+  }
+
   claim if succeeds and is_valid(city) { is_valid(result) }
 
   // A form that's just as it was opened is accepted, and leaves a valid city as it was.

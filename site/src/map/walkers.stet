@@ -79,6 +79,7 @@ view Shape(outcome: Outcome) {
     :placed => <circle r="6"/>
     :runaround => <circle class="ring" r="4.6"/>
     :dead_end => <rect x="-5.3" y="-5.3" width="10.6" height="10.6" rx="1.5"/>
+    :gave_up => <polygon points="-6.8,-5.5 6.8,-5.5 0,7"/>
   }
 }
 

@@ -3,10 +3,14 @@
 pub const oldest_age = 120
 pub const hours_in_a_week = 168
 pub const longest_name = 40
+pub const highest_limit = 24
 
 pub type Age = Int where 0 <= it <= oldest_age
 pub type WeeklyHours = Int where 1 <= it <= hours_in_a_week
 pub type Name = Text where not it.is_blank() and it.char_count() <= longest_name
+
+// How many refusals someone takes before they give up. Those with no limit never do.
+pub type Limit = Int where 1 <= it <= highest_limit
 
 pub type OrganizationId = distinct Int
 pub type ApplicantId = distinct Int

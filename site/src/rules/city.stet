@@ -1,6 +1,6 @@
 // A directory, and the sample applicants who are tried on it.
 import json { Json }
-import ./applicant { Applicant, ApplicantId, OrganizationId }
+import ./applicant { Applicant, ApplicantId, Limit, OrganizationId }
 import ./directory { Change, Directory, Organization }
 import ./validity { is_valid }
 
@@ -11,6 +11,7 @@ pub const most_applicants = 200
 pub type City {
   pub readonly directory: Directory,
   pub readonly applicants: Map<ApplicantId, Applicant> = Map(),
+  pub readonly limit: Limit? = none,
 }
   // Everyone starts at an organization that's on record.
   claim every _, person in @applicants { @directory.has(person.first_stop) }
@@ -19,8 +20,17 @@ pub City is Json
 
 pub fn City.new(take directory: Directory) -> City {
   claim identical(result.directory, old directory) and result.applicants.is_empty()
+  claim result.limit is none
 
   City { directory }
+}
+
+pub fn City.with_limit(self, limit: Limit?) -> City {
+  claim result.limit == limit
+  claim identical(result.directory, @directory) and identical(result.applicants, @applicants)
+  claim is_valid(result) == is_valid(self)
+
+  City { ..self, limit }
 }
 
 // Adds an applicant, or replaces the one who has this id.
@@ -33,7 +43,7 @@ pub fn City.put_applicant(edit self, id: ApplicantId, take person: Applicant) {
 
   claim @applicants.keys()
     == (old @applicants).keys() + if old @applicants.has(id) { [] } else { [id] }
-  claim identical(@directory, old @directory)
+  claim identical(@directory, old @directory) and @limit == old @limit
 
   @applicants[id] = person
 }
@@ -41,7 +51,7 @@ pub fn City.put_applicant(edit self, id: ApplicantId, take person: Applicant) {
 pub fn City.apply(edit self, change: Change) {
   require @directory.allows(change)
   claim identical(@directory, (old @directory).after(change))
-  claim identical(@applicants, old @applicants)
+  claim identical(@applicants, old @applicants) and @limit == old @limit
   claim if is_valid(old self) { is_valid(self) }
 
   @directory = @directory.after(change)
@@ -50,7 +60,7 @@ pub fn City.apply(edit self, change: Change) {
 pub fn City.remove_applicant(edit self, id: ApplicantId) {
   claim @applicants.keys() == (old @applicants).keys().filter(other => other != id)
   claim every other, person in @applicants { (old @applicants).get(other) == person }
-  claim identical(@directory, old @directory)
+  claim identical(@directory, old @directory) and @limit == old @limit
   claim if is_valid(old self) { is_valid(self) }
 
   @applicants.retain((other, _) => other != id)
@@ -65,7 +75,7 @@ pub fn City.put_organization(edit self, id: OrganizationId, take organization: O
 
   claim @directory.organizations.keys()
     == (old @directory).organizations.keys() + if old @directory.has(id) { [] } else { [id] }
-  claim identical(@applicants, old @applicants)
+  claim identical(@applicants, old @applicants) and @limit == old @limit
 
   @directory.put(id, organization)
 }
@@ -88,6 +98,7 @@ pub fn City.remove_organization(edit self, id: OrganizationId) {
   // No applicant goes with it.
   claim every other, _ in old @applicants { @applicants.has(other) }
   claim @applicants.keys() == (old @applicants).keys()
+  claim @limit == old @limit
 
   // Those who started there start at its successor, and nothing else about anyone changes.
   spec next = (old self).successor_of(id)

@@ -12,13 +12,16 @@ pub fn Impact.affects_nobody(self) -> Bool { @gained.is_empty() and @lost.is_emp
 
 // How many of the city's applicants this directory places.
 pub spec fn placed_by(directory: Directory, city: City) -> Int {
-  city.applicants.values().count(person => is_placed(directory, person))
+  city.applicants.values().count(person => is_placed(directory, person, city.limit))
 }
 
 // Those who have a place in one directory and none in the other, in the city's order.
 pub spec fn placed_only_by(directory: Directory, other: Directory, city: City) -> [ApplicantId] {
   city.applicants.entry_list()
-    .filter(it => is_placed(directory, it.value) and not is_placed(other, it.value))
+    .filter(
+      it => is_placed(directory, it.value, city.limit)
+        and not is_placed(other, it.value, city.limit)
+    )
     .map(it => it.key)
 }
 
@@ -28,11 +31,11 @@ pub fn impact_of(changed: Directory, city: City) -> Impact {
 
   // The counts are exact.
   claim result.gained.size == city.applicants.values().count(person => {
-    is_placed(changed, person) and not is_placed(city.directory, person)
+    is_placed(changed, person, city.limit) and not is_placed(city.directory, person, city.limit)
   })
 
   claim result.lost.size == city.applicants.values().count(person => {
-    is_placed(city.directory, person) and not is_placed(changed, person)
+    is_placed(city.directory, person, city.limit) and not is_placed(changed, person, city.limit)
   })
 
   // They account for the whole difference in how many are placed.
@@ -40,16 +43,20 @@ pub fn impact_of(changed: Directory, city: City) -> Impact {
 
   // Nobody loses a place without being named, and nobody is promised one that they won't get.
   claim every id, person in city.applicants {
-    result.lost.has(id) == (is_placed(city.directory, person) and not is_placed(changed, person))
+    result.lost.has(id)
+      == (is_placed(city.directory, person, city.limit)
+        and not is_placed(changed, person, city.limit))
   }
 
   claim every id, person in city.applicants {
-    result.gained.has(id) == (is_placed(changed, person) and not is_placed(city.directory, person))
+    result.gained.has(id)
+      == (is_placed(changed, person, city.limit)
+        and not is_placed(city.directory, person, city.limit))
   }
 
   var gained = List<ApplicantId>(), lost = List<ApplicantId>()
   for id, person in city.applicants {
-    match (is_placed(city.directory, person), is_placed(changed, person)) {
+    match (is_placed(city.directory, person, city.limit), is_placed(changed, person, city.limit)) {
       (false, true) => gained.push(id)
       (true, false) => lost.push(id)
       else => {}
@@ -61,10 +68,11 @@ pub fn impact_of(changed: Directory, city: City) -> Impact {
 
 // Whether this city places this applicant, from the first stop that they have in it.
 spec fn has_place(id: ApplicantId, city: City) -> Bool {
-  city.applicants.get(id) is some(person) and is_placed(city.directory, person)
+  city.applicants.get(id) is some(person) and is_placed(city.directory, person, city.limit)
 }
 
-// For a change that also moves people's first stops, as removing an organization does.
+// For a change to more than the directory, such as a new limit, or a removal that moves people's
+// first stops.
 pub fn impact_between(before: City, after: City) -> Impact {
   require after.applicants.keys() == before.applicants.keys()
 
@@ -83,10 +91,15 @@ pub fn impact_between(before: City, after: City) -> Impact {
   for at, id in ids {
     invariant gained == ids[..at].filter(it => has_place(it, after) and not has_place(it, before))
     invariant lost == ids[..at].filter(it => has_place(it, before) and not has_place(it, after))
-    invariant now[..at].count(person => is_placed(after.directory, person))
-      == was[..at].count(person => is_placed(before.directory, person)) + gained.size - lost.size
+    invariant now[..at].count(person => is_placed(after.directory, person, after.limit))
+      == was[..at].count(person => is_placed(before.directory, person, before.limit))
+        + gained.size
+        - lost.size
 
-    match (is_placed(before.directory, was[at]), is_placed(after.directory, now[at])) {
+    match (
+      is_placed(before.directory, was[at], before.limit),
+      is_placed(after.directory, now[at], after.limit),
+    ) {
       (false, true) => gained.push(id)
       (true, false) => lost.push(id)
       else => {}

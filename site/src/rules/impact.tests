@@ -22,3 +22,10 @@ test "someone who is placed somewhere else neither gains nor loses" {
   city = city_of([door(20, 1), door(30, none), door(30, none)], [aged(30)])
   expect impact_of(city.directory.after(refer(0, 2)), city) == Impact { gained: [], lost: [] }
 }
+
+test "someone loses their place if their trail grows past the limit" {
+  city = city_of([door(20, 2), door(30, 2), door(40, none)], [aged(40)])
+  longer = city.directory.after(refer(0, 1))
+  expect impact_of(longer, city.with_limit(3)).affects_nobody()
+  expect impact_of(longer, city.with_limit(2)) == Impact { gained: [], lost: people_ids([0]) }
+}

@@ -5,7 +5,7 @@ import ./directory { Directory }
 import ./impact { placed_by }
 import ./trail { Trail, follow, qualifies }
 
-pub type Outcome = placed | runaround | dead_end
+pub type Outcome = placed | runaround | dead_end | gave_up
 
 pub data Journey { key id: ApplicantId, person: Applicant, trail: Trail }
 
@@ -13,11 +13,13 @@ pub fn Journey.outcome(self) -> Outcome {
   claim (result == :placed) == (@trail.ending is :placed)
   claim (result == :runaround) == (@trail.ending is :runaround(_))
   claim (result == :dead_end) == (@trail.ending is :dead_end)
+  claim (result == :gave_up) == (@trail.ending is :gave_up(_))
 
   match @trail.ending {
     :placed => :placed
     :runaround(_) => :runaround
     :dead_end => :dead_end
+    :gave_up(_) => :gave_up
   }
 }
 
@@ -39,7 +41,8 @@ pub fn journeys_in(city: City) -> List<Journey> {
   // Everyone is listed once and in order, as they're recorded, with the whole of their own trail.
   claim result.map(it => it.id) == city.applicants.keys()
   claim every it in result {
-    city.applicants.get(it.id) == it.person and it.trail == follow(city.directory, it.person)
+    city.applicants.get(it.id) == it.person
+      and it.trail == follow(city.directory, it.person, city.limit)
   }
 
   // Nobody is shown as placed at an organization that refuses them, or as refused by one that would
@@ -61,7 +64,7 @@ pub fn journeys_in(city: City) -> List<Journey> {
 
   var journeys = List<Journey>()
   for id, person in city.applicants {
-    journeys.push(Journey { id, person, trail: follow(city.directory, person) })
+    journeys.push(Journey { id, person, trail: follow(city.directory, person, city.limit) })
   }
 
   journeys

@@ -27,3 +27,12 @@ test "open doors include those that no referral leads to" {
   expect open_doors(town().directory, aged(40, first_stop: 4)) == ids([2, 3])
   expect open_doors(town().directory, aged(99)) == []
 }
+
+test "someone who gives up is in no circle, and on no arrow beyond their last door" {
+  journeys = journeys_in(town().with_limit(3))
+  expect journeys.map(it => it.outcome()) == [:gave_up, :runaround, :placed, :dead_end, :placed]
+  expect journeys[0].route() == ids([0, 1, 2])
+  expect circles(journeys) == [Circle { stops: ids([1, 2, 3]), caught: 1 }]
+  sent = traffic(journeys)
+  expect ids([0, 1, 2, 3]).map(id => sent.get(id) else 0) == [2, 3, 1, 1]
+}

@@ -16,6 +16,7 @@ pub fn Workbook.is_same_as(self, other: Workbook) -> Bool {
 
   proof maps_go_by_entries()
   @log == other.log
+    and @city.limit == other.city.limit
     and @city.directory.organizations.entry_list()
       == other.city.directory.organizations.entry_list()
     and @city.applicants.entry_list() == other.city.applicants.entry_list()
@@ -45,7 +46,7 @@ pub fn Workbook.make_change(edit self, change: Change) {
 
   // That change is made, and no other.
   claim identical(@city.directory, before.after(change))
-  claim identical(@city.applicants, old @city.applicants)
+  claim identical(@city.applicants, old @city.applicants) and @city.limit == old @city.limit
 
   directory = @city.directory
   impact = impact_of(directory.after(change), @city)

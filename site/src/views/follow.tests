@@ -42,7 +42,8 @@ test "a dead end is told apart from someone whom nobody accepts" {
 
 test "the crowd is grouped by outcome" {
   tab = open_tab("/")
-  expect tab.texts(css(".group h2")) == ["Placed 21", "Sent in circles 22", "Dead end 5"]
+  expect tab.texts(css(".group h2"))
+    == ["Placed 21", "Sent in circles 22", "Dead end 5", "Gave up 0"]
   expect tab.texts(css(".group[data-outcome=dead_end] button"))
     == ["Vera", "Arjun", "Omar", "Ravi", "Tomás"]
 }

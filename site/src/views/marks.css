@@ -10,3 +10,4 @@
 
 .mark[data-outcome="runaround"] { background: none; border: 3px solid var(--outcome); }
 .mark[data-outcome="dead_end"] { border-radius: 15%; }
+.mark[data-outcome="gave_up"] { border-radius: 0; clip-path: polygon(0 0, 100% 0, 50% 100%); }

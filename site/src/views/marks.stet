@@ -7,9 +7,10 @@ pub table outcome_label(outcome: Outcome) -> Str {
   :placed    => "Placed"
   :runaround => "Sent in circles"
   :dead_end  => "Dead end"
+  :gave_up   => "Gave up"
 }
 
-// Each outcome has a shape as well as a color: a dot, a ring or a square.
+// Each outcome has a shape as well as a color: a dot, a ring, a square or a triangle.
 pub view OutcomeMark(outcome: Outcome) {
   <span class="mark" data-outcome={outcome} aria-hidden="true"></span>
 }

@@ -64,7 +64,7 @@ view Affected(outcome: Outcome, ids: [ApplicantId], verb: Str, placed_in: Direct
     <div class="names">
       for id, person in records.city.applicants key id {
         if not ids.has(id) { continue }
-        place = placed_in.at(follow(placed_in, person).last_stop()).name
+        place = placed_in.at(follow(placed_in, person, records.city.limit).last_stop()).name
 
         <NameChip id={id} name={person.name} data-tip="Would {verb} a place at {place}"/>
       }

@@ -62,6 +62,14 @@ view Ending(journey: Journey) {
         <h3>"Dead end at {last}"</h3>
         <p>"It refers nobody. {missed_chances(journey.person)}"</p>
       }
+      :gave_up(next) => {
+        <span class="bullet"><Icon name={icons.flag}/></span>
+        <h3>"Gave up at {last}"</h3>
+        <p>
+          "{name} stopped {after_refusals(journey.trail.stops.size)}, while being sent to {records.name_of(next)}. "
+          {missed_chances(journey.person)}
+        </p>
+      }
     }
   </li>
 }

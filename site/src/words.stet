@@ -11,6 +11,8 @@ pub fn listed(words: [Text], conjunction: Str) -> Text {
 
 pub fn people(count: Int) -> Text { count.with_noun("person", "people") }
 
+pub fn refusals(count: Int) -> Text { count.with_noun("refusal", "refusals") }
+
 pub fn hours_a_week(count: Int) -> Text { "{count.with_noun("hour", "hours")} a week" }
 
 pub fn languages(items: [Language], conjunction: Str) -> Text {

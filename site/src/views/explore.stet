@@ -9,12 +9,14 @@ import ../words
 import ./crowd { Crowd }
 import ./fix { FixPanel }
 import ./follow { FollowPanel }
+import ./limit { LimitSetting }
 
 pub view Explore() {
   <div class="top">
     <Headline/>
     <Teaser/>
   </div>
+  <LimitSetting/>
   <div class="stage">
     <CityMap/>
     <SidePanel/>
@@ -38,6 +40,12 @@ view Rules() {
       </dd>
     </div>
     <div>
+      <dt>"Who gives up"</dt>
+      <dd>
+        "Each organization's no is one refusal. Someone who has reached their limit, and is sent to a door they haven't tried, gives up."
+      </dd>
+    </div>
+    <div>
       <dt>"How a change is chosen"</dt>
       <dd>
         "Every possible referral is tried on every applicant. The best places the most people, after counting those who would lose a place."
@@ -49,14 +57,19 @@ view Rules() {
 view Headline() {
   total = records.journeys.size
   circling = records.count_of(:runaround)
+  gave_up = records.count_of(:gave_up)
 
   <hgroup class="headline">
     <h1>
       "{words.people(total)} offered to help. "
       if circling > 0 {
         <em data-outcome="runaround">"{circling} got the runaround."</em>
-      } else if total > 0 {
+      } else if total > 0 and gave_up == 0 {
         <em data-outcome="placed">"Nobody got the runaround."</em>
+      }
+      if gave_up > 0 {
+        if circling > 0 { " " }
+        <em data-outcome="gave_up">"{gave_up} gave up."</em>
       }
     </h1>
     <p>

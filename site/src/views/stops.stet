@@ -75,7 +75,7 @@ view Ending(journey: Journey) {
 }
 
 fn after_refusals(count: Int) -> Text {
-  if count == 0 { "at the first try" } else { "after {count.with_noun("refusal", "refusals")}" }
+  if count == 0 { "at the first try" } else { "after {words.refusals(count)}" }
 }
 
 fn missed_chances(person: Applicant) -> Text {

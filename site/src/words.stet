@@ -1,5 +1,5 @@
 // Puts conditions, applicants and refusals into English.
-import ./rules/applicant { Applicant, Interest, Language, Shift }
+import ./rules/applicant { Applicant, Interest, Language, Limit, Shift }
 import ./rules/conditions { Conditions, Reason }
 import ./rules/directory { Organization }
 
@@ -12,6 +12,15 @@ pub fn listed(words: [Text], conjunction: Str) -> Text {
 pub fn people(count: Int) -> Text { count.with_noun("person", "people") }
 
 pub fn refusals(count: Int) -> Text { count.with_noun("refusal", "refusals") }
+
+pub fn limit(most: Limit?) -> Text {
+  if most is some(count) { "{count}" } else { "Never" }
+}
+
+// Whose limit applies to this applicant.
+pub fn whose_limit(person: Applicant) -> Str {
+  if person.limit is none { "the city's" } else { "their own" }
+}
 
 pub fn hours_a_week(count: Int) -> Text { "{count.with_noun("hour", "hours")} a week" }
 

@@ -3,7 +3,7 @@ import ../rules/applicant { Applicant, ApplicantId, Interest, Language, Organiza
 import ../rules/city { City, most_applicants }
 import ../rules/validity { are_alike, is_valid, lists_each_once }
 import ./reading {
-  Problem, Unpicked, check_lists, once_each, read_age, read_hours, read_name, says, tidied,
+  Problem, Unpicked, check_lists, field_text, once_each, read_age, read_hours, read_limit, read_name, says, tidied,
 }
 
 pub data ApplicantDraft {
@@ -19,6 +19,7 @@ pub data ApplicantDraft {
   interests: List<Interest> = [],
   unpicked: Unpicked = Unpicked {},
   first_stop: Int? = none,
+  limit: Text = "",
 }
 
 pub fn ApplicantDraft.from(id: ApplicantId, person: Applicant) -> ApplicantDraft {
@@ -40,6 +41,7 @@ pub fn ApplicantDraft.from(id: ApplicantId, person: Applicant) -> ApplicantDraft
     shifts: once_each(person.shifts),
     interests: once_each(person.interests),
     first_stop: Int(person.first_stop),
+    limit: field_text(person.limit),
   }
 }
 
@@ -64,6 +66,7 @@ spec fn ApplicantDraft.describes(self, person: Applicant) -> Bool {
     and person.interests == @interests
     and @unpicked.is_blank()
     and @first_stop == Int(person.first_stop)
+    and says(@limit, person.limit)
 }
 
 // Returns the id that the applicant was saved under.
@@ -146,6 +149,7 @@ pub fn ApplicantDraft.read_in(self, city: City) -> (ApplicantId, Applicant) {
       weekly_hours,
       interests: @interests,
       first_stop: @first_stop_in(city),
+      limit: read_limit(@limit),
     },
   )
 }

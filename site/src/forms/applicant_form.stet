@@ -4,6 +4,7 @@ import ../rules/applicant { ApplicantId }
 import ../state/editing
 import ../state/explorer
 import ../state/records
+import ../words
 import ./applicant_draft { ApplicantDraft }
 import ./choices { InterestsField, LanguagesField, ShiftsField }
 import ./form_dialog { FormDialog }
@@ -66,6 +67,14 @@ pub view ApplicantForm(opened: ApplicantDraft) {
           <option value={Int(id)}>{organization.name}</option>
         }
       </select>
+    </label>
+    <label>
+      "Gives up after this many refusals"
+      <input
+        inputmode="numeric"
+        placeholder="The city's limit: {words.limit(records.city.limit)}"
+        value={edit @draft.limit}
+      />
     </label>
   </FormDialog>
 }

@@ -99,8 +99,13 @@ test "repeats in a city that's already saved are mended by saving the form" {
   tab.store(:local, "runaround", write_file(Workbook { city: city_of([door(20, none)], [twice]) }))
   tab.click("Edit Aged 20")
   expect complaint_on_saving(tab) == ""
-  expect tab.texts(css(".fact dd"))
-    == ["Hindi and Sign language", "food", "weekends", "2 hours a week"]
+  expect tab.texts(css(".fact dd")) == [
+    "Hindi and Sign language",
+    "food",
+    "weekends",
+    "2 hours a week",
+    "Never gives up (the city's setting)",
+  ]
 }
 
 test "a blank city's table of applicants asks for an organization first" {

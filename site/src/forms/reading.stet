@@ -1,7 +1,7 @@
 // Reads what someone typed into a field, or says what's wrong with it.
 import unicode
 import ../rules/applicant {
-  Age, Interest, Language, Name, Shift, WeeklyHours, hours_in_a_week, longest_name, oldest_age,
+  Age, Interest, Language, Limit, Name, Shift, WeeklyHours, highest_limit, hours_in_a_week, longest_name, oldest_age,
 }
 import ../rules/validity { are_alike, has_no_repeats, lists_each_once }
 
@@ -61,6 +61,14 @@ pub fn read_hours(typed: Str) -> WeeklyHours? {
   }
 
   fail Problem { text: "Hours a week are a whole number from 1 to {hours_in_a_week}." }
+}
+
+pub fn read_limit(typed: Str) -> Limit? {
+  claim if succeeds { says(typed, result) }
+
+  if typed.is_blank() { return none }
+  if typed.trim().to_int() is some(number) and Limit.of(number) is some(limit) { return limit }
+  fail Problem { text: "A limit is a whole number of refusals from 1 to {highest_limit}." }
 }
 
 // What has been typed to search the two lists, and hasn't been picked.
@@ -127,3 +135,5 @@ expect read_name("a".repeat(41), []) fails Problem { .. }
 expect read_age(" ") is none and read_age(" 120 ") == 120
 expect read_age(each("121", "-1", "1.5", "18+")) fails Problem { .. }
 expect read_hours(each("0", "169", "two")) fails Problem { .. }
+expect read_limit(" ") is none and read_limit("1") == 1 and read_limit(" 24 ") == 24
+expect read_limit(each("0", "25", "2.5", "-1", "never")) fails Problem { .. }

@@ -57,9 +57,10 @@ fn fullest_city() -> City {
     weekly_hours: 168,
     interests,
     first_stop: OrganizationId(11),
+    limit: 24,
   })
 
-  city
+  city.with_limit(3)
 }
 
 fn save_untouched(tab: BrowserTab) {
@@ -73,7 +74,7 @@ test "each form shows all of the fullest record, and saves it as it was" {
   set_time_limit(120s)
   tab = open_tab("/")
   tab.store(:local, "runaround", write_file(Workbook { city: fullest_city() }))
-  for (screen, fields, values) in [
+  forms: List<(Str, List<Str>, List<Str>)> = [
     (
       "Organizations",
       ["Name", "Youngest age", "Oldest age", "Least hours a week", "Sends everyone else to"],
@@ -81,10 +82,18 @@ test "each form shows all of the fullest record, and saves it as it was" {
     ),
     (
       "Applicants",
-      ["Name", "About them", "Age", "Hours a week", "Asks first at"],
-      [longest, story[..], "120", "168", "11"],
+      [
+        "Name",
+        "About them",
+        "Age",
+        "Hours a week",
+        "Asks first at",
+        "Gives up after this many refusals",
+      ],
+      [longest, story[..], "120", "168", "11", "24"],
     ),
-  ] {
+  ]
+  for (screen, fields, values) in forms {
     tab.click(screen)
     tab.click("Edit {longest}")
     for at, field in fields { expect tab.value(field) == values[at] }

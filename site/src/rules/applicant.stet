@@ -57,4 +57,13 @@ pub data Applicant {
   weekly_hours: WeeklyHours,
   interests: List<Interest>,
   first_stop: OrganizationId,
+  limit: Limit? = none,  // It's none for one who follows the city's.
+}
+
+// The code and its claims share this, so it has a claim of its own.
+pub fn Applicant.limit_under(self, city_limit: Limit?) -> Limit? {
+  // Their own replaces the city's, whether it's higher or lower.
+  claim if @limit is none { result == city_limit } else { result == @limit }
+
+  if @limit is some(own) { own } else { city_limit }
 }

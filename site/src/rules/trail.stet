@@ -43,11 +43,13 @@ pub fn follow(directory: Directory, person: Applicant, city_limit: Limit?) -> Tr
 
   // Nobody is refused more times than their limit, or tries another door once they've reached it.
   spec refusals = result.stops.count(id => not qualifies(person, directory, id))
-  claim if city_limit is some(most) { refusals <= most and result.stops.size <= most }
+  claim if person.limit_under(city_limit) is some(most) {
+    refusals <= most and result.stops.size <= most
+  }
 
   // Someone gives up just when they've reached it, and are being sent to a door they haven't tried.
   claim (result.ending is :gave_up(_))
-    == (city_limit is some(most)
+    == (person.limit_under(city_limit) is some(most)
       and refusals == most
       and directory.at(result.last_stop()).referral is some(next)
       and not result.stops.has(next))
@@ -63,6 +65,7 @@ pub fn follow(directory: Directory, person: Applicant, city_limit: Limit?) -> Tr
     :gave_up(id) => directory.at(result.last_stop()).referral == id
   }
 
+  limit = person.limit_under(city_limit)
   var stops: List<OrganizationId> = [person.first_stop]
   loop {
     decreases directory.organizations.keys().count(id => not stops.has(id))
@@ -71,7 +74,7 @@ pub fn follow(directory: Directory, person: Applicant, city_limit: Limit?) -> Tr
     if here.conditions.accept(person) { return Trail { stops, ending: :placed } }
     next = here.referral else return Trail { stops, ending: :dead_end }
     if stops.has(next) { return Trail { stops, ending: :runaround(next) } }
-    if city_limit == stops.size { return Trail { stops, ending: :gave_up(next) } }
+    if limit == stops.size { return Trail { stops, ending: :gave_up(next) } }
     stops.push(next)
   }
 }

@@ -42,3 +42,9 @@ test "at the limit, a return is still a runaround, and no referral is still a de
   expect follow(town(), aged(50), 4).ending == :runaround(OrganizationId(1))
   expect follow(town(), aged(20, first_stop: 4), 2).ending == :dead_end
 }
+
+test "someone's own limit replaces the city's, whether it's higher or lower" {
+  expect follow(town(), Applicant { ..aged(40), limit: 3 }, 1).ending == :placed
+  expect follow(town(), Applicant { ..aged(40), limit: 1 }, each(Limit.of(3), none)).stops
+    == ids([0])
+}

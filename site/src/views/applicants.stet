@@ -19,6 +19,7 @@ data Row {
   hours: Text,
   interests: Text,
   first_stop: Text,
+  limit: Text,
   outcome: Text,
   stops: Int,
 }
@@ -36,6 +37,7 @@ fn row_for(journey: Journey) -> Row {
     hours: hours.filter(it => not it.is_empty()).join(", "),
     interests: words.interests(person.interests, "and"),
     first_stop: records.name_of(person.first_stop),
+    limit: "{words.limit(person.limit_under(records.city.limit))} ({words.whose_limit(person)})",
     outcome: outcome_label(journey.outcome()),
     stops: journey.trail.stops.size,
   }
@@ -50,6 +52,7 @@ pub view Applicants() {
     column("hours", "Hours", cell_class: "wrap"),
     column("interests", "Interests", cell_class: "wrap"),
     column("first_stop", "First stop", filter: true),
+    column("limit", "Refusal limit"),
     column("outcome", "Outcome", filter: true),
     column("stops", "Stops"),
   ]

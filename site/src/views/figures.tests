@@ -89,7 +89,7 @@ test "the tables' counts are the model's" {
   tab.click("Applicants")
   for at, (age, start) in model.people {
     expect tab.texts(css("tbody tr:nth-child({at + 1}) .sentence"))[4..]
-      == ["Door {start}", "{doors_tried(model, age, start).size}"]
+      == ["Door {start}", "Never (the city's)", "{doors_tried(model, age, start).size}"]
     expect tab.attribute(css("tbody tr:nth-child({at + 1}) button[data-outcome]"), "data-outcome")
       == ending_for(model, age, start)
   }

@@ -29,3 +29,4 @@ dl {
 .fact dt { display: flex; align-items: center; height: 1.5em; color: var(--muted-foreground); }
 .fact dd { margin: 0; }
 .fact dd::first-letter { text-transform: uppercase; }
+.fact:last-child { grid-column: 1 / -1; }

@@ -103,8 +103,14 @@ view Profile(id: ApplicantId, person: Applicant) {
       <Fact icon={icons.heart} label="Interests" text={words.interests(person.interests, "and")}/>
       <Fact icon={icons.calendar} label="Free" text={words.shifts(person.shifts, "and")}/>
       <Fact icon={icons.clock} label="Hours" text={words.hours_a_week(person.weekly_hours)}/>
+      <Fact icon={icons.flag} label="Limit" text={patience_of(person)}/>
     </dl>
   </div>
+}
+
+fn patience_of(person: Applicant) -> Text {
+  limit = person.limit_under(records.city.limit) else return "Never gives up (the city's setting)"
+  "Gives up after {words.refusals(limit)} ({words.whose_limit(person)} limit)"
 }
 
 view Fact(icon: icons.Drawing, label: Str, text: Str) {

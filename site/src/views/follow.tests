@@ -7,8 +7,13 @@ test "the page opens on the totals, and on a runaround with each reason for refu
   expect tab.texts(css("h1")) == ["48 people offered to help. 22 got the runaround."]
   expect tab.has_text(css(".headline"), "21 found a place, and 5 hit a dead end.")
   expect tab.texts(css(".profile h2")) == ["Amara, 34"]
-  expect tab.texts(css(".fact dd"))
-    == ["English", "repairs and the outdoors", "evenings and weekends", "3 hours a week"]
+  expect tab.texts(css(".fact dd")) == [
+    "English",
+    "repairs and the outdoors",
+    "evenings and weekends",
+    "3 hours a week",
+    "Never gives up (the city's setting)",
+  ]
   expect tab.texts(css(".stop h3"))
     == ["Senior Center", "Food Bank", "Reading Buddies", "Hospital Friends"]
   expect tab.texts(css(".stop:nth-child(2) .refusal")) == [

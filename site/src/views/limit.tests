@@ -15,6 +15,15 @@ pub fn open_with_limit(option: Str) -> BrowserTab {
   tab
 }
 
+const own_limit = "Gives up after this many refusals"
+
+fn set_own_limit(tab: BrowserTab, name: Str, typed: Str) {
+  tab.click(css(".crowd button", text: name))
+  tab.click("Edit {name}")
+  tab.type(own_limit, typed)
+  tab.click("Save")
+}
+
 // How many are placed, get the runaround, hit a dead end and give up.
 pub fn counts(tab: BrowserTab) -> Text { tab.texts(css(".group h2 b")).join(" ") }
 
@@ -84,4 +93,108 @@ test "on the map, someone who gave up walks no further than their last door" {
   wait(5s)
   expect tab.attribute(css(".walker[data-tip='Willa: Gave up']"), "transform") == seat
   expect tab.count(css(".ahead")) == 0
+}
+
+fn limit_in_profile(tab: BrowserTab) -> Text { tab.texts(css(".fact:last-child dd")).join("") }
+
+test "someone's own limit holds under any setting, until it's blanked" {
+  tab = open_with_limit("3 refusals")
+  expect limit_in_profile(tab) == "Gives up after 3 refusals (the city's limit)"
+  set_own_limit(tab, "Willa", "5")
+  expect limit_in_profile(tab) == "Gives up after 5 refusals (their own limit)"
+  expect tab.texts(css(".ending h3")) == ["Placed at Animal Rescue"]
+  set_own_limit(tab, "Rosa", "2")
+  expect tab.texts(css(".ending h3")) == ["Gave up at Reading Buddies"]
+  expect counts(tab) == "18 9 5 16"
+
+  set_limit_to(tab, "Never")
+  expect counts(tab) == "20 22 5 1"
+  tab.click("Edit Rosa")
+  tab.click("Save")
+  expect tab.texts(css(".group[data-outcome=gave_up] button")) == ["Rosa"]
+  set_own_limit(tab, "Rosa", "")
+  expect counts(tab) == "21 22 5 0"
+}
+
+test "a form refuses a limit that's out of range" {
+  tab = open_tab("/")
+  set_own_limit(tab, "Willa", each("0", "25", "2.5"))
+  expect tab.texts(css("dialog .alert")) == ["A limit is a whole number of refusals from 1 to 24."]
+  expect tab.stored(:local, "runaround") is none
+}
+
+test "the applicants' table gives each one's limit, sorts by it, and filters those who gave up" {
+  tab = open_with_limit("3 refusals")
+  set_own_limit(tab, "Willa", "10")
+  set_own_limit(tab, "Rosa", "2")
+  tab.click("Applicants")
+  tab.click("Refusal limit")
+  limits = css("tbody tr > :nth-child(7) .sentence")
+  expect tab.texts(limits)[..2] == ["2 (their own)", "3 (the city's)"]
+  tab.click("Refusal limit")
+  expect tab.texts(limits)[..2] == ["10 (their own)", "3 (the city's)"]
+
+  tab.click("Filter by Outcome")
+  tab.click(css("label", text: "Gave up 16"))
+  expect tab.count(css("tbody tr")) == 16
+    and tab.count(css("tbody button[data-outcome=gave_up]")) == 16
+}
+
+fn open_file(tab: BrowserTab, text: Str) {
+  tab.add_file("city.json", "application/json", text.bytes)
+  tab.type(css("input[type=file]"), "city.json")
+}
+
+fn expect_both_limits(tab: BrowserTab) {
+  tab.click("Willa")
+  expect tab.value(setting) == "3" and counts(tab) == "19 9 5 15"
+  expect limit_in_profile(tab) == "Gives up after 5 refusals (their own limit)"
+}
+
+test "limits are saved, shared between tabs and downloaded, and a file's are checked" {
+  (tab, other) = (open_with_limit("3 refusals"), open_tab("/"))
+  set_own_limit(tab, "Willa", "5")
+  tab.reload()
+  expect_both_limits(tab)
+  expect_both_limits(other)
+
+  tab.click("More")
+  tab.click("Download this city")
+  text = tab.downloads()[0].text()
+  tab.click("More")
+  tab.click("Go back to the sample city")
+  tab.click("Replace it")
+  for (good, bad) in [(3, 0), (3, 25), (5, 0), (5, 25)] {
+    open_file(tab, text.replace("\"limit\":{good}", "\"limit\":{bad}"))
+    expect tab.value(setting) == "" and counts(tab) == "21 22 5 0"
+    expect tab.has_text(css(".toast[data-kind=error]"), "That isn't a city")
+    wait(11s)
+  }
+
+  open_file(tab, text)
+  expect_both_limits(tab)
+}
+
+// The last version without limits wrote this.
+const earlier_city =
+  `{"city":{"directory":{"organizations":[[0,{"name":"Door 0","conditions":{"min_age":20,`
+    + `"max_age":20,"languages":[],"shifts":[],"interests":[]},"referral":1,"spot":{"x":0,"y":0}}],`
+    + `[1,{"name":"Door 1","conditions":{"min_age":30,"max_age":30,"languages":[],"shifts":[],`
+    + `"interests":[]},"referral":0,"spot":{"x":0,"y":0}}]]},"applicants":[[0,{"name":"Aged 30",`
+    + `"about":"","age":30,"languages":["english"],"shifts":["weekends"],"weekly_hours":2,`
+    + `"interests":["food"],"first_stop":0}],[1,{"name":"Aged 40","about":"","age":40,`
+    + `"languages":["english"],"shifts":["weekends"],"weekly_hours":2,"interests":["food"],`
+    + `"first_stop":0}]]},"log":[]}`
+
+test "a city from before there were limits opens with Never, and with the outcomes that it had" {
+  tab = open_tab("/")
+  if each(true, false) {
+    tab.store(:local, "runaround", earlier_city)
+    tab.reload()
+  } else {
+    open_file(tab, earlier_city)
+  }
+
+  expect tab.value(setting) == "" and counts(tab) == "1 1 0 0"
+  expect tab.count(css(".alert, .toast[data-kind=error]")) == 0
 }

@@ -28,6 +28,7 @@ test "the applicants' table gives each one's details, and leads to their trail" 
     "evenings and weekends, 3 hours a week",
     "repairs and the outdoors",
     "Senior Center",
+    "Never (the city's)",
     "4",
   ]
   tab.click("Placed: follow Idris")

@@ -3,7 +3,8 @@ import ../rules/applicant { Applicant, ApplicantId, Interest, Language, Organiza
 import ../rules/city { City, most_applicants }
 import ../rules/validity { are_alike, is_valid, lists_each_once }
 import ./reading {
-  Problem, Unpicked, check_lists, field_text, once_each, read_age, read_hours, read_limit, read_name, says, tidied,
+  Problem, Unpicked, check_lists, field_text, once_each, read_age, read_hours, read_limit,
+  read_name, says, tidied,
 }
 
 pub data ApplicantDraft {

@@ -1,7 +1,8 @@
 // Reads what someone typed into a field, or says what's wrong with it.
 import unicode
 import ../rules/applicant {
-  Age, Interest, Language, Limit, Name, Shift, WeeklyHours, highest_limit, hours_in_a_week, longest_name, oldest_age,
+  Age, Interest, Language, Limit, Name, Shift, WeeklyHours, highest_limit, hours_in_a_week,
+  longest_name, oldest_age,
 }
 import ../rules/validity { are_alike, has_no_repeats, lists_each_once }
 

@@ -11,8 +11,17 @@ pub const doors = 5
 
 pub type Number = Int where 0 <= it < doors
 
-// Each door accepts one age. Each person has an age and a first door.
-pub data Model { ages: [Number; 5], referrals: [Number?; 5], people: List<(Number, Number)> }
+pub type Patience = Int where 1 <= it <= doors
+
+pub data Person { age: Number, start: Number, limit: Patience? }
+
+// Each door accepts one age.
+pub data Model {
+  ages: [Number; 5],
+  referrals: [Number?; 5],
+  people: List<Person>,
+  limit: Patience?,
+}
 
 // A directory can't hold a referral to oneself.
 pub fn without_self_referrals(drawn: Model) -> Model {
@@ -26,18 +35,22 @@ pub fn without_self_referrals(drawn: Model) -> Model {
 
 pub fn city_for(model: Model) -> City {
   var people = List<Applicant>()
-  for at, (age, start) in model.people {
-    people.push(Applicant { ..aged(age, first_stop: start), name: "Person {at}" })
+  for at, it in model.people {
+    people.push(Applicant {
+      ..aged(it.age, first_stop: it.start),
+      name: "Person {at}",
+      limit: it.limit,
+    })
   }
 
   city_of(
     List.filled_by(doors, at => door(model.ages[at], model.referrals[at].map(it => Int(it)))),
     people,
-  )
+  ).with_limit(model.limit)
 }
 
 // Whoever is still walking after as many refusals as there are doors must have repeated one.
-pub fn ending_for(model: Model, age: Int, start: Int) -> Text {
+pub fn tireless_ending(model: Model, age: Int, start: Int) -> Text {
   var here = start
   for _ in 0..doors {
     if model.ages[here] == age { return "placed" }
@@ -48,7 +61,7 @@ pub fn ending_for(model: Model, age: Int, start: Int) -> Text {
 }
 
 // The doors that someone passes in that many steps, without the repeats.
-pub fn doors_tried(model: Model, age: Int, start: Int) -> List<Int> {
+pub fn tireless_doors(model: Model, age: Int, start: Int) -> List<Int> {
   var here = start, tried = List<Int>()
   for _ in 0..doors {
     if not tried.has(here) { tried.push(here) }
@@ -58,14 +71,30 @@ pub fn doors_tried(model: Model, age: Int, start: Int) -> List<Int> {
   tried
 }
 
+// Someone with a limit gets through no more than that many of those doors.
+pub fn doors_tried(model: Model, person: Person) -> List<Int> {
+  var tried = tireless_doors(model, person.age, person.start)
+  tried.truncate(min(tried.size, person.limit else (model.limit else doors)))
+  tried
+}
+
+// They gave up if that left any untried.
+pub fn ending_for(model: Model, person: Person) -> Text {
+  if doors_tried(model, person) != tireless_doors(model, person.age, person.start) {
+    return "gave_up"
+  }
+
+  tireless_ending(model, person.age, person.start)
+}
+
 // Each ring that catches anyone, from its lowest door, with how many it catches.
 pub fn rings_in(model: Model) -> List<(List<Int>, Int)> {
   var rings = List<(List<Int>, Int)>()
   for lowest in 0..doors {
-    ring = doors_tried(model, -1, lowest)
+    ring = tireless_doors(model, -1, lowest)
     if model.referrals[ring[ring.size - 1]] != lowest or ring.min() != lowest { continue }
-    caught = model.people.count(((age, start)) => {
-      ending_for(model, age, start) == "runaround" and doors_tried(model, age, start).has(lowest)
+    caught = model.people.count(person => {
+      ending_for(model, person) == "runaround" and doors_tried(model, person).has(lowest)
     })
 
     if caught > 0 { rings.push((ring, caught)) }
@@ -75,7 +104,7 @@ pub fn rings_in(model: Model) -> List<(List<Int>, Int)> {
 }
 
 pub fn who_is_placed(model: Model) -> List<Bool> {
-  model.people.map(((age, start)) => ending_for(model, age, start) == "placed")
+  model.people.map(person => ending_for(model, person) == "placed")
 }
 
 pub fn gained_and_lost(model: Model, from: Int, to: Number?) -> (Int, Int) {
@@ -104,7 +133,7 @@ pub fn without_door(model: Model, gone: Int) -> Model {
   }
 
   for edit person in changed.people {
-    if person.1 == gone { person.1 = next_start(model, gone) }
+    if person.start == gone { person.start = next_start(model, gone) }
   }
 
   changed
@@ -129,7 +158,7 @@ test "outcomes and suggestions match the model's" (drawn: Model) {
   model = without_self_referrals(drawn)
   city = city_for(model)
   expect journeys_in(city).map(it => Text(it.outcome().name))
-    == model.people.map(((age, start)) => ending_for(model, age, start))
+    == model.people.map(person => ending_for(model, person))
 
   for from in 0..doors {
     expect gained_and_lost(model, from, none).0 == 0 and gained_and_lost(model, from, from).0 == 0
@@ -144,7 +173,7 @@ test "trails and circles match the model's" (drawn: Model) {
   model = without_self_referrals(drawn)
   journeys = journeys_in(city_for(model))
   expect journeys.map(it => it.trail.stops)
-    == model.people.map(((age, start)) => ids(doors_tried(model, age, start)))
+    == model.people.map(person => ids(doors_tried(model, person)))
   expect circles(journeys).map(it => (it.stops.map(id => Int(id)), it.caught)).sorted()
     == rings_in(model)
 }
@@ -161,5 +190,14 @@ test "a removal's gains and losses are the model's, and only those who started t
   everyone = List.filled_by(model.people.size, at => at)
   expect impact.gained == people_ids(everyone.filter(at => after[at] and not before[at]))
   expect impact.lost == people_ids(everyone.filter(at => before[at] and not after[at]))
-  expect impact.gained.all(id => model.people[Int(id)].1 == gone)
+  expect impact.gained.all(id => model.people[Int(id)].start == gone)
+}
+
+test "a new limit's gains and losses are the model's" (drawn: Model, limit: Patience?) {
+  model = without_self_referrals(drawn)
+  impact = impact_between(city_for(model), city_for(model).with_limit(limit))
+  (before, after) = (who_is_placed(model), who_is_placed(Model { ..model, limit }))
+  everyone = List.filled_by(model.people.size, at => at)
+  expect impact.gained == people_ids(everyone.filter(at => after[at] and not before[at]))
+  expect impact.lost == people_ids(everyone.filter(at => before[at] and not after[at]))
 }

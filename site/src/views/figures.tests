@@ -4,27 +4,37 @@ import random
 import test_tabs { BrowserTab, css, open_tab }
 import ../forms/city_file { write_file }
 import ../rules/model {
-  Model, Trial, city_for, doors, doors_tried, ending_for, next_start, ranked_changes, rings_in,
-  who_is_placed, without_door, without_self_referrals,
+  Model, Person, Trial, city_for, doors, doors_tried, ending_for, next_start, ranked_changes,
+  rings_in, who_is_placed, without_door, without_self_referrals,
 }
 import ../rules/workbook { Workbook }
 
 with test_tabs
 
-// The last two tests say what these were picked for.
-const seeds = [0, 1, 2, 3, 436, 1424]
+// The last three tests say what these were picked for.
+const seeds: List<Int> = [0, 1, 2, 3, 436, 1424] + seeds_with_limits
+const seeds_with_limits: List<Int> = [5230, 6308]
+const first_seed_with_limits = 5000
 const crowd = 8
 
 // Generated values lean toward zero, which would place nearly everyone at the first door.
 fn model_from(seed: Int) -> Model {
   var rng = random.new(seed)
-  var model = Model { ages: [0; 5], referrals: [none; 5], people: [] }
+  var model = Model { ages: [0; 5], referrals: [none; 5], people: [], limit: none }
   for at in 0..doors {
     model.ages[at] = rng.below(doors)
     model.referrals[at] = rng.below(doors)
   }
 
-  for _ in 0..crowd { model.people.push((rng.below(doors), rng.below(doors))) }
+  for _ in 0..crowd {
+    model.people.push(Person { age: rng.below(doors), start: rng.below(doors), limit: none })
+  }
+
+  if seed >= first_seed_with_limits {
+    model.limit = 2 + rng.below(2)
+    for edit person in model.people[..3] { person.limit = 1 + rng.below(doors) }
+  }
+
   without_self_referrals(model)
 }
 
@@ -42,8 +52,8 @@ test "the groups, the circles and everyone's trail are the model's" {
   set_time_limit(120s)
   model = model_from(seeds[each(0..seeds.size)])
   tab = open_with(model)
-  endings = model.people.map(((age, start)) => ending_for(model, age, start))
-  for ending in ["placed", "runaround", "dead_end"] {
+  endings = model.people.map(person => ending_for(model, person))
+  for ending in ["placed", "runaround", "dead_end", "gave_up"] {
     members = names_where(at => endings[at] == ending)
     expect tab.texts(css(".group[data-outcome={ending}] button")) == members
     expect tab.texts(css(".group[data-outcome={ending}] h2 b")) == ["{members.size}"]
@@ -52,20 +62,21 @@ test "the groups, the circles and everyone's trail are the model's" {
   expect tab.texts(css(".circle .caught")).sorted()
     == rings_in(model).map(((_, caught)) => "{caught}").sorted()
 
-  for at, (age, start) in model.people {
+  for at, person in model.people {
     tab.click("Person {at}")
-    tried = doors_tried(model, age, start)
+    tried = doors_tried(model, person)
     last = tried[tried.size - 1]
     expect tab.texts(css(".stop h3")) == tried.map(it => "Door {it}")
     expect tab.texts(css(".refusal"))
       == tried
         .map(it => model.ages[it])
-        .filter(it => it != age)
-        .map(it => "Needs age {it} to {it}. Person {at} is {age}.")
+        .filter(it => it != person.age)
+        .map(it => "Needs age {it} to {it}. Person {at} is {person.age}.")
     expect tab.texts(css(".ending h3")) == [
       match endings[at] {
         "placed" => "Placed at Door {last}"
         "dead_end" => "Dead end at Door {last}"
+        "gave_up" => "Gave up at Door {last}"
         else =>
           "Runaround: back to Door {model.referrals[last] else panic("a runaround is sent on")}"
       },
@@ -79,19 +90,25 @@ test "the tables' counts are the model's" {
   tab = open_with(model)
   tab.click("Organizations")
   for at in 0..doors {
-    asked = model.people.filter(((age, start)) => doors_tried(model, age, start).has(at))
-    placed = asked.count(((age, _)) => age == model.ages[at])
+    asked = model.people.filter(person => doors_tried(model, person).has(at))
+    placed = asked.count(person => person.age == model.ages[at])
     referral = if model.referrals[at] is some(next) { "Door {next}" } else { "Nowhere" }
     expect tab.texts(css("tbody tr:nth-child({at + 1}) .sentence"))[4..]
       == [referral, "{placed}", "{asked.size - placed}"]
   }
 
   tab.click("Applicants")
-  for at, (age, start) in model.people {
+  for at, person in model.people {
+    limit = match (person.limit, model.limit) {
+      (some(own), _) => "{own} (their own)"
+      (none, some(most)) => "{most} (the city's)"
+      (none, none) => "Never (the city's)"
+    }
+
     expect tab.texts(css("tbody tr:nth-child({at + 1}) .sentence"))[4..]
-      == ["Door {start}", "Never (the city's)", "{doors_tried(model, age, start).size}"]
+      == ["Door {person.start}", limit, "{doors_tried(model, person).size}"]
     expect tab.attribute(css("tbody tr:nth-child({at + 1}) button[data-outcome]"), "data-outcome")
-      == ending_for(model, age, start)
+      == ending_for(model, person)
   }
 }
 
@@ -239,8 +256,8 @@ test "those cities have removals that only give places, only cost them, do both 
 
 test "those cities have every ending, two circles, a trade, and a change for every organization" {
   models = seeds.map(model_from)
-  for ending in ["placed", "runaround", "dead_end"] {
-    expect models.any(it => it.people.any(((age, start)) => ending_for(it, age, start) == ending))
+  for ending in ["placed", "runaround", "dead_end", "gave_up"] {
+    expect models.any(it => it.people.any(person => ending_for(it, person) == ending))
   }
 
   expect models.any(it => rings_in(it).size == 2)
@@ -248,4 +265,20 @@ test "those cities have every ending, two circles, a trade, and a change for eve
   expect helpful.any(trials => trials.any(it => it.lost > 0))
   expect helpful.any(trials => trials.any(it => heading_for(it, trials).contains("1 more person")))
   expect helpful.any(trials => Set.of(trials.map(it => it.from)).size == doors)
+}
+
+// Whether limits decide enough in this city for a slip with them to show.
+fn turns_on_limits(model: Model) -> Bool {
+  (lifted, alike) =
+    (Model { ..model, limit: none }, model.people.map(it => Person { ..it, limit: none }))
+  (placed, if_alike) = (who_is_placed(model), who_is_placed(Model { ..model, people: alike }))
+  best = ranked_changes(model)[0]
+  best.gained > best.lost
+    and best != ranked_changes(lifted)[0]
+    and not names_where(at => placed[at] and not if_alike[at]).is_empty()
+    and not names_where(at => if_alike[at] and not placed[at]).is_empty()
+}
+
+test "in those with limits, the city's alters the best change, and own limits give and cost places" {
+  expect seeds_with_limits.all(seed => turns_on_limits(model_from(seed)))
 }

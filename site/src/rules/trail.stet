@@ -86,6 +86,14 @@ pub fn is_placed(directory: Directory, person: Applicant, city_limit: Limit?) ->
   follow(directory, person, city_limit).ending is :placed
 }
 
+// The trail that this applicant would take if they never gave up.
+pub fn follow_to_end(directory: Directory, person: Applicant) -> Trail {
+  require directory.has(person.first_stop)
+  claim result.ending is not :gave_up(_)
+
+  follow(directory, Applicant { ..person, limit: none }, none)
+}
+
 // Whether `cut` is `full` with some referrals taken away.
 spec fn is_cut_from(cut: Directory, full: Directory) -> Bool {
   every id, it in cut.organizations {

@@ -5,7 +5,7 @@ import test_tabs { BrowserTab, css, open_tab }
 import ../forms/city_file { write_file }
 import ../rules/model {
   Model, Person, Trial, city_for, doors, doors_tried, ending_for, next_start, ranked_changes,
-  rings_in, who_is_placed, without_door, without_self_referrals,
+  rings_in, tireless_doors, tireless_ending, who_is_placed, without_door, without_self_referrals,
 }
 import ../rules/workbook { Workbook }
 
@@ -81,6 +81,18 @@ test "the groups, the circles and everyone's trail are the model's" {
           "Runaround: back to Door {model.referrals[last] else panic("a runaround is sent on")}"
       },
     ]
+
+    if endings[at] == "gave_up" {
+      whole = tireless_doors(model, person.age, person.start)
+      more = (whole.size - tried.size).with_noun("more door", "more doors")
+      outlook = if tireless_ending(model, person.age, person.start) == "placed" {
+        "{more} would have placed Person {at} at Door {whole[whole.size - 1]}."
+      } else {
+        "Going on wouldn't have helped."
+      }
+
+      expect tab.has_text(css(".ending p"), "sent to Door {whole[tried.size]}. {outlook}")
+    }
   }
 }
 

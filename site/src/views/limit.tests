@@ -57,6 +57,25 @@ test "a new limit says who gained and lost, isn't logged, and is one step of Und
   expect tab.is_visible("2 people gained a place, and 0 lost one.")
 }
 
+test "a trail that's given up says where it led, and whether going on would have helped" {
+  tab = open_with_limit("3 refusals")
+  expect tab.texts(css(".ending :is(h3, p)")) == [
+    "Gave up at Reading Buddies",
+    "Amara stopped after 3 refusals, while being sent to Hospital Friends. Going on wouldn't have helped. Parks Trust and Repair Café would have said yes.",
+  ]
+
+  tab.click("Willa")
+  expect tab.texts(css(".stop h3")) == ["Youth Corps", "Parks Trust", "Seed Garden"]
+  expect tab.texts(css(".ending :is(h3, p)")) == [
+    "Gave up at Seed Garden",
+    "Willa stopped after 3 refusals, while being sent to Repair Café. 2 more doors would have placed Willa at Animal Rescue. Animal Rescue would have said yes.",
+  ]
+
+  tab.click("Bao")
+  expect tab.count(css(".stop")) == 3
+  expect tab.texts(css(".ending h3")) == ["Runaround: back to Food Bank"]
+}
+
 test "the headline doesn't celebrate when people gave up before any runaround" {
   tab = open_with_limit("1 refusal")
   expect counts(tab) == "7 0 2 39"
@@ -105,6 +124,7 @@ test "someone's own limit holds under any setting, until it's blanked" {
   expect tab.texts(css(".ending h3")) == ["Placed at Animal Rescue"]
   set_own_limit(tab, "Rosa", "2")
   expect tab.texts(css(".ending h3")) == ["Gave up at Reading Buddies"]
+  expect tab.has_text(css(".ending"), ". 1 more door would have placed Rosa at Hospital Friends.")
   expect counts(tab) == "18 9 5 16"
 
   set_limit_to(tab, "Never")

@@ -3,6 +3,7 @@ import icons { Icon }
 import ../rules/applicant { Applicant }
 import ../rules/directory { Organization }
 import ../rules/survey { Journey, open_doors }
+import ../rules/trail { follow_to_end }
 import ../state/records
 import ../state/replay
 import ../words
@@ -67,7 +68,7 @@ view Ending(journey: Journey) {
         <h3>"Gave up at {last}"</h3>
         <p>
           "{name} stopped {after_refusals(journey.trail.stops.size)}, while being sent to {records.name_of(next)}. "
-          {missed_chances(journey.person)}
+          "{going_on(journey)} {missed_chances(journey.person)}"
         </p>
       }
     }
@@ -76,6 +77,13 @@ view Ending(journey: Journey) {
 
 fn after_refusals(count: Int) -> Text {
   if count == 0 { "at the first try" } else { "after {words.refusals(count)}" }
+}
+
+fn going_on(journey: Journey) -> Text {
+  whole = follow_to_end(records.city.directory, journey.person)
+  if whole.ending is not :placed { return "Going on wouldn't have helped." }
+  more = (whole.stops.size - journey.trail.stops.size).with_noun("more door", "more doors")
+  "{more} would have placed {journey.person.name} at {records.name_of(whole.last_stop())}."
 }
 
 fn missed_chances(person: Applicant) -> Text {

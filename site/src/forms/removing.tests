@@ -1,5 +1,6 @@
 // The question that's asked before an organization is removed.
 import test_tabs { BrowserTab, css, open_tab }
+import ../views/limit { open_with_limit }
 
 with test_tabs
 
@@ -72,4 +73,18 @@ test "a yes to figures that another tab has changed removes nothing" {
     == "Remove Seed Garden? 0 would gain a place. 4 would lose one: Malik, Yusuf, Bea and Ursula. Placed would go from 20 to 16."
   first.click("Remove it")
   expect placed(first) == "Placed 16" and placed(second) == "Placed 16"
+}
+
+test "a form's forecast and a removal's question go by the limit" {
+  tab = open_with_limit("3 refusals")
+  tab.click("Edit Senior Center")
+  tab.type("Sends everyone else to", "Parks Trust")
+  expect tab.texts(css(".forecast")) == ["2 people would gain a place, and 0 would lose one."]
+  tab.click("Cancel")
+  tab.click("Edit Youth Corps")
+  tab.click("Remove")
+  expect question(tab)
+    == "Remove Youth Corps? 1 would gain a place: Malik, who would start at Parks Trust. 2 would lose one: Lucía and Leo. Placed would go from 18 to 17."
+  tab.click("Remove it")
+  expect placed(tab) == "Placed 17"
 }

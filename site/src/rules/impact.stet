@@ -2,7 +2,7 @@
 import ./applicant { ApplicantId }
 import ./city { City }
 import ./directory { Directory }
-import ./trail { is_placed }
+import ./trail { follow, is_placed }
 
 pub data Impact { gained: List<ApplicantId>, lost: List<ApplicantId> }
 
@@ -64,6 +64,25 @@ pub fn impact_of(changed: Directory, city: City) -> Impact {
   }
 
   Impact { gained, lost }
+}
+
+// The most refusals that anyone meets before this directory places them.
+pub fn most_refusals_before_a_place(directory: Directory, city: City) -> Int? {
+  claim (result is none) == (placed_by(directory, city) == 0)
+  claim if result is some(most) {
+    (every _, it in city.applicants {
+      if is_placed(directory, it, city.limit) {
+        follow(directory, it, city.limit).stops.size - 1 <= most
+      }
+    })
+      and any _, it in city.applicants {
+        is_placed(directory, it, city.limit)
+          and follow(directory, it, city.limit).stops.size - 1 == most
+      }
+  }
+
+  placed = city.applicants.values().filter(person => is_placed(directory, person, city.limit))
+  placed.map(person => follow(directory, person, city.limit).stops.size - 1).max()
 }
 
 // Whether this city places this applicant, from the first stop that they have in it.

@@ -1,3 +1,4 @@
+import ./applicant { Limit }
 import ./fixtures { aged, city_of, door, people_ids, refer }
 
 // 0 and 1 refer to each other, and nobody refers to 2.
@@ -28,4 +29,11 @@ test "someone loses their place if their trail grows past the limit" {
   longer = city.directory.after(refer(0, 1))
   expect impact_of(longer, city.with_limit(3)).affects_nobody()
   expect impact_of(longer, city.with_limit(2)) == Impact { gained: [], lost: people_ids([0]) }
+}
+
+test "the most refusals before a place counts only those who are placed" {
+  city = city_of([door(20, 1), door(30, 2), door(40, none)], [aged(30), aged(40), aged(99)])
+  expect [none, Limit.of(2), Limit.of(1)].map(
+    it => most_refusals_before_a_place(city.directory, city.with_limit(it))
+  ) == [2, 1, none]
 }

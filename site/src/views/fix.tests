@@ -3,6 +3,7 @@ import test_tabs { BrowserTab, css, open_tab }
 import ../forms/city_file { write_file }
 import ../rules/fixtures { aged, city_of, door }
 import ../rules/workbook { Workbook }
+import ./limit { counts, open_with_limit, set_limit_to }
 
 with test_tabs
 
@@ -32,6 +33,7 @@ test "the best change is suggested, with everyone who would gain or lose" {
   expect gaining(tab).join(" ") == "Amara Bao Dmytro Hana Oscar Umar Zoe Imani Jonas Mei"
   expect losing(tab) == ["Eleanor", "Rosa"]
   expect tab.texts(css(".total")) == ["Placed: 21 → 29 of 48"]
+  expect tab.texts(css(".most-refusals")) == ["Most refusals before a place: 4 now, 7 after"]
   expect tab.attribute(css(".affected button", text: "Amara"), "data-tip")
     == "Would gain a place at Parks Trust"
   expect tab.attribute(css(".affected button", text: "Rosa"), "data-tip")
@@ -129,4 +131,45 @@ test "with nothing to suggest, it says who could still be placed, and a trade ca
   tab.type("Organization", "Door 0")
   tab.type("Would refer to", "Door 2 (+1 −1)")
   expect gaining(tab) == ["Aged 40"] and losing(tab) == ["Aged 30"]
+}
+
+test "under a limit the advice changes, and the log keeps the figures that it had" {
+  tab = open_with_limit("4 refusals")
+  tab.click("Fix a referral")
+  expect tab.texts(css(".standing, .proposal h2, .most-refusals, .total")) == [
+    "The best single change",
+    "Have City Museum refer to Parks Trust",
+    "Most refusals before a place: 3 now, 3 after",
+    "Placed: 20 → 23 of 48",
+  ]
+  expect gaining(tab) == ["Arjun", "Omar", "Tomás"] and losing(tab) == []
+
+  tab.type("Organization", "Food Bank")
+  tab.type("Would refer to", "Youth Corps (+3 −3)")
+  expect tab.texts(css(".standing")) == ["No better than now"]
+  expect gaining(tab) == ["Amara", "Bao", "Zoe"] and losing(tab) == ["Eleanor", "Rosa", "Viktor"]
+  expect tab.attribute(css(".affected button", text: "Viktor"), "data-tip")
+    == "Would lose a place at Reading Buddies"
+
+  tab.click(css(".teaser"))
+  tab.click("Make this change")
+  expect counts(tab).starts_with("23 ")
+  set_limit_to(tab, "Never")
+  expect counts(tab).starts_with("24 ") and tab.texts(css(".log .score")) == ["+3 −0"]
+}
+
+test "the most refusals before a place is left out where nobody is placed" {
+  tab = open_fix_panel()
+  city = city_of([door(20, none), door(30, none), door(40, none)], [aged(30)])
+  tab.store(:local, "runaround", write_file(Workbook { city }))
+  expect tab.texts(css(".most-refusals")) == ["Most refusals before a place: 1 after the change"]
+  tab.type("Would refer to", "Door 2 (+0 −0)")
+  expect tab.count(css(".most-refusals")) == 0
+
+  tab.click(css(".teaser"))
+  tab.click("Make this change")
+  tab.click("Look for the next change")
+  tab.type("Organization", "Door 0")
+  tab.type("Would refer to", "Door 2 (+0 −1)")
+  expect tab.texts(css(".most-refusals")) == ["Most refusals before a place: 1 now"]
 }

@@ -2,6 +2,7 @@
 import icons { Icon }
 import ../rules/applicant { ApplicantId }
 import ../rules/directory { Directory }
+import ../rules/impact { most_refusals_before_a_place }
 import ../rules/suggestion { Proposal, Standing, standing_of }
 import ../rules/survey { Outcome }
 import ../rules/trail { follow }
@@ -12,6 +13,7 @@ import ./crowd { NameChip }
 pub view ProposalCard(proposal: Proposal) {
   (change, impact) = (proposal.change, proposal.impact)
   directory = records.city.directory
+  changed = directory.after(change)
   current = directory.at(change.from).referral
   placed = records.count_of(:placed)
 
@@ -31,9 +33,10 @@ pub view ProposalCard(proposal: Proposal) {
       outcome={:placed}
       ids={impact.gained}
       verb="gain"
-      placed_in={directory.after(change)}
+      placed_in={changed}
     />
     <Affected outcome={:runaround} ids={impact.lost} verb="lose" placed_in={directory}/>
+    <MostRefusals changed={changed}/>
     <footer>
       <p class="total">
         "Placed: {placed} → " <b>"{placed + impact.net()}"</b> " of {records.journeys.size}"
@@ -44,6 +47,19 @@ pub view ProposalCard(proposal: Proposal) {
       </button>
     </footer>
   </div>
+}
+
+view MostRefusals(changed: Directory) {
+  now = most_refusals_before_a_place(records.city.directory, records.city)
+  after = most_refusals_before_a_place(changed, records.city)
+  figures = match (now, after) {
+    (some(was), some(most)) => "{was} now, {most} after"
+    (some(was), none) => "{was} now"
+    (none, some(most)) => "{most} after the change"
+    (none, none) => return
+  }
+
+  <p class="most-refusals">"Most refusals before a place: {figures}"</p>
 }
 
 fn heading_for(standing: Standing) -> Text {

@@ -79,6 +79,22 @@ pub fn open_doors(directory: Directory, person: Applicant) -> List<OrganizationI
   directory.organizations.keys().filter(id => directory.at(id).conditions.accept(person))
 }
 
+// Whether referrals could place someone, and if not, why.
+pub type Prospect = within_reach | refused_by_all | stops_at_first_refusal
+
+pub fn prospect_of(person: Applicant, city: City) -> Prospect {
+  require city.directory.has(person.first_stop)
+  spec is_wanted = any id, _ in city.directory.organizations { qualifies(person, city.directory, id) }
+  claim (result == :refused_by_all) == not is_wanted
+  claim (result == :stops_at_first_refusal)
+    == (is_wanted and person.limit_under(city.limit) == 1 and not qualifies(person, city.directory, person.first_stop))
+
+  doors = open_doors(city.directory, person)
+  if doors.is_empty() { return :refused_by_all }
+  if person.limit_under(city.limit) == 1 and not doors.has(person.first_stop) { return :stops_at_first_refusal }
+  :within_reach
+}
+
 // How many times an organization sends this applicant on. It's every stop but the last, and that
 // one too in a runaround.
 spec fn times_sent_on(journey: Journey, id: OrganizationId) -> Int {

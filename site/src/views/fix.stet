@@ -3,7 +3,7 @@ import icons { Icon }
 import ../rules/applicant { OrganizationId }
 import ../rules/directory { Change }
 import ../rules/suggestion { Proposal }
-import ../rules/survey { open_doors }
+import ../rules/survey { Journey, Prospect, prospect_of }
 import ../rules/workbook { Entry }
 import ../state/fixing
 import ../state/records
@@ -40,16 +40,23 @@ view Made(entry: Entry) {
   </div>
 }
 
+fn unplaced_who_are(prospect: Prospect) -> List<Journey> {
+  records.journeys.filter(
+    it => it.outcome() != :placed and prospect_of(it.person, records.city) == prospect
+  )
+}
+
 view NothingToSuggest() {
-  unwanted = records.journeys.filter(it => open_doors(records.city.directory, it.person).is_empty())
-  out_of_reach = records.journeys.size - records.count_of(:placed) - unwanted.size
+  hopeful = unplaced_who_are(:within_reach)
+  unwanted = unplaced_who_are(:refused_by_all)
+  stopping = unplaced_who_are(:stops_at_first_refusal)
 
   <div class="notice">
     <h2>"No single change would place more"</h2>
-    if out_of_reach == 0 and unwanted.is_empty() { <p>"Nobody is without a place."</p> }
-    if out_of_reach > 0 {
+    if records.count_of(:placed) == records.journeys.size { <p>"Nobody is without a place."</p> }
+    if not hopeful.is_empty() {
       <p>
-        "{words.people(out_of_reach)} could still be placed, but any one change that helps "
+        "{words.people(hopeful.size)} could still be placed, but any one change that helps "
         "would cost at least as many places as it gains."
       </p>
     }
@@ -59,6 +66,15 @@ view NothingToSuggest() {
       </p>
       <div class="row" data-outcome="dead_end">
         for journey in unwanted { <NameChip id={journey.id} name={journey.person.name}/> }
+      </div>
+    }
+    if not stopping.is_empty() {
+      <p>
+        "No referral can help {stopping.size.with_noun("person who stops", "people who stop")} at their first refusal, "
+        "though another organization would accept them."
+      </p>
+      <div class="row" data-outcome="gave_up">
+        for journey in stopping { <NameChip id={journey.id} name={journey.person.name}/> }
       </div>
     }
   </div>

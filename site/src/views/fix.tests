@@ -1,6 +1,7 @@
 // The expected names and numbers come from a separate model of the brief.
 import test_tabs { BrowserTab, css, open_tab }
 import ../forms/city_file { write_file }
+import ../rules/applicant { Applicant }
 import ../rules/fixtures { aged, city_of, door }
 import ../rules/workbook { Workbook }
 import ./limit { counts, open_with_limit, set_limit_to }
@@ -172,4 +173,36 @@ test "the most refusals before a place is left out where nobody is placed" {
   tab.type("Organization", "Door 0")
   tab.type("Would refer to", "Door 2 (+0 −1)")
   expect tab.texts(css(".most-refusals")) == ["Most refusals before a place: 1 now"]
+}
+
+test "those who stop at their first refusal are named apart, and not as within reach" {
+  tab = open_with_limit("1 refusal")
+  tab.click("Fix a referral")
+  expect tab.texts(css(".notice :is(h2, p)")) == [
+    "No single change would place more",
+    "No referral can help 3 people whom every organization refuses. Try changing a condition.",
+    "No referral can help 38 people who stop at their first refusal, though another organization would accept them.",
+  ]
+  expect tab.texts(css(".notice [data-outcome=dead_end] button")) == ["Samir", "Greta", "Noor"]
+  stopping = tab.texts(css(".notice [data-outcome=gave_up] button"))
+  expect stopping.size == 38 and stopping.has("Vera") and stopping.has("Tomás")
+}
+
+test "it's someone's own limit that says whether they could still be placed" {
+  tab = open_fix_panel()
+  people = [
+    aged(30),
+    aged(20, first_stop: 1),
+    aged(40),
+    Applicant { ..aged(40), name: "Hasty", limit: 1 },
+  ]
+  patient = people.map(it => Applicant { ..it, limit: it.limit else 2 })
+  doors = [door(20, 1), door(30, 0), door(40, none)]
+  city = each(city_of(doors, people), city_of(doors, patient).with_limit(1))
+  tab.store(:local, "runaround", write_file(Workbook { city }))
+  expect tab.texts(css(".notice :is(p, button)")) == [
+    "1 person could still be placed, but any one change that helps would cost at least as many places as it gains.",
+    "No referral can help 1 person who stops at their first refusal, though another organization would accept them.",
+    "Hasty",
+  ]
 }

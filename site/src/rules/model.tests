@@ -4,6 +4,7 @@ import ./applicant { Applicant, OrganizationId }
 import ./city { City }
 import ./fixtures { aged, city_of, door, ids, people_ids, refer }
 import ./impact { impact_between }
+import ./limits { placed_under_each_limit }
 import ./suggestion { suggestions }
 import ./survey { circles, journeys_in }
 
@@ -200,4 +201,12 @@ test "a new limit's gains and losses are the model's" (drawn: Model, limit: Pati
   everyone = List.filled_by(model.people.size, at => at)
   expect impact.gained == people_ids(everyone.filter(at => after[at] and not before[at]))
   expect impact.lost == people_ids(everyone.filter(at => before[at] and not after[at]))
+}
+
+test "the figures for each limit are the model's" (drawn: Model) {
+  model = without_self_referrals(drawn)
+  most = who_is_placed(Model { ..model, limit: none }).count(it => it)
+  figures =
+    List.filled_by(doors, at => who_is_placed(Model { ..model, limit: at + 1 }).count(it => it))
+  expect placed_under_each_limit(city_for(model)) == figures.filter(it => it < most) + [most]
 }

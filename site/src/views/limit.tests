@@ -27,6 +27,9 @@ fn set_own_limit(tab: BrowserTab, name: Str, typed: Str) {
 // How many are placed, get the runaround, hit a dead end and give up.
 pub fn counts(tab: BrowserTab) -> Text { tab.texts(css(".group h2 b")).join(" ") }
 
+// The figure for each limit from 1 up.
+pub fn figures(tab: BrowserTab) -> Text { tab.texts(css(".limit li:not(.never) b")).join(" ") }
+
 test "the sample and a blank city have Never, and the choices run to 24" {
   tab = open_tab("/")
   expect tab.value(setting) == "" and counts(tab) == "21 22 5 0"
@@ -38,7 +41,23 @@ test "the sample and a blank city have Never, and the choices run to 24" {
   tab.click("Start a blank city")
   tab.click("Replace it")
   tab.click("Explore")
-  expect tab.value(setting) == ""
+  expect tab.value(setting) == "" and figures(tab) == "0"
+}
+
+test "the figures run from 1 to the first limit that places as many as Never, and follow the city" {
+  tab = open_tab("/")
+  expect figures(tab) == "7 12 18 20 21" and tab.texts(css(".limit .never b")) == ["21"]
+  expect tab.texts(css(".limit .choice")) == ["1", "2", "3", "4", "5", "Never"]
+  expect tab.texts(css(".limit [aria-current=true] .choice")) == ["Never"]
+  for _ in 0..4 {
+    tab.click(css(".teaser"))
+    tab.click("Make this change")
+  }
+
+  expect figures(tab) == "7 10 12 18 25 29 33 37 42 45"
+  set_limit_to(tab, "4 refusals")
+  expect figures(tab) == "7 10 12 18 25 29 33 37 42 45" and counts(tab).starts_with("18 ")
+  expect tab.texts(css(".limit [aria-current=true] :is(.choice, b)")) == ["4", "18"]
 }
 
 test "a new limit says who gained and lost, isn't logged, and is one step of Undo" {
@@ -125,7 +144,7 @@ test "someone's own limit holds under any setting, until it's blanked" {
   set_own_limit(tab, "Rosa", "2")
   expect tab.texts(css(".ending h3")) == ["Gave up at Reading Buddies"]
   expect tab.has_text(css(".ending"), ". 1 more door would have placed Rosa at Hospital Friends.")
-  expect counts(tab) == "18 9 5 16"
+  expect counts(tab) == "18 9 5 16" and figures(tab) == "8 13 18 20"
 
   set_limit_to(tab, "Never")
   expect counts(tab) == "20 22 5 1"

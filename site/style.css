@@ -19,7 +19,7 @@
 [data-outcome="gave_up"] { --outcome: var(--gave-up); }
 
 .headline h1 { margin: 0; font-size: clamp(1.5rem, 2.5vw, 2.1rem); line-height: 1.15; }
-.headline em { color: var(--outcome); }
+.headline em { display: inline-block; color: var(--outcome); }
 .headline p { margin: 0.3rem 0 0; color: var(--muted-foreground); }
 
 /* The two tables. */

@@ -7,6 +7,7 @@ import ./rules/city { City, most_applicants, most_organizations }
 import ./rules/directory { Directory }
 import ./rules/fixtures { aged, refer }
 import ./rules/workbook { Workbook }
+import ./views/limit { counts, expect_whole_setting, figures, set_limit_to }
 
 with test_tabs
 
@@ -39,6 +40,24 @@ test "the largest city is searched in full" {
   expect tab.texts(css(".total")) == ["Placed: 0 → 200 of 200"]
   tab.click("Make this change")
   expect tab.texts(css("h1")) == ["200 people offered to help. Nobody got the runaround."]
+}
+
+test "the longest trail there can be needs the highest limit, and all 24 figures fit" {
+  set_time_limit(120s)
+  var city = largest_city()
+  city.apply(refer(most_organizations - 2, most_organizations - 1))
+  tab = open_tab("/")
+  tab.store(:local, "runaround", write_file(Workbook { city }))
+
+  // Nine start at each of the first 16 doors, and eight at each of the other seven.
+  expect figures(tab)
+    == "0 8 16 24 32 40 48 56 65 74 83 92 101 110 119 128 137 146 155 164 173 182 191 200"
+  set_limit_to(tab, "23 refusals")
+  expect counts(tab) == "191 0 0 9"
+  for width in [1400, 360] {
+    tab.resize(width, 900)
+    expect_whole_setting(tab)
+  }
 }
 
 test "a removal that strands all 200 names them, and can be answered on a phone" {

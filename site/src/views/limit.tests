@@ -237,3 +237,30 @@ test "a city from before there were limits opens with Never, and with the outcom
   expect tab.value(setting) == "" and counts(tab) == "1 1 0 0"
   expect tab.count(css(".alert, .toast[data-kind=error]")) == 0
 }
+
+// Nothing in the setting's box sticks out of it or lies over anything else, and the box fits.
+pub fn expect_whole_setting(tab: BrowserTab) {
+  expect not tab.overflows_horizontally(css("html, .limit, .limit li"))
+  box = tab.bounding_box(css(".limit"))
+  parts = tab.bounding_boxes(css(".limit :is(select, figcaption, .choice, .column, b)"))
+  for at, part in parts {
+    expect box.x <= part.x and part.x + part.width <= box.x + box.width
+    expect box.y <= part.y and part.y + part.height <= box.y + box.height
+    expect parts[..at].all(earlier => not earlier.overlaps(part))
+  }
+}
+
+test "the setting and its figures are whole and in view, on a desktop and on a phone" {
+  set_time_limit(120s)
+  (width, height) = each((1400, 900), (390, 844))
+  tab = open_tab("/")
+  tab.resize(width, height)
+  set_limit_to(tab, "3 refusals")
+  tab.reload()
+  for is_dark in [false, true] {
+    tab.set_dark_mode(is_dark)
+    expect_whole_setting(tab)
+    box = tab.bounding_box(css(".limit"))
+    expect box.y >= 0.0 and box.y + box.height <= F64(height)
+  }
+}

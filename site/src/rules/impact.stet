@@ -69,20 +69,23 @@ pub fn impact_of(changed: Directory, city: City) -> Impact {
 // The most refusals that anyone meets before this directory places them.
 pub fn most_refusals_before_a_place(directory: Directory, city: City) -> Int? {
   claim (result is none) == (placed_by(directory, city) == 0)
-  claim if result is some(most) {
-    (every _, it in city.applicants {
-      if is_placed(directory, it, city.limit) {
-        follow(directory, it, city.limit).stops.size - 1 <= most
-      }
-    })
-      and any _, it in city.applicants {
-        is_placed(directory, it, city.limit)
-          and follow(directory, it, city.limit).stops.size - 1 == most
-      }
+  claim every _, it in city.applicants {
+    if is_placed(directory, it, city.limit) {
+      result is some(most) and follow(directory, it, city.limit).refusals() <= most
+    }
   }
 
-  placed = city.applicants.values().filter(person => is_placed(directory, person, city.limit))
-  placed.map(person => follow(directory, person, city.limit).stops.size - 1).max()
+  claim result is none or any _, it in city.applicants {
+    is_placed(directory, it, city.limit) and follow(directory, it, city.limit).refusals() == result
+  }
+
+  var most: Int? = none
+  for _, person in city.applicants {
+    trail = follow(directory, person, city.limit)
+    if trail.ending is :placed { most = max(most else 0, trail.refusals()) }
+  }
+
+  most
 }
 
 // Whether this city places this applicant, from the first stop that they have in it.

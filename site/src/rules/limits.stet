@@ -1,8 +1,8 @@
 // How many applicants each city limit would place.
-import ./applicant { Limit, highest_limit }
-import ./city { City }
+import ./applicant { Applicant, Limit, highest_limit }
+import ./city { City, most_organizations }
 import ./impact { placed_by }
-import ./trail { is_placed }
+import ./trail { a_limit_only_cuts_a_trail_short, follow, is_placed }
 
 // Applicants' own limits still apply.
 pub fn placed_under(limit: Limit?, city: City) -> Int {
@@ -28,4 +28,28 @@ pub fn placed_under_each_limit(city: City) -> List<Int> {
   }
 
   figures
+}
+
+// In a valid city the highest limit cuts nobody's trail short, so the figures get there.
+pub proof fn no_trail_outlasts_the_highest_limit(person: Applicant, city: City) {
+  require city.directory.has(person.first_stop)
+  require city.directory.organizations.size <= most_organizations
+  claim if follow(city.directory, person, highest_limit) returns short
+      and follow(city.directory, person, none) returns long {
+    short == long
+  }
+
+  if follow(city.directory, person, highest_limit) returns short
+      and follow(city.directory, person, none) returns long {
+    prove Applicant { ..person, limit: person.limit } == person
+    a_limit_only_cuts_a_trail_short(city.directory, person, highest_limit, person.limit, none)
+    if person.limit is none {
+      pigeonhole(long.stops, id => id, city.directory.organizations.keys())
+      prove long.stops.size <= highest_limit
+      prove short.ending is not :gave_up(_)
+    } else {
+      a_limit_only_cuts_a_trail_short(city.directory, person, none, person.limit, highest_limit)
+      prove short.stops == long.stops
+    }
+  }
 }

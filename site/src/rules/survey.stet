@@ -1,9 +1,9 @@
 // What happens when every sample applicant is tried.
 import ./applicant { Applicant, ApplicantId, OrganizationId }
 import ./city { City }
-import ./directory { Directory }
+import ./directory { Change, Directory }
 import ./impact { placed_by }
-import ./trail { Trail, follow, qualifies }
+import ./trail { Trail, follow, is_placed, qualifies }
 
 pub type Outcome = placed | runaround | dead_end | gave_up
 
@@ -84,15 +84,66 @@ pub type Prospect = within_reach | refused_by_all | stops_at_first_refusal
 
 pub fn prospect_of(person: Applicant, city: City) -> Prospect {
   require city.directory.has(person.first_stop)
-  spec is_wanted = any id, _ in city.directory.organizations { qualifies(person, city.directory, id) }
+  spec is_wanted = any id, _ in city.directory.organizations {
+    qualifies(person, city.directory, id)
+  }
+
   claim (result == :refused_by_all) == not is_wanted
   claim (result == :stops_at_first_refusal)
-    == (is_wanted and person.limit_under(city.limit) == 1 and not qualifies(person, city.directory, person.first_stop))
+    == (is_wanted
+      and person.limit_under(city.limit) == 1
+      and not qualifies(person, city.directory, person.first_stop))
 
   doors = open_doors(city.directory, person)
   if doors.is_empty() { return :refused_by_all }
-  if person.limit_under(city.limit) == 1 and not doors.has(person.first_stop) { return :stops_at_first_refusal }
+  if person.limit_under(city.limit) == 1 and not doors.has(person.first_stop) {
+    return :stops_at_first_refusal
+  }
+
   :within_reach
+}
+
+// Nobody is written off whom a change of referral would place.
+pub proof fn no_change_places_those_out_of_reach(person: Applicant, change: Change, city: City) {
+  require city.directory.has(person.first_stop) and city.directory.allows(change)
+  require prospect_of(person, city) != :within_reach
+  claim if city.directory.after(change) returns changed {
+    not is_placed(changed, person, city.limit)
+  }
+
+  if city.directory.after(change) returns changed
+      and follow(changed, person, city.limit) returns trail {
+    last = trail.last_stop()
+    prove city.directory.has(last)
+    prove qualifies(person, changed, last) == qualifies(person, city.directory, last)
+  }
+}
+
+// Nobody is given false hope: a referral from their first stop to any open door would place them.
+pub proof fn one_change_places_those_within_reach(
+  person: Applicant,
+  door: OrganizationId,
+  city: City,
+) {
+  require city.directory.has(person.first_stop)
+    and not is_placed(city.directory, person, city.limit)
+  require prospect_of(person, city) == :within_reach
+    and open_doors(city.directory, person).has(door)
+
+  spec change = Change { from: person.first_stop, to: door }
+  claim city.directory.allows(change)
+  claim if city.directory.after(change) returns changed
+      and follow(changed, person, city.limit) returns trail {
+    trail.ending is :placed
+  }
+
+  prove not qualifies(person, city.directory, person.first_stop)
+  if city.directory.after(change) returns changed
+      and follow(changed, person, city.limit) returns trail {
+    prove not qualifies(person, changed, person.first_stop) and qualifies(person, changed, door)
+    prove trail.stops.size > 1 and trail.stops[1] == door
+    prove trail.stops.size == 2
+  }
 }
 
 // How many times an organization sends this applicant on. It's every stop but the last, and that

@@ -18,6 +18,13 @@ pub fn Trail.last_stop(self) -> OrganizationId {
   @stops[@stops.size - 1]
 }
 
+// Every stop is one refusal, however many reasons it has, apart from one that gives a place.
+pub fn Trail.refusals(self) -> Int {
+  claim result + Int(@ending is :placed) == @stops.size
+
+  if @ending is :placed { @stops.size - 1 } else { @stops.size }
+}
+
 pub spec fn qualifies(person: Applicant, directory: Directory, id: OrganizationId) -> Bool {
   meets_every_condition(person, directory.at(id).conditions)
 }
@@ -42,15 +49,14 @@ pub fn follow(directory: Directory, person: Applicant, city_limit: Limit?) -> Tr
   }
 
   // Nobody is refused more times than their limit, or tries another door once they've reached it.
-  spec refusals = result.stops.count(id => not qualifies(person, directory, id))
   claim if person.limit_under(city_limit) is some(most) {
-    refusals <= most and result.stops.size <= most
+    result.refusals() <= most and result.stops.size <= most
   }
 
   // Someone gives up just when they've reached it, and are being sent to a door they haven't tried.
   claim (result.ending is :gave_up(_))
     == (person.limit_under(city_limit) is some(most)
-      and refusals == most
+      and result.refusals() == most
       and directory.at(result.last_stop()).referral is some(next)
       and not result.stops.has(next))
 
@@ -133,4 +139,60 @@ proof fn trails_agree_up_to(
   }
 
   if at > 0 { trails_agree_up_to(at - 1, full, cut, person, city_limit) }
+}
+
+// No limit at all is higher than any.
+pub spec fn is_no_higher(limit: Limit?, other: Limit?) -> Bool {
+  if other is some(most) { limit is some(count) and count <= most } else { true }
+}
+
+// `own` and `raised` are the applicant's limit and the city's, once the one that applies has been
+// raised or lifted.
+pub proof fn a_limit_only_cuts_a_trail_short(
+  directory: Directory,
+  person: Applicant,
+  city_limit: Limit?,
+  own: Limit?,
+  raised: Limit?,
+) {
+  require directory.has(person.first_stop)
+
+  spec patient = Applicant { ..person, limit: own }
+
+  require is_no_higher(person.limit_under(city_limit), patient.limit_under(raised))
+
+  spec short = follow(directory, person, city_limit)
+  spec long = follow(directory, patient, raised)
+  claim short.stops.size <= long.stops.size and long.stops[..short.stops.size] == short.stops
+
+  // Nobody's place is taken away or moved, and only those who gave up go any further.
+  claim if short.ending is not :gave_up(_) { long == short }
+
+  limits_agree_up_to(short.stops.size - 1, directory, person, city_limit, own, raised)
+}
+
+proof fn limits_agree_up_to(
+  at: Int,
+  directory: Directory,
+  person: Applicant,
+  city_limit: Limit?,
+  own: Limit?,
+  raised: Limit?,
+) {
+  require directory.has(person.first_stop)
+
+  spec patient = Applicant { ..person, limit: own }
+
+  require is_no_higher(person.limit_under(city_limit), patient.limit_under(raised))
+
+  spec short = follow(directory, person, city_limit)
+  spec long = follow(directory, patient, raised)
+
+  require 0 <= at < short.stops.size
+
+  claim at < long.stops.size and every i in 0..=at { long.stops[i] == short.stops[i] }
+
+  if at > 0 {
+    limits_agree_up_to(at - 1, directory, person, city_limit, own, raised)
+  }
 }

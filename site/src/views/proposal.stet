@@ -29,12 +29,7 @@ pub view ProposalCard(proposal: Proposal) {
         }
       </p>
     </hgroup>
-    <Affected
-      outcome={:placed}
-      ids={impact.gained}
-      verb="gain"
-      placed_in={changed}
-    />
+    <Affected outcome={:placed} ids={impact.gained} verb="gain" placed_in={changed}/>
     <Affected outcome={:runaround} ids={impact.lost} verb="lose" placed_in={directory}/>
     <MostRefusals changed={changed}/>
     <footer>

@@ -51,7 +51,7 @@ view Ending(journey: Journey) {
       :placed => {
         <span class="bullet"><Icon name={icons.check}/></span>
         <h3>"Placed at {last}"</h3>
-        <p>"{name} meets every condition there, {after_refusals(journey.trail.stops.size - 1)}."</p>
+        <p>"{name} meets every condition there, {after_refusals(journey.trail.refusals())}."</p>
       }
       :runaround(again) => {
         <span class="bullet"><Icon name={icons.rotate_ccw}/></span>
@@ -67,7 +67,7 @@ view Ending(journey: Journey) {
         <span class="bullet"><Icon name={icons.flag}/></span>
         <h3>"Gave up at {last}"</h3>
         <p>
-          "{name} stopped {after_refusals(journey.trail.stops.size)}, while being sent to {records.name_of(next)}. "
+          "{name} stopped {after_refusals(journey.trail.refusals())}, while being sent to {records.name_of(next)}. "
           "{going_on(journey)} {missed_chances(journey.person)}"
         </p>
       }

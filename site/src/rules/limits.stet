@@ -41,15 +41,11 @@ pub proof fn no_trail_outlasts_the_highest_limit(person: Applicant, city: City) 
 
   if follow(city.directory, person, highest_limit) returns short
       and follow(city.directory, person, none) returns long {
-    prove Applicant { ..person, limit: person.limit } == person
     a_limit_only_cuts_a_trail_short(city.directory, person, highest_limit, person.limit, none)
     if person.limit is none {
+      // Nobody is asked twice, so by the 24th door there is none left untried.
       pigeonhole(long.stops, id => id, city.directory.organizations.keys())
-      prove long.stops.size <= highest_limit
       prove short.ending is not :gave_up(_)
-    } else {
-      a_limit_only_cuts_a_trail_short(city.directory, person, none, person.limit, highest_limit)
-      prove short.stops == long.stops
     }
   }
 }

@@ -12,6 +12,7 @@ It's written in Stet, whose pages are experimental. It has only been tried in Ch
 
 - **Follow someone.** Pick a name, or a dot on the map, to walk that person's trail and read every reason for each refusal. *Send everyone* walks them all at once.
 - **Fix a referral.** See the best single change, with the names of those who would gain or lose a place. Make it, or try any other. Only a change that matches the best in both places and losses is said to be tied with it, and one that places as many says how many more people lose a place.
+- **Say when people give up.** Set the limit on Explore, beside a chart of how many each limit would place. The trail of someone who gave up says whether going on would have placed them, and each proposal gives the most refusals before a place, now and after.
 - **Make it your city.** Edit, add or remove organizations and applicants, or start from a blank city. An organization's form says how many would gain or lose before you save. If removing one would give or cost anyone a place, the page names them and asks first. It goes by the saved city, and not by what's typed in the form, and a yes removes nothing if the city has changed since the question was asked.
 
 The city is saved in the browser, and can be downloaded or opened as a file. Undo (Ctrl+Z) takes back the last 100 changes, until the page is reloaded or another tab saves. So the page asks before it replaces your city with another, and the browser asks before you leave a half-filled form or changes that it had no room to store. A browser that's killed may lose its last minute of saves.
@@ -33,15 +34,19 @@ A city's setting, *People give up after*, is Never or 1 to 24 refusals. An appli
 
 ## The rules, and what's proved
 
-These are proved for every city, by the claims in site/src/rules/ and site/src/forms/. They hold of the values that the page is given to draw.
+These are proved for every city and under any limits, by the claims in site/src/rules/ and site/src/forms/. They hold of the values that the page is given to draw.
 
 1. **An applicant is placed only where every stated condition is met,** and is placed at the first such organization on their trail. A refusal gives a reason for each condition that's unmet, and no other. Those who "would have said yes" are just the organizations whose conditions are all met.
 2. **Returning to an organization already visited ends the trail as a runaround.** A trail follows the recorded referrals, asks nobody twice, and always ends. It's a dead end only where the last organization refers nobody. Every applicant is listed once, with their whole trail and the outcome that it really has.
-3. **A change reports exactly how many applicants gain a place and how many lose one.** A proposal names each of them once, and nobody else. Making it logs those same two counts, and alters that one referral and nothing else. Those who gain or lose by an organization's removal are found just as exactly, each from their new first stop.
+3. **A change reports exactly how many applicants gain a place and how many lose one.** A proposal names each of them once, and nobody else. Making it logs those same two counts, and alters that one referral and nothing else. Those who gain or lose by a new city limit are found just as exactly, and so are those who do by an organization's removal, each from their new first stop. The most refusals before a place is exact, and is missing only where nobody is placed.
 4. **No single change of referral places more than the first suggestion.** The suggestions are all the changes that would place more than are placed now, in order of places and then of fewer losses. The first is called the best, and no change is called so if another places more, or places as many with fewer losses. Taking a referral away never gives anyone a place.
 5. **Every referral leads to another organization on record, and every applicant starts at one,** whatever is edited or removed.
-6. **An edit changes only what it says.** A form that's saved records what its fields hold, and isn't saved while a language or an interest has been typed but not picked. It changes no record but the one with the id and the name that it was opened on. A form opens with all that its record holds, and saving it untouched is accepted and leaves a valid city as it was. Removing an applicant removes nobody else. Removing an organization ends only the referrals to it, and moves only those who started there.
+6. **An edit changes only what it says.** A form that's saved records what its fields hold, and isn't saved while a language or an interest has been typed but not picked. It changes no record but the one with the id and the name that it was opened on. A form opens with all that its record holds, and saving it untouched is accepted and leaves a valid city as it was. Setting the city's limit changes nothing else, and no other edit changes it. Removing an applicant removes nobody else. Removing an organization ends only the referrals to it, and moves only those who started there.
 7. **A file is opened only if its city is valid, and every edit keeps a valid city valid.** That means that no two organizations and no two applicants share a name, no youngest age is above the oldest, every applicant has a language and a free time, no record lists a language, a time or an interest twice, and there are at most 24 organizations and 200 applicants. No valid city is refused, once its JSON has been read.
+8. **Nobody is refused more times than their limit,** which is their own if they have one, and otherwise the city's. Someone gives up just when they've reached it and are being sent to a door they haven't tried, so with no limit nobody does.
+9. **A limit only cuts a trail short.** When the city's or an applicant's is raised or lifted, the old trail is the start of the new one, and is all of it unless they had given up. So nobody's place is taken away or moved.
+10. **Each limit's figure is just how many would be placed if it were set.** The figures stop at the first that equals Never's, or at 24, which cuts no trail short in a valid city.
+11. **Someone without a place is counted as within reach just when one changed referral would place them.** The rest are those whom every organization refuses, and those whose limit is 1 and whose first stop refuses them.
 
 ### Where the proofs stop
 
@@ -49,10 +54,10 @@ These are proved for every city, by the claims in site/src/rules/ and site/src/f
 - On the map, the number of people that each arrow carries is proved, and so is that the circles' counts add up to everyone who gets the runaround. Which circle each is counted in is only tested.
 - That no suggestion is listed twice is only tested, and so is the order of those that tie on both places and losses.
 - That a form's controls show what it opened with, that it accepts any sound edit, and that a downloaded file reads back the same, are only tested.
-- A saved city or a file is checked at run time, as it's read, for rule 5 and for each field's range. A city that's already saved in the browser isn't checked for rule 7, so that one which an earlier version opened isn't lost. Its download won't open until it has been mended in the forms, and the page says so as it's downloaded.
-- All that the page draws or does is only tested: its words, the map, saving, a removal's question, the downloads of an unreadable city, undo, other tabs, and which values it passes to the rules. So are the figures that the views work out themselves, which are the totals, the tables' counts and each organization's best change, and the numbers in a change's heading, such as "tied with".
+- A saved city or a file is checked at run time, as it's read, for rule 5 and for each field's range, a limit's included. A city that's already saved in the browser isn't checked for rule 7, so that one which an earlier version opened isn't lost. Its download won't open until it has been mended in the forms, and the page says so as it's downloaded.
+- All that the page draws or does is only tested: its words, the map, saving, a removal's question, the downloads of an unreadable city, undo, other tabs, and which values it passes to the rules. So are the figures that the views work out themselves, which are the totals, the tables' counts, each organization's best change, the numbers in a change's heading, such as "tied with", and where going on would have placed someone who gave up, and after how many doors.
 
-The tests read the page back against answers worked out separately for the sample, and against a plain model for six random cities. They also compare the rules with that model on generated cities, fill in the forms at random, try the largest city, and click at random. In the model, only age is a condition.
+The tests read the page back against answers worked out separately for the sample, and against a plain model for eight random cities, two of them with limits. They also compare the rules with that model on generated cities, fill in the forms at random, try the largest city, and click at random. In the model, only age is a condition.
 
 ## Where the brief was silent
 
@@ -61,6 +66,7 @@ The tests read the page back against answers worked out separately for the sampl
 - Age and hour limits include their ends. Where an organization lists several languages, times or interests, any one will do. Those are chosen from fixed lists.
 - An organization never fills up, so one applicant's place doesn't affect another's.
 - "Places the most" means the most in all, after losses. A tie goes to the change that costs fewer people their place, and then to the directory's order. Taking a referral away is never suggested, since it only cuts trails short.
+- The figures for each limit show whatever the setting is, and end with one for Never. The setting's bar is picked out, unless it's past the last that's shown.
 - Removing an organization ends the referrals to it. Those who started there start where it referred, or else at the first organization. The last one can't be removed.
 - Two names are the same if they differ only in case, in spaces at their ends, or in how an accent was typed. An applicant may share a name with an organization.
 - A name or an "About them" that's typed loses the spaces at its ends. One from a file keeps them until that field is changed.
@@ -71,9 +77,9 @@ The tests read the page back against answers worked out separately for the sampl
 
 | In site/src/ | |
 |-|-|
-| rules/ | Conditions, trails, impacts, suggestions and what makes a city valid, with their claims |
+| rules/ | Conditions, trails, impacts, suggestions, the figures for each limit and what makes a city valid, with their claims |
 | state/ | What's saved, what's selected, and the replay's clock |
 | views/, map/, forms/ | The screens, the map's layers and geometry, the two forms, and files |
 | sample.stet, words.stet | The made-up city, and the English for conditions and refusals |
 
-The page uses Stet's look, data_table, zoomable, undo, uploads, avatar and icons, and its dialog, toasts, tabs, menus, tooltips, shortcuts and combobox widgets. It leaves out range_slider, because an age limit may be absent and has to be exact. It leaves out panes, because the map has a fixed shape and stacks above the panel on a phone.
+The page uses Stet's look, data_table, zoomable, undo, uploads, avatar and icons, and its dialog, toasts, tabs, menus, tooltips, shortcuts and combobox widgets. It leaves out range_slider, because an age limit may be absent and has to be exact. It leaves out panes, because the map has a fixed shape and stacks above the panel on a phone. The figures for each limit are bars drawn by hand, since this kit has no part for charts.

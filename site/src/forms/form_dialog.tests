@@ -15,7 +15,18 @@ const text_fields: List<(Text, List<Text>)> = [
       "Has one of these interests",
     ],
   ),
-  ("Amara", ["Name", "Age", "Hours a week", "About them", "Languages", "Interests"]),
+  (
+    "Amara",
+    [
+      "Name",
+      "Age",
+      "Hours a week",
+      "About them",
+      "Languages",
+      "Interests",
+      "Gives up after this many refusals",
+    ],
+  ),
 ]
 
 test "whatever is typed in a field is either saved or complained of" {

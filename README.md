@@ -12,6 +12,7 @@ It's written in Stet, whose pages are experimental. It has only been tried in Ch
 
 - **Follow someone.** Pick a name, or a dot on the map, to walk that person's trail and read every reason for each refusal. *Send everyone* walks them all at once.
 - **Fix a referral.** See the best single change, with the names of those who would gain or lose a place. Make it, or try any other. Only a change that matches the best in both places and losses is said to be tied with it, and one that places as many says how many more people lose a place.
+- **Put a change back.** If an organization backs out, *Put back* in *Changes made here* takes back that change alone, however long ago it was made.
 - **Say when people give up.** Set the limit on Explore, beside a chart of how many each limit would place. The trail of someone who gave up says whether going on would have placed them, and each proposal gives the most refusals before a place, now and after.
 - **Make it your city.** Edit, add or remove organizations and applicants, or start from a blank city. An organization's form says how many would gain or lose before you save. If removing one would give or cost anyone a place, the page names them and asks first. It goes by the saved city, and not by what's typed in the form, and a yes removes nothing if the city has changed since the question was asked.
 
@@ -31,6 +32,15 @@ A city's setting, *People give up after*, is Never or 1 to 24 refusals. An appli
 - No referral can help someone whose limit is 1 and whose first stop refuses them, so the page doesn't say that they could still be placed.
 - Beside the setting are the numbers who would be placed under each city limit, from 1 to the first that places as many as Never. Applicants' own limits still apply in those.
 - Changing the setting says how many gained and lost a place, and is one step of Undo. It isn't listed in *Changes made here*, whose entries keep their figures.
+
+## Putting a change back
+
+*Put back* makes an organization refer where it did before that change, or to nobody, even if its form has changed the referral since. The entry leaves the list, and the others keep their order and their figures. Only an organization's latest entry has the button.
+
+- It asks no question, and is one step of Undo. A notice says where the organization now refers, and how many gained and lost a place in the city as it stands, under its limits. Both are 0 if it already referred there.
+- An entry keeps the names that it was made with, but follows its organizations when they're renamed.
+- If the organization or the one that it used to refer to has been removed, the entry says so and has no button. A new organization never takes a removed one's part, even under the same name.
+- An entry that was saved before there was a button has only names. It goes by those that the organizations have when it's opened, and follows them from then on. If no organization has such a name, or several do, it says so and has no button until just one does.
 
 ## The rules, and what's proved
 

@@ -1,7 +1,9 @@
 // The volunteer center's record of each organization, and of where it sends those it refuses.
 import json { Json }
+import unicode
 import ./applicant { Name, OrganizationId }
 import ./conditions { Conditions }
+import ./validity { are_alike }
 
 pub const map_width = 960
 pub const map_height = 660
@@ -40,6 +42,24 @@ pub fn Directory.can_refer(self, from: OrganizationId, to: OrganizationId?) -> B
   claim result == (to is none or any id, _ in @organizations { to == id and id != from })
 
   if to is some(next) { next != from and @has(next) } else { true }
+}
+
+// The one organization that has this name. A city that an earlier version saved may have several.
+pub fn Directory.named(self, name: Str) -> OrganizationId? {
+  claim every id: OrganizationId {
+    (result == id)
+      == (@has(id) and every other, it in @organizations { are_alike(it.name, name) == (other == id) })
+  }
+
+  wanted = unicode.name_key(name)
+  var found: OrganizationId? = none
+  for id, organization in @organizations {
+    if unicode.name_key(organization.name) != wanted { continue }
+    if found is not none { return none }
+    found = id
+  }
+
+  found
 }
 
 // Adds an organization, or replaces the one that has this id.

@@ -1,11 +1,29 @@
 // All that a coordinator keeps: the city, and a log of the referrals that they've changed.
 import json { Json }
+import ./applicant { OrganizationId }
 import ./city { City }
-import ./directory { Change }
-import ./impact { impact_of, placed_by, placed_only_by }
+import ./directory { Change, Directory, Organization }
+import ./impact { Impact, impact_of, placed_by, placed_only_by }
+import ./validity { is_valid }
 
 // An entry has names and not ids, so that it can still be read after an organization has gone.
 pub data Entry { from: Text, was: Text?, to: Text, gained: Size, lost: Size }
+
+// The referral that putting an entry back would restore.
+pub data Reversal { from: OrganizationId, to: OrganizationId? }
+
+// The organization whose referral was changed.
+pub fn Entry.from_in(self, directory: Directory) -> OrganizationId? { directory.named(@from) }
+
+// The organization that it referred to until then.
+pub fn Entry.was_in(self, directory: Directory) -> OrganizationId? { directory.named(try @was) }
+
+// This is none if either of them can't be found.
+pub fn Entry.reversal_in(self, directory: Directory) -> Reversal? {
+  (from, to) = (try @from_in(directory), @was_in(directory))
+  if (@was is not none and to is none) or to == from { return none }
+  Reversal { from, to }
+}
 
 pub data Workbook { city: City, log: List<Entry> = [] }
 pub Workbook is Json
@@ -59,4 +77,46 @@ pub fn Workbook.make_change(edit self, change: Change) {
   })
 
   @city.apply(change)
+}
+
+// What putting back the entry at this position would do. It's none if that isn't on offer.
+pub fn Workbook.reversal_at(self, at: Int) -> Reversal? {
+  require 0 <= at < @log.size
+
+  directory = @city.directory
+  reversal = try @log[at].reversal_in(directory)
+  if @log[at + 1..].any(later => later.from_in(directory) == reversal.from) { return none }
+  reversal
+}
+
+pub fn Workbook.put_back(edit self, at: Int) -> Impact {
+  require 0 <= at < @log.size and @reversal_at(at) is not none
+
+  // That one referral is restored, and that one entry leaves. Nothing else changes.
+  spec before = old @city.directory
+  claim (old self).reversal_at(at) is some(it)
+    and @city.directory.organizations.get(it.from)
+      == Organization { ..before.at(it.from), referral: it.to }
+    and every other: OrganizationId {
+      other == it.from
+        or @city.directory.organizations.get(other) == before.organizations.get(other)
+    }
+
+  claim @city.directory.organizations.keys() == before.organizations.keys()
+  claim identical(@city.applicants, old @city.applicants) and @city.limit == old @city.limit
+  claim @log == (old @log)[..at] + (old @log)[at + 1..]
+  claim if is_valid(old @city) { is_valid(@city) }
+
+  // It names just those who gained or lost a place, and they account for the whole difference.
+  claim result.gained == placed_only_by(@city.directory, before, @city)
+  claim result.lost == placed_only_by(before, @city.directory, @city)
+  claim placed_by(@city.directory, @city) == placed_by(before, old @city) + result.net()
+
+  Reversal { from, to } = @reversal_at(at) else panic("this entry can't be put back")
+  var restored = copy @city
+  restored.put_organization(from, Organization { ..@city.directory.at(from), referral: to })
+  impact = impact_of(restored.directory, @city)
+  @city = restored
+  _ = @log.remove(at)
+  impact
 }

@@ -120,7 +120,8 @@ test "editing the city keeps the log of changes" {
   tab.click("Edit Youth Corps")
   tab.click("Remove")
   tab.click("Remove it")
-  expect tab.texts(css(".log li")) == ["Food Bank → Youth Corps in place of Reading Buddies +10 −2"]
+  expect tab.texts(css(".log li"))
+    == ["Food Bank → Youth Corps in place of Reading Buddies +10 −2 Put back"]
 }
 
 test "a file that isn't a city changes nothing" {

@@ -13,6 +13,10 @@ pub fn people(count: Int) -> Text { count.with_noun("person", "people") }
 
 pub fn refusals(count: Int) -> Text { count.with_noun("refusal", "refusals") }
 
+pub fn gains_and_losses(gained: Int, lost: Int) -> Text {
+  "{people(gained)} gained a place, and {lost} lost one."
+}
+
 pub fn limit(most: Limit?) -> Text {
   if most is some(count) { "{count}" } else { "Never" }
 }

@@ -7,6 +7,7 @@ import widgets/toasts
 import ../rules/applicant { OrganizationId }
 import ../rules/city { City }
 import ../rules/directory { Change, Directory }
+import ../rules/impact { Impact }
 import ../rules/suggestion
 import ../rules/survey { Outcome, journeys_in }
 import ../rules/workbook { Workbook }
@@ -69,6 +70,13 @@ pub fn switch_to(next: Workbook) -> Bool {
   }
 
   replace_with(next)
+}
+
+// This is none if it wasn't done, and the coordinator then knows why.
+pub fn put_back(at: Int) -> Impact? {
+  var next = copy @book
+  impact = next.put_back(at)
+  if replace_with(next) { impact } else { none }
 }
 
 // Replaces the whole workbook, as one step that can be undone.

@@ -27,6 +27,11 @@ test "a tab that missed another's save catches up, and can then make its change"
 // Each way that the page has to write, as the clicks that lead up to it.
 const writes: List<List<Text>> = [
   ["Fix a referral", "Make this change"],
+  [
+    "Fix a referral",
+    "Make this change",
+    "Put back Food Bank → Youth Corps, in place of Reading Buddies",
+  ],
   ["Edit Food Bank", "evenings", "Save"],
   ["Edit Food Bank", "Remove", "Remove it"],
   ["Edit Amara", "weekdays", "Save"],

@@ -11,7 +11,7 @@ ul, ol { margin: 0; padding: 0; list-style: none; }
 li { margin: 0; }
 .alternatives { margin-inline: -0.5rem; }
 
-.alternatives button, .log li {
+.alternatives button {
   display: flex;
   justify-content: space-between;
   gap: 0.6rem;
@@ -24,7 +24,9 @@ li { margin: 0; }
 .alternatives button:hover { background: var(--muted); }
 .alternatives button[aria-pressed="true"] { background: color-mix(in srgb, var(--proposed) 12%, var(--card)); }
 
-.log li { padding-block: 0.2rem; }
+/* The figures stay in line whether or not an entry has a button. */
+.log { display: grid; grid-template-columns: minmax(0, 1fr) auto auto; gap: 0.4rem 0.6rem; padding-block: 0.2rem; outline: none; font-size: 0.92rem; }
+.log li { display: grid; grid-column: 1 / -1; grid-template-columns: subgrid; align-items: baseline; }
 .log small { display: block; color: var(--muted-foreground); }
 
 .score { flex: none; font-variant-numeric: tabular-nums; }

@@ -1,10 +1,11 @@
 // The panel for choosing a referral to change.
 import icons { Icon }
+import widgets/toasts
 import ../rules/applicant { OrganizationId }
 import ../rules/directory { Change }
 import ../rules/suggestion { Proposal }
 import ../rules/survey { Journey, Prospect, prospect_of }
-import ../rules/workbook { Entry }
+import ../rules/workbook { Entry, Reversal }
 import ../state/fixing
 import ../state/records
 import ../words
@@ -33,7 +34,7 @@ pub view FixPanel() {
 view Made(entry: Entry) {
   <div class="notice">
     <h2>"{entry.from} now refers to {entry.to}"</h2>
-    <p>"{words.people(entry.gained)} gained a place, and {entry.lost} lost one."</p>
+    <p>{words.gains_and_losses(entry.gained, entry.lost)}</p>
     <button on.click={fixing.show_best()}>
       "Look for the next change" <Icon name={icons.arrow_right}/>
     </button>
@@ -163,25 +164,39 @@ view OwnChange() {
   </section>
 }
 
+// The list takes the focus when a button goes with its entry.
 view ChangeLog() {
   <section class="part">
-    <h3>"Changes made here"</h3>
-    <ol class="log">
+    <h3 id="log-title">"Changes made here"</h3>
+    <ol class="log" tabindex="-1" aria-labelledby="log-title">
       for at, entry in records.book.log key at {
+        change = "{entry.from} → {entry.to}"
+        replaced = "in place of {entry.was else "no referral"}"
+
         <li>
-          <span>
-            "{entry.from} → {entry.to} "
-            <small>
-              if entry.was is some(name) {
-                "in place of {name} "
-              } else {
-                "in place of no referral "
-              }
-            </small>
-          </span>
+          <span>"{change} " <small>"{replaced} "</small></span>
           <Score gained={entry.gained} lost={entry.lost}/>
+          if records.book.reversal_at(at) is some(reversal) {
+            " "
+            // With a key, the entry that moves up doesn't inherit the focus, or a second click.
+            <button
+              class="small"
+              key={reversal.from}
+              aria-label="Put back {change}, {replaced}"
+              on.click={put_back(at, reversal)}
+            >
+              "Put back"
+            </button>
+          }
         </li>
       }
     </ol>
   </section>
+}
+
+fn put_back(at: Int, reversal: Reversal) {
+  impact = records.put_back(at) else return
+  referral = if reversal.to is some(id) { "to {records.name_of(id)}" } else { "nobody" }
+  counts = words.gains_and_losses(impact.gained.size, impact.lost.size)
+  toasts.show("{records.name_of(reversal.from)} now refers {referral}. {counts}", duration: 8s)
 }

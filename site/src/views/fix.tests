@@ -47,7 +47,8 @@ test "making the change does what was promised" {
   expect tab.texts(css(".notice p")) == ["10 people gained a place, and 2 lost one."]
   expect tab.texts(css(".group h2"))
     == ["Placed 29", "Sent in circles 14", "Dead end 5", "Gave up 0"]
-  expect tab.texts(css(".log li")) == ["Food Bank → Youth Corps in place of Reading Buddies +10 −2"]
+  expect tab.texts(css(".log li"))
+    == ["Food Bank → Youth Corps in place of Reading Buddies +10 −2 Put back"]
   tab.click("Amara")
   expect tab.texts(css(".stop h3")) == ["Senior Center", "Food Bank", "Youth Corps", "Parks Trust"]
 }

@@ -49,5 +49,5 @@ fn set_limit(limit: Limit?) {
   city = records.city.with_limit(limit)
   impact = impact_between(records.city, city)
   if not records.replace_city(city) { return }
-  toasts.show("{words.people(impact.gained.size)} gained a place, and {impact.lost.size} lost one.")
+  toasts.show(words.gains_and_losses(impact.gained.size, impact.lost.size))
 }

@@ -179,7 +179,7 @@ test "the applicants' table gives each one's limit, sorts by it, and filters tho
     and tab.count(css("tbody button[data-outcome=gave_up]")) == 16
 }
 
-fn open_file(tab: BrowserTab, text: Str) {
+pub fn open_file(tab: BrowserTab, text: Str) {
   tab.add_file("city.json", "application/json", text.bytes)
   tab.type(css("input[type=file]"), "city.json")
 }

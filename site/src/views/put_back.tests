@@ -1,0 +1,220 @@
+// The expected names and numbers come from the ticket that asked for Put back.
+import json
+import test_tabs { BrowserTab, css, open_tab }
+import ../rules/fixtures { refer }
+import ../state/records
+import ./limit { counts, open_file, open_with_limit, set_limit_to }
+
+with test_tabs
+
+const food_bank = "Put back Food Bank → Youth Corps, in place of Reading Buddies"
+const animal_rescue = "Put back Animal Rescue → Welcome House, in place of Parks Trust"
+const city_museum = "Put back City Museum → Food Bank, in place of no referral"
+
+const four_entries: List<Text> = [
+  "Food Bank → Youth Corps in place of Reading Buddies +10 −2 Put back",
+  "Animal Rescue → Welcome House in place of Parks Trust +10 −0 Put back",
+  "City Museum → Food Bank in place of no referral +5 −0 Put back",
+  "Hospital Friends → Senior Center in place of Food Bank +1 −0 Put back",
+]
+
+fn make_suggestions(tab: BrowserTab, times: Int) {
+  for _ in 0..times {
+    tab.click(css(".teaser"))
+    tab.click("Make this change")
+  }
+}
+
+fn open_after_suggestions(times: Int) -> BrowserTab {
+  tab = open_tab("/")
+  make_suggestions(tab, times)
+  tab
+}
+
+fn entries(tab: BrowserTab) -> List<Text> { tab.texts(css(".log li")) }
+
+fn placed(tab: BrowserTab) -> Int? { counts(tab).cut(' ').0.to_int() }
+
+fn button_of(position: Int) -> Text { css(".log li:nth-child({position}) button") }
+
+test "a change is put back, and one Undo brings back both the referral and the entry" {
+  tab = open_after_suggestions(1)
+  expect placed(tab) == 29
+  tab.click(food_bank)
+  expect tab.texts(css(".toast"))
+    == ["Food Bank now refers to Reading Buddies. 2 people gained a place, and 10 lost one. ×"]
+  expect placed(tab) == 21 and entries(tab) == [] and tab.count(css("dialog")) == 0
+  expect tab.texts(css(".lead h2")) == ["Have Food Bank refer to Youth Corps"]
+
+  tab.click("Undo")
+  expect placed(tab) == 29 and entries(tab) == four_entries[..1]
+  tab.click("Redo")
+  expect placed(tab) == 21 and entries(tab) == []
+}
+
+test "the first of four is put back after a reload, and that's saved and shared" {
+  tab = open_after_suggestions(4)
+  tab.reload()
+  second = open_tab("/")
+  for it in [tab, second] { it.click("Fix a referral") }
+  expect placed(tab) == 45 and entries(tab) == four_entries
+  tab.click(food_bank)
+  expect tab.is_visible(
+    "Food Bank now refers to Reading Buddies. 0 people gained a place, and 17 lost one."
+  )
+  for it in [tab, second] { expect placed(it) == 28 and entries(it) == four_entries[1..] }
+
+  tab.reload()
+  tab.click("Fix a referral")
+  expect placed(tab) == 28 and entries(tab) == four_entries[1..]
+}
+
+test "a change that replaced no referral is put back to nobody" {
+  tab = open_after_suggestions(4)
+  tab.click(city_museum)
+  expect tab.is_visible("City Museum now refers nobody. 0 people gained a place, and 5 lost one.")
+  expect tab.texts(css(".group[data-outcome=dead_end] button"))
+    == ["Vera", "Arjun", "Omar", "Ravi", "Tomás"]
+  expect placed(tab) == 40 and entries(tab) == four_entries[..2] + four_entries[3..]
+}
+
+test "the counts go by the limit as it stands, which stays" {
+  tab = open_after_suggestions(4)
+  set_limit_to(tab, "4 refusals")
+  expect placed(tab) == 18
+  tab.click(food_bank)
+  expect tab.is_visible(
+    "Food Bank now refers to Reading Buddies. 5 people gained a place, and 1 lost one."
+  )
+  expect placed(tab) == 22 and tab.value("People give up after") == "4"
+}
+
+test "only an organization's latest entry has the button, and then the one before it" {
+  tab = open_with_limit("4 refusals")
+  make_suggestions(tab, 7)
+  expect placed(tab) == 32
+  expect entries(tab).map(it => it.starts_with("Animal Rescue →"))
+    == [false, false, false, true, false, false, true]
+  expect List.filled_by(7, at => tab.count(button_of(at + 1))) == [1, 1, 1, 0, 1, 1, 1]
+
+  tab.click(button_of(7))
+  expect tab.is_visible(
+    "Animal Rescue now refers to Youth Corps. 2 people gained a place, and 3 lost one."
+  )
+  tab.click(button_of(4))
+  expect tab.is_visible(
+    "Animal Rescue now refers to Parks Trust. 0 people gained a place, and 2 lost one."
+  )
+  expect placed(tab) == 29 and entries(tab).size == 5
+}
+
+test "a referral that the form has changed since is put back too, even if it's there already" {
+  (chosen, placed_then, gained) = each(("Night Shelter", 18, 3), ("Reading Buddies", 21, 0))
+  tab = open_after_suggestions(1)
+  tab.click("Edit Food Bank")
+  tab.type("Sends everyone else to", chosen)
+  tab.click("Save")
+  expect placed(tab) == placed_then
+  tab.click(food_bank)
+  expect tab.is_visible(
+    "Food Bank now refers to Reading Buddies. {gained} people gained a place, and 0 lost one."
+  )
+  expect placed(tab) == 21 and entries(tab) == []
+
+  tab.click("Undo")
+  expect placed(tab) == placed_then and entries(tab) == four_entries[..1]
+}
+
+// The last version without the button wrote this.
+const earlier_log =
+  `[{"from":"Food Bank","was":"Reading Buddies","to":"Youth Corps","gained":10,"lost":2},`
+    + `{"from":"Animal Rescue","was":"Parks Trust","to":"Welcome House","gained":10,"lost":0},`
+    + `{"from":"City Museum","to":"Food Bank","gained":5,"lost":0},`
+    + `{"from":"Hospital Friends","was":"Food Bank","to":"Senior Center","gained":1,"lost":0}]`
+
+fn earlier_file() -> Text {
+  var city = copy records.sample_book.city
+  for (from, to) in [
+    ("Food Bank", "Youth Corps"),
+    ("Animal Rescue", "Welcome House"),
+    ("City Museum", "Food Bank"),
+    ("Hospital Friends", "Senior Center"),
+  ] {
+    ids = [from, to].map(name => city.directory.named(name) else panic("it's in the sample"))
+    city.apply(refer(Int(ids[0]), Int(ids[1])))
+  }
+
+  "\{\"city\":{json.encode(city)},\"log\":{earlier_log}\}"
+}
+
+test "in a file or a saved city from before, a double click puts back one change" {
+  set_time_limit(120s)
+  tab = open_tab("/")
+  (width, height) = each((1400, 900), (390, 844))
+  tab.resize(width, height)
+  if each(true, false) {
+    open_file(tab, earlier_file())
+  } else {
+    tab.store(:local, "runaround", earlier_file())
+    tab.reload()
+  }
+
+  tab.click("Fix a referral")
+  expect placed(tab) == 45
+  tab.double_click(food_bank)
+  expect placed(tab) == 28 and entries(tab) == four_entries[1..]
+}
+
+test "the keyboard puts back one change at a press, and keeps its place in the list" {
+  tab = open_after_suggestions(4)
+  key = each("enter", "space")
+  tab.press_in(food_bank, key)
+  expect tab.is_focused(css(".log"))
+  tab.press(key)
+  expect entries(tab) == four_entries[1..]
+
+  tab.press("tab")
+  expect tab.is_focused(animal_rescue)
+  tab.press("ctrl+z")
+  expect entries(tab) == four_entries
+}
+
+// Nothing in an entry is cut off or lies over anything else, and the page fits.
+fn expect_whole_entries(tab: BrowserTab) {
+  expect not tab.overflows_horizontally(css("html, .log, .log li, .log li > *"))
+  box = tab.bounding_box(css(".panel"))
+  parts = tab.bounding_boxes(css(".log li > *"))
+  for at, part in parts {
+    expect box.x <= part.x and part.x + part.width <= box.x + box.width
+    expect box.y <= part.y and part.y + part.height <= box.y + box.height
+    expect parts[..at].all(earlier => not earlier.overlaps(part))
+  }
+}
+
+test "each entry's names, figures and button are whole, on a desktop and on a phone" {
+  set_time_limit(120s)
+  tab = open_after_suggestions(4)
+  for (width, height) in [(1400, 900), (390, 844)] {
+    tab.resize(width, height)
+    expect entries(tab) == four_entries
+    expect_whole_entries(tab)
+  }
+}
+
+test "a double click spares the entry that moves up under the pointer" {
+  set_time_limit(120s)
+
+  // These change nothing, so nothing above the list moves when one goes.
+  var book = copy records.sample_book
+  for from, it in records.sample_book.city.directory.organizations {
+    if it.referral is some(to) and book.log.size < 3 { book.make_change(refer(Int(from), Int(to))) }
+  }
+
+  tab = open_tab("/")
+  tab.resize(1400, 1600)  // In a shorter window, the second click would land on the notice.
+  tab.store(:local, "runaround", json.encode(book))
+  tab.click("Fix a referral")
+  before = entries(tab)
+  tab.double_click(button_of(1))
+  expect before.size == 3 and entries(tab) == before[1..]
+}

@@ -4,25 +4,45 @@ import ./applicant { OrganizationId }
 import ./city { City }
 import ./directory { Change, Directory, Organization }
 import ./impact { Impact, impact_of, placed_by, placed_only_by }
+import ./link { Link }
 import ./validity { is_valid }
 
-// An entry has names and not ids, so that it can still be read after an organization has gone.
-pub data Entry { from: Text, was: Text?, to: Text, gained: Size, lost: Size }
+// An entry keeps the names that it was made with, so that it can still be read after an
+// organization has gone.
+pub data Entry {
+  from: Text,
+  was: Text?,
+  to: Text,
+  gained: Size,
+  lost: Size,
+  from_link: Link = :by_name,
+  was_link: Link = :by_name,  // It's unused if there was no referral.
+}
 
 // The referral that putting an entry back would restore.
 pub data Reversal { from: OrganizationId, to: OrganizationId? }
 
 // The organization whose referral was changed.
-pub fn Entry.from_in(self, directory: Directory) -> OrganizationId? { directory.named(@from) }
+pub fn Entry.from_in(self, directory: Directory) -> OrganizationId? {
+  @from_link.find(@from, directory)
+}
 
 // The organization that it referred to until then.
-pub fn Entry.was_in(self, directory: Directory) -> OrganizationId? { directory.named(try @was) }
+pub fn Entry.was_in(self, directory: Directory) -> OrganizationId? {
+  @was_link.find(try @was, directory)
+}
 
 // This is none if either of them can't be found.
 pub fn Entry.reversal_in(self, directory: Directory) -> Reversal? {
   (from, to) = (try @from_in(directory), @was_in(directory))
   if (@was is not none and to is none) or to == from { return none }
   Reversal { from, to }
+}
+
+fn Entry.carried(self, before: Directory, after: Directory) -> Entry {
+  var entry = Entry { ..self, from_link: @from_link.carried(@from, before, after) }
+  if @was is some(name) { entry.was_link = @was_link.carried(name, before, after) }
+  entry
 }
 
 pub data Workbook { city: City, log: List<Entry> = [] }
@@ -38,6 +58,51 @@ pub fn Workbook.is_same_as(self, other: Workbook) -> Bool {
     and @city.directory.organizations.entry_list()
       == other.city.directory.organizations.entry_list()
     and @city.applicants.entry_list() == other.city.applicants.entry_list()
+}
+
+// The workbook after one edit of its city.
+pub fn Workbook.with_city(self, city: City) -> Workbook {
+  claim identical(result.city, city) and result.log.size == @log.size
+
+  // Each entry reads as it did, and is about the same organizations while they're on record.
+  claim every at, entry in @log {
+    result.log[at]
+      == Entry { ..entry, from_link: result.log[at].from_link, was_link: result.log[at].was_link }
+  }
+
+  claim every at, entry in @log {
+    if entry.from_in(@city.directory) is some(id) {
+      if city.directory.has(id) {
+        result.log[at].from_in(city.directory) == id
+      } else {
+        result.log[at].from_link == :removed
+      }
+    }
+  }
+
+  claim every at, entry in @log {
+    if entry.was_in(@city.directory) is some(id) {
+      if city.directory.has(id) {
+        result.log[at].was_in(city.directory) == id
+      } else {
+        result.log[at].was_link == :removed
+      }
+    }
+  }
+
+  // Whatever is added or renamed, an entry that has lost one of them can never be put back.
+  claim every at, entry in @log {
+    if entry.from_link == :removed { result.log[at].from_link == :removed }
+  }
+
+  claim every at, entry in @log {
+    if entry.was_link == :removed { result.log[at].was_link == :removed }
+  }
+
+  // A form that's saved untouched is no step of Undo.
+  claim if identical(city, @city) { result.log == @log }
+
+  Workbook { city, log: @log.map(it => it.carried(@city.directory, city.directory)) }
 }
 
 pub fn Workbook.make_change(edit self, change: Change) {
@@ -62,6 +127,10 @@ pub fn Workbook.make_change(edit self, change: Change) {
       }
   }
 
+  // Putting it back is on offer, and would restore the referral that it replaced.
+  claim @reversal_at(@log.size - 1)
+    == Reversal { from: change.from, to: before.at(change.from).referral }
+
   // That change is made, and no other.
   claim identical(@city.directory, before.after(change))
   claim identical(@city.applicants, old @city.applicants) and @city.limit == old @city.limit
@@ -74,6 +143,8 @@ pub fn Workbook.make_change(edit self, change: Change) {
     to: directory.at(change.to).name,
     gained: impact.gained.size,
     lost: impact.lost.size,
+    from_link: :id(change.from),
+    was_link: if directory.at(change.from).referral is some(id) { :id(id) } else { :by_name },
   })
 
   @city.apply(change)

@@ -1,5 +1,7 @@
 import ./fixtures { aged, city_of, door, people_ids, refer }
 
+fn link(number: Int) -> Link { :id(OrganizationId(number)) }
+
 test "each change is logged with its names, the referral that it replaced, and both counts" {
   var book = Workbook {
     city: city_of(
@@ -11,8 +13,16 @@ test "each change is logged with its names, the referral that it replaced, and b
   book.make_change(refer(0, 2))
   book.make_change(refer(2, 1))
   expect book.log == [
-    Entry { from: "Door 0", was: "Door 1", to: "Door 2", gained: 2, lost: 1 },
-    Entry { from: "Door 2", was: none, to: "Door 1", gained: 2, lost: 0 },
+    Entry {
+      from: "Door 0",
+      was: "Door 1",
+      to: "Door 2",
+      gained: 2,
+      lost: 1,
+      from_link: link(0),
+      was_link: link(1),
+    },
+    Entry { from: "Door 2", was: none, to: "Door 1", gained: 2, lost: 0, from_link: link(2) },
   ]
 }
 
@@ -66,4 +76,12 @@ test "a name that two organizations share stands for neither" {
   expect on_offer(book) == [0]
   book.city.put_organization(OrganizationId(3), copy book.city.directory.at(OrganizationId(0)))
   expect on_offer(book) == []
+}
+
+test "an id in a file that isn't on record doesn't pass to a new organization" {
+  var book = book_after([refer(0, 2)])
+  book.log[0].was_link = link(3)
+  var city = copy book.city
+  city.put_organization(OrganizationId(3), copy city.directory.at(OrganizationId(1)))
+  expect on_offer(book) == [] and on_offer(book.with_city(city)) == []
 }

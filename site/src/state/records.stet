@@ -53,7 +53,7 @@ pub fn make_change(change: Change) -> Bool {
   replace_with(next)
 }
 
-pub fn replace_city(next: City) -> Bool { replace_with(Workbook { city: next, log: @book.log }) }
+pub fn replace_city(next: City) -> Bool { replace_with(@book.with_city(next)) }
 
 // Puts another city in this one's place. Undo doesn't outlast a reload, so this asks before it
 // replaces anyone's work.

@@ -3,6 +3,7 @@ import icons { Icon }
 import widgets/toasts
 import ../rules/applicant { OrganizationId }
 import ../rules/directory { Change }
+import ../rules/link { Link }
 import ../rules/suggestion { Proposal }
 import ../rules/survey { Journey, Prospect, prospect_of }
 import ../rules/workbook { Entry, Reversal }
@@ -187,11 +188,24 @@ view ChangeLog() {
             >
               "Put back"
             </button>
+          } else if obstacle_to(entry) is some(reason) {
+            " " <small class="obstacle">"Can't be put back, since {reason}."</small>
           }
         </li>
       }
     </ol>
   </section>
+}
+
+fn obstacle_to(entry: Entry) -> Text? {
+  directory = records.city.directory
+  if entry.from_in(directory) is none { return why_missing(entry.from, entry.from_link) }
+  if entry.was_in(directory) is none { return why_missing(try entry.was, entry.was_link) }
+  none
+}
+
+fn why_missing(name: Str, link: Link) -> Text {
+  if link == :by_name { "no one organization is named {name}" } else { "{name} was removed" }
 }
 
 fn put_back(at: Int, reversal: Reversal) {

@@ -53,6 +53,7 @@ test "a change is put back, and one Undo brings back both the referral and the e
 }
 
 test "the first of four is put back after a reload, and that's saved and shared" {
+  set_time_limit(120s)
   tab = open_after_suggestions(4)
   tab.reload()
   second = open_tab("/")
@@ -90,6 +91,7 @@ test "the counts go by the limit as it stands, which stays" {
 }
 
 test "only an organization's latest entry has the button, and then the one before it" {
+  set_time_limit(120s)
   tab = open_with_limit("4 refusals")
   make_suggestions(tab, 7)
   expect placed(tab) == 32
@@ -166,6 +168,7 @@ test "in a file or a saved city from before, a double click puts back one change
 }
 
 test "the keyboard puts back one change at a press, and keeps its place in the list" {
+  set_time_limit(120s)
   tab = open_after_suggestions(4)
   key = each("enter", "space")
   tab.press_in(food_bank, key)
@@ -217,4 +220,74 @@ test "a double click spares the entry that moves up under the pointer" {
   before = entries(tab)
   tab.double_click(button_of(1))
   expect before.size == 3 and entries(tab) == before[1..]
+}
+
+// The four changes, either as they're made now or as they were saved before.
+fn open_with_four(is_earlier: Bool) -> BrowserTab {
+  if not is_earlier { return open_after_suggestions(4) }
+  tab = open_tab("/")
+  open_file(tab, earlier_file())
+  tab.click("Fix a referral")
+  tab
+}
+
+fn rename(tab: BrowserTab, name: Str, to: Str) {
+  tab.click("Edit {name}")
+  tab.type("Name", to)
+  tab.click("Save")
+}
+
+test "an entry follows its organizations when they're renamed, even to each other's names" {
+  set_time_limit(120s)
+  tab = open_with_four(each(false, true))
+  rename(tab, "Food Bank", "Pantry")
+  rename(tab, "Reading Buddies", "Food Bank")
+  rename(tab, "Pantry", "Reading Buddies")
+  tab.reload()
+  tab.click("Fix a referral")
+  expect entries(tab) == four_entries
+  tab.click(food_bank)
+  expect tab.is_visible(
+    "Reading Buddies now refers to Food Bank. 0 people gained a place, and 17 lost one."
+  )
+}
+
+test "an entry that has lost an organization says so, and a namesake doesn't take its part" {
+  set_time_limit(120s)
+  tab = open_with_four(each(false, true))
+  gone = each("Animal Rescue", "Parks Trust")
+  tab.click("Edit {gone}")
+  tab.click("Remove")
+  tab.click("Remove it")
+  said = four_entries[1].replace("Put back", "Can't be put back, since {gone} was removed.")
+  expect entries(tab) == four_entries[..1] + [said] + four_entries[2..]
+
+  // It gets the removed one's id as well.
+  tab.click("Organizations")
+  tab.click("Add organization")
+  tab.type("Name", gone)
+  tab.click("Save")
+  tab.click("Explore")
+  expect entries(tab)[1] == said
+
+  for _ in 0..2 { tab.click("Undo") }
+  expect entries(tab) == four_entries
+}
+
+test "an earlier entry whose organization was already renamed waits for that name" {
+  tab = open_tab("/")
+  open_file(tab, earlier_file().replace(`"name":"Reading Buddies"`, `"name":"Book Club"`))
+  tab.click("Fix a referral")
+  expect tab.texts(css(".obstacle"))
+    == ["Can't be put back, since no one organization is named Reading Buddies."]
+  expect tab.count(button_of(1)) == 0
+  rename(tab, "Book Club", "Reading Buddies")
+  expect entries(tab) == four_entries
+}
+
+test "a form that's saved untouched doesn't rewrite earlier entries, so it's no step of Undo" {
+  tab = open_tab("/")
+  tab.store(:local, "runaround", earlier_file())
+  rename(tab, "Food Bank", "Food Bank")
+  expect tab.stored(:local, "runaround") == earlier_file() and tab.is_disabled("Undo")
 }

@@ -1,0 +1,36 @@
+// How an entry of the log finds an organization again. A name won't do, since it can be changed or
+// given to another, and nor will an id alone, since a new organization may get a removed one's.
+import ./applicant { OrganizationId }
+import ./directory { Directory }
+
+// Entries that were saved before there were links go `by_name`.
+pub type Link = id(OrganizationId) | removed | by_name
+
+// `name` is what the entry calls the organization.
+pub fn Link.find(self, name: Str, directory: Directory) -> OrganizationId? {
+  claim if result is some(id) { directory.has(id) }
+
+  match self {
+    :id(id) if directory.has(id) => id
+    :id(_) | :removed => none
+    :by_name => directory.named(name)
+  }
+}
+
+// The link as it should be after an edit. No one edit both removes an organization and adds one.
+pub fn Link.carried(self, name: Str, before: Directory, after: Directory) -> Link {
+  // It leads to the same organization, for as long as that's on record.
+  claim if @find(name, before) is some(id) {
+    if after.has(id) { result.find(name, after) == id } else { result == :removed }
+  }
+
+  // No other organization takes the part of one that has gone.
+  claim if @find(name, before) is none and self != :by_name { result.find(name, after) is none }
+  claim if self == :removed or identical(before, after) { result == self }
+
+  match (@find(name, before), @find(name, after)) {
+    (some(id), now) if now != id => if after.has(id) { :id(id) } else { :removed }
+    (none, some(_)) if self != :by_name => :removed  // A file had an id that wasn't on record.
+    else => self
+  }
+}

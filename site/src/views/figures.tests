@@ -3,9 +3,11 @@
 import random
 import test_tabs { BrowserTab, css, open_tab }
 import ../forms/city_file { write_file }
+import ../rules/fixtures { refer }
 import ../rules/model {
-  Model, Person, Trial, city_for, doors, doors_tried, ending_for, next_start, ranked_changes,
-  rings_in, tireless_doors, tireless_ending, who_is_placed, without_door, without_self_referrals,
+  Model, Person, Trial, city_for, doors, doors_tried, ending_for, gained_and_lost, next_start,
+  ranked_changes, rings_in, tireless_doors, tireless_ending, who_is_placed, without_door,
+  without_self_referrals,
 }
 import ../rules/workbook { Workbook }
 
@@ -205,6 +207,33 @@ test "a change names who the model says would gain or lose, and then does just t
   tab.click("Make this change")
   expect tab.texts(css(".log .score")) == [score(trial)]
   expect tab.texts(css(".group[data-outcome=placed] button")) == names_where(at => after[at])
+}
+
+test "each change that's put back, oldest first, has the model's counts in its notice" {
+  set_time_limit(120s)
+  first = model_from(seeds[each(0..seeds.size)])
+  var model = copy first, book = Workbook { city: city_for(first) }
+  for from in 0..doors {
+    trial = ranked_changes(model).first_where(it => it.from == from) else panic("each has some")
+    model.referrals[from] = trial.to
+    book.make_change(refer(from, trial.to))
+  }
+
+  tab = open_tab("/")
+  tab.store(:local, "runaround", write_file(book))
+  tab.click("Fix a referral")
+  for from, was in first.referrals {
+    (gained, lost) = gained_and_lost(model, from, was)
+    model.referrals[from] = was
+    tab.press_in(css(".log li:first-child button"), "enter")
+    referral = if was is some(next) { "to Door {next}" } else { "nobody" }
+    counts = "{gained.with_noun("person", "people")} gained a place, and {lost} lost one."
+    expect tab.is_visible("Door {from} now refers {referral}. {counts}")
+    after = who_is_placed(model)
+    expect tab.texts(css(".group[data-outcome=placed] button")) == names_where(at => after[at])
+  }
+
+  expect tab.stored(:local, "runaround") == write_file(Workbook { city: city_for(first) })
 }
 
 // As in ": a, b and c".

@@ -37,3 +37,6 @@
 /* A question may list many names, or long ones. Its title and buttons stay in view. */
 .confirm { overflow-wrap: anywhere; }
 .confirm p { max-height: 50dvh; overflow-y: auto; white-space: pre-line; }
+
+/* A notice may have a long name too. */
+.toast { overflow-wrap: anywhere; }

@@ -6,7 +6,7 @@ import ./rules/applicant { ApplicantId }
 import ./rules/city { City, most_applicants, most_organizations }
 import ./rules/directory { Directory }
 import ./rules/fixtures { aged, refer }
-import ./rules/workbook { Workbook }
+import ./rules/workbook { Entry, Workbook }
 import ./views/limit { counts, expect_whole_setting, figures, set_limit_to }
 
 with test_tabs
@@ -74,6 +74,28 @@ test "a removal that strands all 200 names them, and can be answered on a phone"
   expect tab.bounding_box(css(".confirm h2")).y >= 0.0
   tab.click("Remove it")
   expect tab.has_text(css(".headline"), "0 found a place, and 200 hit a dead end.")
+}
+
+test "in the largest city, with a long list from before, a double click puts back one change" {
+  set_time_limit(120s)
+  ring = most_organizations - 1
+  log = List.filled_by(300, at => Entry {
+    from: "Organization {at % ring}",
+    was: "Organization {ring}",
+    to: "Organization {(at + 1) % ring}",
+    gained: 0,
+    lost: 0,
+  })
+
+  tab = open_tab("/")
+  tab.store(:local, "runaround", write_file(Workbook { city: largest_city(), log }))
+  tab.click("Fix a referral")
+  expect tab.count(css(".log button")) == ring
+  tab.double_click(css(".log li:nth-child(290) button"))
+  expect tab.count(css(".log li")) == 299 and counts(tab) == "200 0 0 0"
+  expect tab.is_visible(
+    "Organization 13 now refers to Organization 23. 200 people gained a place, and 0 lost one."
+  )
 }
 
 test "random clicking and typing never breaks the page" {

@@ -1,6 +1,7 @@
 // The expected names and numbers come from the ticket that asked for Put back.
 import json
 import test_tabs { BrowserTab, css, open_tab }
+import ../rules/applicant { longest_name }
 import ../rules/fixtures { refer }
 import ../state/records
 import ./limit { counts, open_file, open_with_limit, set_limit_to }
@@ -290,4 +291,40 @@ test "a form that's saved untouched doesn't rewrite earlier entries, so it's no 
   tab.store(:local, "runaround", earlier_file())
   rename(tab, "Food Bank", "Food Bank")
   expect tab.stored(:local, "runaround") == earlier_file() and tab.is_disabled("Undo")
+}
+
+test "two tabs put back in turn, and one that missed it doesn't put back by its old list" {
+  (first, second) = (open_with_four(true), open_tab("/"))
+  second.click("Fix a referral")
+  first.click(food_bank)
+  second.click(city_museum)
+  expect first.is_disabled("Undo")
+  for tab in [first, second] { expect entries(tab) == [four_entries[1], four_entries[3]] }
+
+  saved = first.stored(:local, "runaround") else ""
+  frozen = open_tab("/", browser: "other")
+  frozen.store(:local, "runaround", earlier_file())
+  frozen.click("Fix a referral")
+  frozen.store(:local, "runaround", saved, is_heard: false)
+  frozen.click(food_bank)
+  expect frozen.stored(:local, "runaround") == saved and entries(frozen) == entries(first)
+}
+
+test "entries and the notice fit a phone when the names are as wide as can be" {
+  set_time_limit(120s)
+  var text = earlier_file().replace(`"name":"Parks Trust"`, `"name":"Parks"`)
+  for name in ["Food Bank", "Youth Corps", "Reading Buddies", "Parks Trust"] {
+    text = text.replace(name, name.replace(" ", "").pad_end(longest_name, 'W'))
+  }
+
+  tab = open_tab("/")
+  tab.resize(360, 740)
+  tab.store(:local, "runaround", text)
+  tab.click("Fix a referral")
+  expect tab.count(css(".obstacle")) == 1
+  expect_whole_entries(tab)
+  tab.click(button_of(1))
+  notice = tab.bounding_box(css(".toast"))
+  expect not tab.overflows_horizontally(css(".toast"))
+  expect notice.x >= 0.0 and notice.x + notice.width <= 360.0
 }

@@ -48,12 +48,18 @@ pub fn Directory.can_refer(self, from: OrganizationId, to: OrganizationId?) -> B
 pub fn Directory.named(self, name: Str) -> OrganizationId? {
   claim every id: OrganizationId {
     (result == id)
-      == (@has(id) and every other, it in @organizations { are_alike(it.name, name) == (other == id) })
+      == (@has(id)
+        and every other, it in @organizations { are_alike(it.name, name) == (other == id) })
   }
 
   wanted = unicode.name_key(name)
   var found: OrganizationId? = none
   for id, organization in @organizations {
+    invariant if found is some(one) { @has(one) and not _rest.has(one) }
+    invariant every other, it in @organizations {
+      _rest.has(other) or are_alike(it.name, name) == (found == other)
+    }
+
     if unicode.name_key(organization.name) != wanted { continue }
     if found is not none { return none }
     found = id

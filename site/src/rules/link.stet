@@ -8,7 +8,14 @@ pub type Link = id(OrganizationId) | removed | by_name
 
 // `name` is what the entry calls the organization.
 pub fn Link.find(self, name: Str, directory: Directory) -> OrganizationId? {
+  // The code and its claims share this, so it has claims of its own.
   claim if result is some(id) { directory.has(id) }
+  claim if self is :id(id) {
+    (result == id) == directory.has(id) and (result is none or result == id)
+  }
+
+  claim if self == :removed { result is none }
+  claim if self == :by_name { result == directory.named(name) }
 
   match self {
     :id(id) if directory.has(id) => id

@@ -154,6 +154,21 @@ pub fn Workbook.make_change(edit self, change: Change) {
 pub fn Workbook.reversal_at(self, at: Int) -> Reversal? {
   require 0 <= at < @log.size
 
+  // It's on offer just for an organization's latest entry, while it and any that it used to refer
+  // to can be found.
+  spec entry = @log[at]
+  spec from = entry.from_in(@city.directory)
+  spec was = entry.was_in(@city.directory)
+  claim (result is not none)
+    == (from is not none
+      and (entry.was is none or (was is not none and was != from))
+      and every later in at + 1..@log.size { @log[later].from_in(@city.directory) != from })
+
+  // It never takes a referral away unless the entry says that there was none.
+  claim if result is some(it) {
+    it.from == from and it.to == was and (it.to is none) == (entry.was is none)
+  }
+
   directory = @city.directory
   reversal = try @log[at].reversal_in(directory)
   if @log[at + 1..].any(later => later.from_in(directory) == reversal.from) { return none }
@@ -190,4 +205,19 @@ pub fn Workbook.put_back(edit self, at: Int) -> Impact {
   @city = restored
   _ = @log.remove(at)
   impact
+}
+
+// A change that's put back at once leaves no trace.
+pub proof fn putting_back_undoes(book: Workbook, change: Change) {
+  require book.city.directory.allows(change)
+  claim if made_and_put_back(book, change) is some(after) { identical(after, book) }
+
+  maps_go_by_entries()
+}
+
+fn made_and_put_back(book: Workbook, change: Change) -> Workbook? {
+  var next = copy book
+  next.make_change(change)
+  _ = next.put_back(book.log.size)
+  next
 }

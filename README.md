@@ -57,17 +57,24 @@ These are proved for every city and under any limits, by the claims in site/src/
 9. **A limit only cuts a trail short.** When the city's or an applicant's is raised or lifted, the old trail is the start of the new one, and is all of it unless they had given up. So nobody's place is taken away or moved.
 10. **Each limit's figure is just how many would be placed if it were set.** The figures stop at the first that equals Never's, or at 24, which cuts no trail short in a valid city.
 11. **Someone without a place is counted as within reach just when one changed referral would place them.** The rest are those whom every organization refuses, and those whose limit is 1 and whose first stop refuses them.
+12. **Putting back changes that one organization's referral and takes that one entry off the list, and changes nothing else.** It finds just those who gained a place and those who lost one. It's on offer just for an organization's latest entry, while that organization and any that it used to refer to can be found. A change that has just been made can always be put back, and that leaves no trace.
+13. **No edit of the city changes an entry's words or figures, or turns it from an organization that it has found to another.** Once one of its two is removed, it can't be put back, whatever is added or renamed.
 
 ### Where the proofs stop
 
 - Finding everyone's trail, trying a change and searching for the best are proved to end without a panic. The other claims are about calls that return.
 - On the map, the number of people that each arrow carries is proved, and so is that the circles' counts add up to everyone who gets the runaround. Which circle each is counted in is only tested.
+- Rule 13 takes the edits one at a time, and that the page passes each through it is only tested. An entry from before there was a button can't tell if its name had already passed to another organization.
 - That no suggestion is listed twice is only tested, and so is the order of those that tie on both places and losses.
 - That a form's controls show what it opened with, that it accepts any sound edit, and that a downloaded file reads back the same, are only tested.
 - A saved city or a file is checked at run time, as it's read, for rule 5 and for each field's range, a limit's included. A city that's already saved in the browser isn't checked for rule 7, so that one which an earlier version opened isn't lost. Its download won't open until it has been mended in the forms, and the page says so as it's downloaded.
-- All that the page draws or does is only tested: its words, the map, saving, a removal's question, the downloads of an unreadable city, undo, other tabs, and which values it passes to the rules. So are the figures that the views work out themselves, which are the totals, the tables' counts, each organization's best change, the numbers in a change's heading, such as "tied with", and where going on would have placed someone who gave up, and after how many doors.
+- All that the page draws or does is only tested: its words, the map, saving, a removal's question, the Put back button and the wording of its notice, the downloads of an unreadable city, undo, other tabs, and which values it passes to the rules. So are the figures that the views work out themselves, which are the totals, the tables' counts, each organization's best change, the numbers in a change's heading, such as "tied with", and where going on would have placed someone who gave up, and after how many doors.
 
-The tests read the page back against answers worked out separately for the sample, and against a plain model for eight random cities, two of them with limits. They also compare the rules with that model on generated cities, fill in the forms at random, try the largest city, and click at random. In the model, only age is a condition.
+The tests read the page back against answers worked out separately for the sample, and against a plain model for eight random cities, two of them with limits. They also compare the rules with that model on generated cities and on generated runs of changes, edits and putting back, fill in the forms at random, try the largest city, and click at random. In the model, only age is a condition.
+
+## Questions for the owner
+
+- **Should a change be put back to nobody if the organization that it used to refer to has been removed?** For now it can't be put back, since that would end a referral that the entry doesn't mention. So the entry stays listed, and that organization's earlier entries get no button. Its form can still set any referral.
 
 ## Where the brief was silent
 
@@ -87,7 +94,7 @@ The tests read the page back against answers worked out separately for the sampl
 
 | In site/src/ | |
 |-|-|
-| rules/ | Conditions, trails, impacts, suggestions, the figures for each limit and what makes a city valid, with their claims |
+| rules/ | Conditions, trails, impacts, suggestions, the figures for each limit, the list of changes and what makes a city valid, with their claims |
 | state/ | What's saved, what's selected, and the replay's clock |
 | views/, map/, forms/ | The screens, the map's layers and geometry, the two forms, and files |
 | sample.stet, words.stet | The made-up city, and the English for conditions and refusals |

@@ -57,7 +57,7 @@ These are proved for every city and under any limits, by the claims in site/src/
 9. **A limit only cuts a trail short.** When the city's or an applicant's is raised or lifted, the old trail is the start of the new one, and is all of it unless they had given up. So nobody's place is taken away or moved.
 10. **Each limit's figure is just how many would be placed if it were set.** The figures stop at the first that equals Never's, or at 24, which cuts no trail short in a valid city.
 11. **Someone without a place is counted as within reach just when one changed referral would place them.** The rest are those whom every organization refuses, and those whose limit is 1 and whose first stop refuses them.
-12. **Putting back changes that one organization's referral and takes that one entry off the list, and changes nothing else.** It finds just those who gained a place and those who lost one. It's on offer just for an organization's latest entry, while that organization and any that it used to refer to can be found. A change that has just been made can always be put back, and that leaves no trace.
+12. **Putting back changes that one organization's referral and takes that one entry off the list, and changes nothing else.** It finds just those who gained a place and those who lost one. It's on offer just for an organization's latest entry, while that organization can be found, and so can the other that it used to refer to, if there was one. A change that has just been made can always be put back, and that leaves no trace.
 13. **No edit of the city changes an entry's words or figures, or turns it from an organization that it has found to another.** Once one of its two is removed, it can't be put back, whatever is added or renamed.
 
 ### Where the proofs stop

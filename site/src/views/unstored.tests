@@ -1,5 +1,8 @@
 // The expected names and numbers come from the ticket about a tab that stopped saving.
 import test_tabs { BrowserTab, css, open_tab, role }
+import ../forms/city_file { read_file, write_file }
+import ../rules/fixtures { aged, city_of, door }
+import ../rules/workbook { Workbook }
 import ./limit { counts, open_file }
 
 with test_tabs
@@ -21,7 +24,8 @@ fn warns(tab: BrowserTab, words: Str) -> Bool {
 }
 
 fn dismiss_if_possible(tab: BrowserTab) {
-  if tab.is_visible("Dismiss") { tab.click("Dismiss") }
+  button = css("[role=alert] button", text: "Dismiss")
+  if tab.is_visible(button) { tab.click(button) }
 }
 
 fn remove_applicant(tab: BrowserTab, name: Str) {
@@ -91,4 +95,83 @@ test "an applicant who wasn't stored isn't said to be saved" {
   tab.set_storage_full(is_full)
   for target in ["Applicants", "Edit Amara", "weekdays", "Save"] { tab.click(target) }
   expect tab.is_visible("Saved Amara.") != is_full
+}
+
+type Which = first | second
+
+// A frozen tab doesn't hear of the save in `edit_unheard`.
+type Step = edit_in(Which) | set_full(Bool) | edit_unheard | catch_up_in(Which) | reload(Which)
+type Steps = List<Step> where it.size <= 12
+
+const small_book = Workbook {
+  city: city_of([door(20, none)], List.filled_by(14, at => aged(20 + at))),
+}
+
+fn shown_by(tab: BrowserTab) -> List<Text> { tab.texts(css(".crowd button")).sorted() }
+
+fn stored_book(tab: BrowserTab) -> Workbook {
+  read_file(tab.stored(:local, "runaround") else "") catch _ { panic("it's a valid city") }
+}
+
+fn stored_by(tab: BrowserTab) -> List<Text> {
+  stored_book(tab).city.applicants.map((_, it) => Text(it.name)).sorted()
+}
+
+// Every edit removes someone, so work has been saved over just when someone comes back.
+fn take_steps(steps: [Step]) {
+  tabs = [open_tab("/"), open_tab("/")]
+  tabs[0].store(:local, "runaround", write_file(small_book))
+  var is_full = false, may_have_missed = [false, false]
+  for step in steps {
+    before = stored_by(tabs[0])
+    match step {
+      :edit_in(which) => {
+        tab = tabs[Int(which)]
+        shown = shown_by(tab)
+        is_behind = not shown.all(name => before.has(name))
+        name = if which == :first { shown[0] } else { shown[shown.size - 1] }
+        dismiss_if_possible(tab)
+        remove_applicant(tab, name)
+        if tab.is_visible("Cancel") { tab.click("Cancel") }
+        may_have_missed[Int(which)] = false
+
+        expect shown_by(tab) == stored_by(tab) or warns(tab, not_saved)
+        if is_behind {
+          expect shown_by(tab) == before or warns(tab, overtaken)
+        } else if not is_full and not warns(tab, overtaken) {
+          expect stored_by(tab) == shown.filter(it => it != name) and not warns(tab, not_saved)
+        }
+      }
+      :set_full(is_now) => {
+        is_full = is_now
+        for tab in tabs { tab.set_storage_full(is_now) }
+      }
+      :edit_unheard => {
+        var book = stored_book(tabs[0])
+        book.city.remove_applicant(book.city.applicants.keys()[before.size / 2])
+        tabs[0].store(:local, "runaround", write_file(book), is_heard: false)
+        may_have_missed = [true, true]
+      }
+      :catch_up_in(which) => if tabs[Int(which)].is_visible(catch_up) {
+        tabs[Int(which)].click(catch_up)
+        expect shown_by(tabs[Int(which)]) == before and not warns(tabs[Int(which)], not_saved)
+      }
+      :reload(which) => tabs[Int(which)].reload()
+    }
+
+    stored = stored_by(tabs[0])
+    expect stored.all(name => before.has(name))
+    for at, tab in tabs {
+      expect may_have_missed[at] or shown_by(tab) == stored or warns(tab, not_saved)
+    }
+  }
+}
+
+test "a tab shows what's stored or says that it doesn't, and never saves over another's work" (
+  steps: Steps,
+) {
+  set_time_limit(120s)
+
+  // Random steps alone would seldom leave a change unstored.
+  take_steps([Step.set_full(true), :edit_in(:first)] + steps)
 }

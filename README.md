@@ -22,6 +22,8 @@ If the saved city can't be read, the page opens with the sample, and a tab that'
 
 Tabs share one city. One that has missed another's save catches up and says so, in place of saving over it. If a form's record is removed or renamed in another tab, saving the form adds a new record.
 
+While a tab has changes that couldn't be stored, a warning stays in view and offers that tab's city as a download. It can't be dismissed. Each change tries again, and the first that's stored ends it. If another tab saves meanwhile, the warning says so, and this tab takes no more changes until you press *Catch up*. That shows the stored city, and drops this tab's unstored changes with no question and no Undo, so download them first.
+
 ## Giving up
 
 A city's setting, *People give up after*, is Never or 1 to 24 refusals. An applicant may have a limit of their own, which replaces the city's whether it's higher or lower. The sample, a blank city and anything saved before there were limits have Never. A form or a file with a limit out of range is refused.

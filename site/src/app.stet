@@ -15,6 +15,7 @@ import ./views/applicants { Applicants }
 import ./views/explore { Explore }
 import ./views/organizations { Organizations }
 import ./views/toolbar { Toolbar }
+import ./views/unstored { UnstoredWarning }
 
 type Command = undo | redo
 
@@ -50,6 +51,7 @@ view Page() {
       <Toolbar/>
     </header>
     <main>
+      if editing.form is none { <UnstoredWarning/> }
       if records.is_unreadable {
         <p class="alert warning" role="alert">
           shown = if records.is_sample { "the sample" } else { "the one that this tab had" }

@@ -23,7 +23,7 @@ pub view ApplicantForm(opened: ApplicantDraft) {
     editing.close()
     if explorer.screen == :explore {
       explorer.follow(id)
-    } else {
+    } else if not records.is_unstored {
       toasts.show("Saved {city.applicants[id].name}.")
     }
   }

@@ -2,6 +2,7 @@
 import router
 import widgets/dialog { Dialog }
 import ../state/editing
+import ../views/unstored { UnstoredWarning }
 
 pub view FormDialog(
   title: Str,
@@ -50,6 +51,8 @@ pub view FormDialog(
       }
       children()
       if problem is some(text) { <p class="alert danger" role="alert">{text}</p> }
+      // The form covers the page, and catching up shouldn't cost what has been typed.
+      <UnstoredWarning/>
       <footer>
         if can_remove {
           <button type="button" class="ghost danger remove" on.click={on.remove()}>"Remove"</button>

@@ -26,7 +26,7 @@ action start_blank() {
 
 // A city that an earlier version saved may not be valid. It's still downloaded, since it may be the
 // only copy.
-fn download() {
+pub fn download() {
   text = write_file(records.book)
   Files.download(File([text], "runaround.json"))
   _ = read_file(text) catch problem {

@@ -10,7 +10,7 @@ with test_tabs
 const not_saved = "Your changes couldn't be saved"
 const overtaken = "Another tab has changed the city"
 const download_mine = "Download this tab's city"
-const catch_up = "Catch up, and drop them"
+const catch_up = "Catch up, and drop my changes"
 
 fn make_suggestion(tab: BrowserTab) {
   tab.click(css(".teaser"))
@@ -95,6 +95,56 @@ test "an applicant who wasn't stored isn't said to be saved" {
   tab.set_storage_full(is_full)
   for target in ["Applicants", "Edit Amara", "weekdays", "Save"] { tab.click(target) }
   expect tab.is_visible("Saved Amara.") != is_full
+}
+
+test "a form that's refused for another tab's save can catch up, and keeps what was typed" {
+  set_time_limit(120s)
+  (first, second) = open_overtaken()
+  first.click("Edit Parks Trust")
+  first.type("Oldest age", "80")
+  first.click("Save")
+  expect first.has_text(css(".toast"), "so nothing was done. Catch up, and then retry.")
+  first.click(catch_up)
+  first.click("Save")
+  expect second.has_text(css("h1"), "47 people") and placed(second) == 22
+}
+
+test "catching up needs no room, and the warning comes back with the next change" {
+  set_time_limit(120s)
+  (first, _) = open_overtaken()
+  first.set_storage_full(true)
+  first.click(catch_up)
+  expect placed(first) == 21 and not warns(first, not_saved)
+  make_suggestion(first)
+  expect placed(first) == 28 and warns(first, not_saved) and not warns(first, overtaken)
+}
+
+test "unstored changes are saved after storage is cleared, or has a text that can't be read" {
+  set_time_limit(120s)
+  tab = open_tab("/")
+  make_suggestion(tab)
+  tab.set_storage_full(true)
+  make_suggestion(tab)
+  tab.set_storage_full(false)
+  found: Str? = each(none, some("torn"))
+  tab.store(:local, "runaround", found)
+  expect warns(tab, "couldn't be read") == (found is not none) and not warns(tab, overtaken)
+  make_suggestion(tab)
+  expect not warns(tab, "couldn't be") and tab.stored(:local, "runaround.unread") == found
+  tab.reload()
+  expect placed(tab) == 44
+}
+
+test "the warning is in the window wherever a change is made, on a desktop and on a phone" {
+  set_time_limit(120s)
+  tab = open_tab("/")
+  (width, height) = each((1400, 500), (360, 740))
+  tab.resize(width, height)
+  tab.set_storage_full(true)
+  make_suggestion(tab)
+  box = tab.bounding_box(css(".unstored"))
+  expect box.y >= 0.0 and box.y + box.height <= F64(height)
+  expect not tab.overflows_horizontally(css("html"))
 }
 
 type Which = first | second

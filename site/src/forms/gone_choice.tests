@@ -1,6 +1,10 @@
 // What an open form does when another tab removes the organization that it has chosen. The expected
 // numbers come from the ticket.
 import test_tabs { BrowserTab, css, open_tab }
+import ../rules/fixtures { city_of, door }
+import ../rules/workbook { Workbook }
+import ../views/limit { open_file }
+import ./city_file { write_file }
 
 with test_tabs
 
@@ -58,4 +62,88 @@ test "nor does the first stop that a form opened with, and what was typed stays"
   expect tab.value("Age") == "35" and placed(tab) == "19"
   tab.type(first_stop, "Chess Club")
   expect complaint_on_saving(tab) == "" and placed(tab) == "20"
+}
+
+// Each way for a form to come by its choice.
+table Choosing      | form: Str       | field: Str | choice: Str     | is_picked: Bool | complaint: Str {
+  picked_referral   | "Seed Garden"   | referral   | "Night Shelter" | true            | no_referral
+  opened_referral   | "Night Shelter" | referral   | "City Museum"   | false           | no_referral
+  picked_first_stop | "Amara"         | first_stop | "Night Shelter" | true            | no_first_stop
+  opened_first_stop | "Amara"         | first_stop | "Senior Center" | false           | no_first_stop
+}
+
+// Each way for another tab to put a different organization where that one was.
+type Swap = stranger | namesake | renamed_to_it | another_city
+
+fn swap(tab: BrowserTab, name: Str, way: Swap) {
+  if way == :another_city {
+    open_file(tab, write_file(Workbook { city: city_of(List.filled(12, door(20, none)), []) }))
+    return
+  }
+
+  remove(tab, name)
+  add(tab, if way == :namesake { name } else { "Chess Club" })
+  if way == :renamed_to_it { rename(tab, "Chess Club", name) }
+}
+
+fn rename(tab: BrowserTab, name: Str, to: Str) {
+  tab.click("Edit {name}")
+  tab.type("Name", to)
+  tab.click("Save")
+}
+
+test "no form saves an organization that took its choice's place, even if it saw only the end" {
+  set_time_limit(120s)
+  it = Choosing.all[each(0..Choosing.all.size)]
+  is_frozen = each(false, true)
+  tab = open_tab("/")
+  other = open_tab("/", browser: if is_frozen { "elsewhere" } else { "tab" })
+  tab.click("Edit {it.form}")
+  if it.is_picked { tab.type(it.field, it.choice) }
+  expect chosen(tab) == it.choice
+  swap(other, it.choice, Swap.all[each(0..Swap.all.size)])
+  theirs = other.stored(:local, "runaround")
+  if is_frozen { tab.store(:local, "runaround", theirs) }
+
+  expect complaint_on_saving(tab) == it.complaint and tab.stored(:local, "runaround") == theirs
+  expect not ["Nowhere", "Chess Club", it.choice].has(chosen(tab))
+}
+
+test "nor one that took the place of a choice whose adding was undone" {
+  (tab, other) = (open_tab("/"), open_tab("/"))
+  add(other, "Chess Club")
+  tab.click("Edit Seed Garden")
+  tab.type(referral, "Chess Club")
+  other.click("Undo")
+  add(other, each("Chess Club", "Choir"))
+  expect complaint_on_saving(tab) == no_referral
+}
+
+test "a form doesn't take a namesake for the record that it was opened on" {
+  (tab, other) = (open_tab("/"), open_tab("/"))
+  name = each("Night Shelter", "Amara")
+  tab.click("Edit {name}")
+  if name == "Amara" {
+    for target in ["Edit Amara", "Remove", "Applicants", "Add applicant", "weekdays"] {
+      other.click(target)
+    }
+
+    for (field, typed) in [
+      ("Name", "Amara"),
+      ("Age", "70"),
+      ("Hours a week", "1"),
+      (first_stop, "Food Bank"),
+      ("Languages", "Hindi"),
+    ] {
+      other.type(field, typed)
+    }
+
+    other.press("enter")
+    other.click("Save")
+  } else {
+    swap(other, name, :namesake)
+  }
+
+  expect not tab.is_visible("Remove")
+  expect complaint_on_saving(tab) == "The name “{name}” is taken."
 }

@@ -20,7 +20,7 @@ The city is saved in the browser, and can be downloaded or opened as a file. Und
 
 If the saved city can't be read, the page opens with the sample, and a tab that's already open keeps the city that it had. The warning offers the text as a download, exactly as it was stored. The next change sets that text aside, and More then offers the latest that has been set aside.
 
-Tabs share one city. One that has missed another's save catches up and says so, in place of saving over it. If a form's record is removed or renamed in another tab, saving the form adds a new record.
+Tabs share one city. One that has missed another's save catches up and says so, in place of saving over it. If a form's record is removed or renamed in another tab, saving the form adds a new record. If the organization that a form has chosen is removed there, or even just renamed, saving is refused until you choose again, and the rest of the form stays. One that's added later never takes its place, even under the same name.
 
 While a tab has changes that couldn't be stored, a warning stays in view and offers that tab's city as a download. It can't be dismissed. Each change tries again, and the first that's stored ends it. If another tab saves meanwhile, the warning says so, and this tab takes no more changes until you press *Catch up*. That shows the stored city, and drops this tab's unstored changes with no question and no Undo, so download them first.
 

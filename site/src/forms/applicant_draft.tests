@@ -3,13 +3,13 @@ import ../sample { sample_city }
 test "a form that hasn't been touched gives the same applicant back" {
   city = sample_city()
   for id, person in city.applicants {
-    expect ApplicantDraft.from(id, person).read_in(city) == (id, person)
+    expect ApplicantDraft.from(id, person, city.directory).read_in(city) == (id, person)
   }
 }
 
 test "a full city takes edits, but nobody new" {
   var city = sample_city()
-  amara = ApplicantDraft.from(ApplicantId(0), city.applicants.values()[0])
+  amara = ApplicantDraft.from(ApplicantId(0), city.applicants.values()[0], city.directory)
   for number in 48..200 {
     (id, person) = ApplicantDraft { ..amara, id: none, name: "Person {number}" }.read_in(city)
     city.put_applicant(id, person)

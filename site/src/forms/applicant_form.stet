@@ -1,16 +1,17 @@
 // The form for a made-up applicant.
 import widgets/toasts
-import ../rules/applicant { ApplicantId }
+import ../rules/applicant { Applicant, ApplicantId }
 import ../state/editing
 import ../state/explorer
 import ../state/records
 import ../words
 import ./applicant_draft { ApplicantDraft }
-import ./choices { InterestsField, LanguagesField, ShiftsField }
+import ./choices { InterestsField, LanguagesField, OrganizationField, ShiftsField }
 import ./form_dialog { FormDialog }
 
 pub view ApplicantForm(opened: ApplicantDraft) {
   var draft = opened
+  var first_seen = on_record(opened.id)
   var has_tried = false
   live record = opened.record_in(records.city)
   live problem = if @has_tried { problem_with(@draft) } else { none }
@@ -18,7 +19,7 @@ pub view ApplicantForm(opened: ApplicantDraft) {
   fn save() {
     @has_tried = true
     var city = copy records.city
-    id = @draft.save_in(edit city) catch _ { return }
+    id = @draft.save_in(edit city, ids_from: editing.draw_id()) catch _ { return }
     if not records.replace_city(city) { return }
     editing.close()
     if explorer.screen == :explore {
@@ -31,7 +32,7 @@ pub view ApplicantForm(opened: ApplicantDraft) {
   <FormDialog
     title={if opened.id is none { "New applicant" } else { opened.name }}
     is_touched={@draft != opened}
-    is_stale={opened.id is some(id) and editing.applicant_now(id) != opened}
+    is_stale={on_record(opened.id) != @first_seen}
     has_gone={@record is none}
     problem={@problem}
     can_remove={@record is not none}
@@ -59,15 +60,7 @@ pub view ApplicantForm(opened: ApplicantDraft) {
       chosen={edit @draft.interests}
       typed={edit @draft.unpicked.interest}
     />
-    <label>
-      "Asks first at"
-      <select value={edit @draft.first_stop}>
-        <option value="">"Choose…"</option>
-        for id, organization in records.city.directory.organizations key id {
-          <option value={Int(id)}>{organization.name}</option>
-        }
-      </select>
-    </label>
+    <OrganizationField label="Asks first at" blank="Choose…" chosen={edit @draft.first_stop}/>
     <label>
       "Gives up after this many refusals"
       <input
@@ -78,6 +71,8 @@ pub view ApplicantForm(opened: ApplicantDraft) {
     </label>
   </FormDialog>
 }
+
+fn on_record(id: ApplicantId?) -> Applicant? { records.city.applicants.get(try id) }
 
 fn problem_with(draft: ApplicantDraft) -> Text? {
   _ = draft.read_in(records.city) catch problem { return problem.text }

@@ -74,6 +74,8 @@ test "a form can't save over or remove whoever has its id in another tab's city"
   city = city_of(List.filled(4, door(20, none)), [aged(20)])
   tab.store(:local, "runaround", write_file(Workbook { city }))
   expect not tab.is_visible("Remove")
+  expect complaint_on_saving(tab) == "Choose where they ask first."
+  tab.type("Asks first at", "Door 3")
   tab.click("Save")
   expect tab.texts(css(".crowd button")) == ["Aged 20", "Amara"]
 }

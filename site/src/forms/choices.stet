@@ -1,7 +1,9 @@
 // The fields that both forms have.
 import text_search
 import widgets/combobox { MultiSelect, Option }
-import ../rules/applicant { Interest, Language, Shift }
+import ../rules/applicant { Interest, Language, OrganizationId, Shift }
+import ../state/records
+import ./pick { Pick }
 
 pub view LanguagesField(
   label: Str,
@@ -73,4 +75,34 @@ pub view ShiftsField(label: Str, edit chosen: List<Shift>) {
       </label>
     }
   </fieldset>
+}
+
+// A choice that has gone gets an option of its own, so that it shows as neither blank nor another.
+pub view OrganizationField(
+  label: Str,
+  blank: Str,
+  except: OrganizationId? = none,
+  edit chosen: Pick?,
+) {
+  live shown = match @chosen {
+    some(pick) if pick.is_in(records.city.directory) => "{Int(pick.id)}"
+    some(_) => "gone"
+    none => ""
+  }
+
+  // A list that's open isn't redrawn, so it may offer one that has gone.
+  fn choose(option: Str) {
+    @chosen = option.to_int().map(id => Pick.of(OrganizationId(id), records.city.directory))
+  }
+
+  <label>
+    {label}
+    <select value={@shown} on.change={choose(value)}>
+      if @shown == "gone" { <option value="gone" disabled>"Choose another…"</option> }
+      <option value="">{blank}</option>
+      for id, organization in records.city.directory.organizations key id {
+        if id != except { <option value="{Int(id)}">{organization.name}</option> }
+      }
+    </select>
+  </label>
 }

@@ -7,6 +7,7 @@ import ../rules/workbook { Workbook }
 import ./applicant_draft { ApplicantDraft }
 import ./city_file { read_file, write_file }
 import ./organization_draft { OrganizationDraft }
+import ./pick { Pick }
 
 // With so few, two edits often have the same id or name.
 type Few = Int where 0 <= it <= 2
@@ -60,7 +61,7 @@ test "just the sound edits are saved, and the city can then be downloaded and op
           name: spelling.typed,
           min_age: "{youngest}",
           max_age: "{oldest}",
-          referral: referral.map(it => Int(it)),
+          referral: referral.map(it => Pick.of(OrganizationId(it), city.directory)),
         }
 
         can_refer = if referral is some(to) { to != id and organizations.has(to) } else { true }
@@ -82,7 +83,7 @@ test "just the sound edits are saved, and the city can then be downloaded and op
           weekly_hours: "168",
           languages: [:sign],
           shifts: [:evenings],
-          first_stop: Int(first_stop),
+          first_stop: Pick.of(OrganizationId(first_stop), city.directory),
         }
 
         if organizations.has(first_stop) and is_free(applicants, id, spelling) {

@@ -119,6 +119,25 @@ test "nor one that took the place of a choice whose adding was undone" {
   expect complaint_on_saving(tab) == no_referral
 }
 
+test "a choice that was only renamed has to be chosen again, and the record hasn't changed" {
+  (tab, other) = (open_tab("/"), open_tab("/"))
+  tab.click("Edit Amara")
+  rename(other, "Senior Center", "Elders")
+  expect chosen(tab) == "Choose another…" and tab.count(css(".stale")) == 0
+  expect complaint_on_saving(tab) == no_first_stop
+  tab.type(first_stop, "Elders")
+  expect complaint_on_saving(tab) == "" and placed(tab) == "21"
+}
+
+test "a referral that has gone can be changed to Nowhere" {
+  (tab, other) = (open_tab("/"), open_tab("/"))
+  tab.click("Edit Night Shelter")
+  remove(other, "City Museum")
+  expect complaint_on_saving(tab) == no_referral
+  tab.type(referral, "Nowhere")
+  expect complaint_on_saving(tab) == "" and tab.count(css("dialog")) == 0
+}
+
 test "a form doesn't take a namesake for the record that it was opened on" {
   (tab, other) = (open_tab("/"), open_tab("/"))
   name = each("Night Shelter", "Amara")

@@ -3,8 +3,9 @@ import ../map/room { emptiest_spot }
 import ../rules/applicant { Interest, Language, OrganizationId, Shift }
 import ../rules/city { City, most_organizations }
 import ../rules/conditions { Conditions }
-import ../rules/directory { Organization }
+import ../rules/directory { Directory, Organization }
 import ../rules/validity { is_valid, lists_each_once }
+import ./pick { Pick }
 import ./reading {
   Problem, Unpicked, check_lists, field_text, once_each, read_age, read_hours, read_name, says,
   tidied,
@@ -21,12 +22,17 @@ pub data OrganizationDraft {
   shifts: List<Shift> = [],
   interests: List<Interest> = [],
   unpicked: Unpicked = Unpicked {},
-  referral: Int? = none,
+  referral: Pick? = none,
 }
 
-pub fn OrganizationDraft.from(id: OrganizationId, organization: Organization) -> OrganizationDraft {
+pub fn OrganizationDraft.from(
+  id: OrganizationId,
+  organization: Organization,
+  directory: Directory,
+) -> OrganizationDraft {
   // A form opens with all that its record holds.
   claim result.id == id and result.opened_as == organization.name
+  claim if result.referral is some(pick) { pick.is_in(directory) == directory.has(pick.id) }
   spec lists = organization.conditions
   claim if lists_each_once(lists.languages, lists.shifts, lists.interests) {
     result.describes(organization)
@@ -43,12 +49,12 @@ pub fn OrganizationDraft.from(id: OrganizationId, organization: Organization) ->
     languages: once_each(stated.languages),
     shifts: once_each(stated.shifts),
     interests: once_each(stated.interests),
-    referral: organization.referral.map(next => Int(next)),
+    referral: organization.referral.map(next => Pick.of(next, directory)),
   }
 }
 
 // The organization that the form was opened on, if it's still on record. The id alone can't tell,
-// since another tab may have given it to a new organization, or opened a different city.
+// since another tab may have opened a different city.
 pub fn OrganizationDraft.record_in(self, city: City) -> OrganizationId? {
   claim every id: OrganizationId {
     (result == id) == (@id == id and city.directory.organizations.get(id)?.name == @opened_as)
@@ -68,14 +74,15 @@ spec fn OrganizationDraft.describes(self, organization: Organization) -> Bool {
     and stated.shifts == @shifts
     and stated.interests == @interests
     and @unpicked.is_blank()
-    and organization.referral.map(next => Int(next)) == @referral
+    and organization.referral == @referral?.id
 }
 
 // The city as it would be with this form saved. Another tab may have changed it since the form was
-// opened, so nothing about it is taken for granted.
-pub fn OrganizationDraft.saved_in(self, city: City) -> City {
+// opened, so nothing about it is taken for granted. A new record's id is looked for from
+// `ids_from`.
+pub fn OrganizationDraft.saved_in(self, city: City, ids_from: Size = 0) -> City {
   // The record says what the form does, and nobody else's is changed or written over.
-  spec saved = @record_in(city) else city.unused_organization_id()
+  spec saved = @record_in(city) else city.unused_organization_id(ids_from)
   claim if succeeds {
     result.directory.has(saved) and @describes(result.directory.at(saved))
   }
@@ -100,22 +107,24 @@ pub fn OrganizationDraft.saved_in(self, city: City) -> City {
 
   claim if succeeds and is_valid(city) { is_valid(result) }
 
+  // It never refers to whatever else has come by its choice's id.
+  claim if succeeds and @referral is some(pick) { pick.is_in(result.directory) }
+
   // A form that's just as it was opened is accepted, and leaves a valid city as it was.
   claim every opened, it in city.directory.organizations {
-    if is_valid(city) and self == OrganizationDraft.from(opened, it) {
+    if is_valid(city) and self == OrganizationDraft.from(opened, it, city.directory) {
       succeeds
         and result.directory.organizations.entry_list() == city.directory.organizations.entry_list()
     }
   }
 
   organizations = city.directory.organizations
-  id = @record_in(city) else city.unused_organization_id()
+  id = @record_in(city) else city.unused_organization_id(ids_from)
   if not organizations.has(id) and organizations.size >= most_organizations {
     fail Problem { text: "The map has room for {most_organizations} organizations." }
   }
 
-  referral = @referral.map(next => OrganizationId(next))
-  if not city.directory.can_refer(id, referral) {
+  if @referral is some(pick) and (pick.id == id or not pick.is_in(city.directory)) {
     fail Problem { text: "The organization that it referred to has gone. Choose another." }
   }
 
@@ -128,7 +137,7 @@ pub fn OrganizationDraft.saved_in(self, city: City) -> City {
       opened_as: @opened_as,
     ),
     conditions: @conditions(),
-    referral,
+    referral: @referral?.id,
     spot: organizations.get(id)?.spot else emptiest_spot(city.directory),
   })
 

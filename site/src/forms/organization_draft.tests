@@ -3,7 +3,7 @@ import ../sample { sample_city }
 test "saving a form that hasn't been touched changes nothing" {
   city = sample_city()
   for id, organization in city.directory.organizations {
-    expect OrganizationDraft.from(id, organization).saved_in(city) == city
+    expect OrganizationDraft.from(id, organization, city.directory).saved_in(city) == city
   }
 }
 
@@ -22,6 +22,6 @@ test "the map takes 24 organizations, each with room round it, and no more" {
 }
 
 test "a referral to an organization that has gone is refused" {
-  draft = OrganizationDraft { name: "New", referral: 99 }
+  draft = OrganizationDraft { name: "New", referral: Pick { id: OrganizationId(99), name: "Gone" } }
   expect draft.saved_in(sample_city()) fails Problem { .. }
 }

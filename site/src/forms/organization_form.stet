@@ -2,30 +2,32 @@
 import widgets/dialog
 import widgets/toasts
 import ../rules/applicant { ApplicantId, OrganizationId }
+import ../rules/directory { Organization }
 import ../rules/impact { Impact, impact_between, impact_of }
 import ../state/editing
 import ../state/records
 import ../words
-import ./choices { InterestsField, LanguagesField, ShiftsField }
+import ./choices { InterestsField, LanguagesField, OrganizationField, ShiftsField }
 import ./form_dialog { FormDialog }
 import ./organization_draft { OrganizationDraft }
 
 pub view OrganizationForm(opened: OrganizationDraft) {
   var draft = opened
+  var first_seen = on_record(opened.id)
   var has_tried = false
   live record = opened.record_in(records.city)
   live problem = if @has_tried { problem_with(@draft) } else { none }
 
   fn save() {
     @has_tried = true
-    city = @draft.saved_in(records.city) catch _ { return }
+    city = @draft.saved_in(records.city, ids_from: editing.draw_id()) catch _ { return }
     if records.replace_city(city) { editing.close() }
   }
 
   <FormDialog
     title={if opened.id is none { "New organization" } else { opened.name }}
     is_touched={@draft != opened}
-    is_stale={opened.id is some(id) and editing.organization_now(id) != opened}
+    is_stale={on_record(opened.id) != @first_seen}
     has_gone={@record is none}
     problem={@problem}
     can_remove={@record is some(id) and records.city.successor_of(id) is not none}
@@ -58,17 +60,18 @@ pub view OrganizationForm(opened: OrganizationDraft) {
       chosen={edit @draft.interests}
       typed={edit @draft.unpicked.interest}
     />
-    <label>
-      "Sends everyone else to"
-      <select value={edit @draft.referral}>
-        <option value="">"Nowhere"</option>
-        for id, other in records.city.directory.organizations key id {
-          if id != @record { <option value={Int(id)}>{other.name}</option> }
-        }
-      </select>
-    </label>
+    <OrganizationField
+      label="Sends everyone else to"
+      blank="Nowhere"
+      except={@record}
+      chosen={edit @draft.referral}
+    />
     <p class="forecast" role="status">{forecast_for(@draft)}</p>
   </FormDialog>
+}
+
+fn on_record(id: OrganizationId?) -> Organization? {
+  records.city.directory.organizations.get(try id)
 }
 
 fn problem_with(draft: OrganizationDraft) -> Text? {

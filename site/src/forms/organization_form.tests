@@ -117,7 +117,7 @@ test "a change that's being tried is dropped when its organization is removed" {
   tab.click("Remove it")
   expect tab.texts(css(".lead h2")) == ["Have Food Bank refer to Youth Corps"]
 
-  // It doesn't come back as a change to the organization that's given the same id.
+  // It doesn't come back as a change to the next organization that's added.
   tab.click("Organizations")
   tab.click("Add organization")
   tab.type("Name", "Open Door")

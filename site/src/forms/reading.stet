@@ -66,6 +66,9 @@ pub fn read_hours(typed: Str) -> WeeklyHours? {
 
 pub fn read_limit(typed: Str) -> Limit? {
   claim if succeeds { says(typed, result) }
+  claim every limit: Limit? {
+    if says(typed, limit) { succeeds and result == limit }
+  }
 
   if typed.is_blank() { return none }
   if typed.trim().to_int() is some(number) and Limit.of(number) is some(limit) { return limit }

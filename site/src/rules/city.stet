@@ -132,18 +132,19 @@ pub fn City.remove_organization(edit self, id: OrganizationId) {
   }
 }
 
-pub fn City.unused_organization_id(self) -> OrganizationId {
+// These two give the first id that's free, counting up from `from`.
+pub fn City.unused_organization_id(self, from: Size) -> OrganizationId {
   claim not @directory.has(result)
 
-  var number = 0
+  var number = Int(from)
   while @directory.has(OrganizationId(number)) { number += 1 }
   OrganizationId(number)
 }
 
-pub fn City.unused_applicant_id(self) -> ApplicantId {
+pub fn City.unused_applicant_id(self, from: Size) -> ApplicantId {
   claim not @applicants.has(result)
 
-  var number = 0
+  var number = Int(from)
   while @applicants.has(ApplicantId(number)) { number += 1 }
   ApplicantId(number)
 }

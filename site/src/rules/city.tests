@@ -34,7 +34,7 @@ test "removing an applicant keeps the rest in order" {
   var city = town()
   city.remove_applicant(ApplicantId(0))
   expect city.applicants.keys() == people_ids([1, 2])
-  expect city.unused_applicant_id() == ApplicantId(0)
+  expect city.unused_applicant_id(0) == ApplicantId(0)
 }
 
 test "removing an organization leaves every other referral as it was" {

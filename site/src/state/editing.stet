@@ -9,25 +9,24 @@ pub type Form = organization(OrganizationDraft) | applicant(ApplicantDraft)
 
 pub var form: Form? = none
 
-// What a form would hold if it were opened now. It's none if the record has gone.
-pub fn organization_now(id: OrganizationId) -> OrganizationDraft? {
-  OrganizationDraft.from(id, try records.city.directory.organizations.get(id))
-}
-
-pub fn applicant_now(id: ApplicantId) -> ApplicantDraft? {
-  ApplicantDraft.from(id, try records.city.applicants.get(id))
-}
+// Where to look for a new record's id. It's random so that the record never gets the id of one that
+// has gone, which an open form may still hold. A counter wouldn't do, since Undo would turn it
+// back.
+pub fn draw_id() -> Size { Random.below(1 << 48) }
 
 pub fn add_organization() { @form = :organization(OrganizationDraft {}) }
 
 pub fn edit_organization(id: OrganizationId) {
-  if organization_now(id) is some(draft) { @form = :organization(draft) }
+  directory = records.city.directory
+  organization = directory.organizations.get(id) else return
+  @form = :organization(OrganizationDraft.from(id, organization, directory))
 }
 
 pub fn add_applicant() { @form = :applicant(ApplicantDraft {}) }
 
 pub fn edit_applicant(id: ApplicantId) {
-  if applicant_now(id) is some(draft) { @form = :applicant(draft) }
+  person = records.city.applicants.get(id) else return
+  @form = :applicant(ApplicantDraft.from(id, person, records.city.directory))
 }
 
 pub fn close() { @form = none }

@@ -263,7 +263,6 @@ test "an entry that has lost an organization says so, and a namesake doesn't tak
   said = four_entries[1].replace("Put back", "Can't be put back, since {gone} was removed.")
   expect entries(tab) == four_entries[..1] + [said] + four_entries[2..]
 
-  // It gets the removed one's id as well.
   tab.click("Organizations")
   tab.click("Add organization")
   tab.type("Name", gone)

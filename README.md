@@ -90,6 +90,7 @@ The tests read the page back against answers worked out separately for the sampl
 - Removing an organization ends the referrals to it. Those who started there start where it referred, or else at the first organization. The last one can't be removed.
 - Two names are the same if they differ only in case, in spaces at their ends, or in how an accent was typed. An applicant may share a name with an organization.
 - A name or an "About them" that's typed loses the spaces at its ends. One from a file keeps them until that field is changed.
+- Names in Arabic or Hebrew keep the order that English ones have, so the organization that refers is on the left of its arrow. In a sentence or a list of choices, such a name may be followed by an unseen mark, which is never saved or downloaded.
 - On the map, a circle's caption moves aside for the names, and a name is shortened where it would still run into another or into a caption. Its tip has all of it. Widths are estimated, so a very wide font could still overlap. Doors that a file puts on one spot get no names.
 - A city has up to 24 organizations and 200 applicants. At that size, the slowest search took about half a second in our test.
 

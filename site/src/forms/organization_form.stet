@@ -95,7 +95,7 @@ action remove(id: OrganizationId) {
 
   successor = records.city.successor_of(id) else return
   starters = records.city.applicants.count((_, person) => person.first_stop == id)
-  var notice = "Removed {records.name_of(id)}."
+  var notice = "Removed {words.set_off(records.name_of(id))}."
   if starters > 0 {
     notice.add(" {words.people(starters)} will start at {records.name_of(successor)} instead.")
   }
@@ -135,7 +135,7 @@ fn agrees_to(id: OrganizationId, successor: OrganizationId, impact: Impact) -> B
 fn consequences(impact: Impact, successor: OrganizationId) -> Text {
   var text = "{impact.gained.size} would gain a place"
   if not impact.gained.is_empty() {
-    text.add(": {names_of(impact.gained)}, who would start at {records.name_of(successor)}")
+    text.add(": {names_of(impact.gained)}, who would start at {words.set_off(records.name_of(successor))}")
   }
 
   text.add(".\n{impact.lost.size} would lose one")
@@ -145,5 +145,5 @@ fn consequences(impact: Impact, successor: OrganizationId) -> Text {
 }
 
 fn names_of(ids: [ApplicantId]) -> Text {
-  words.listed(ids.map(id => Text(records.city.applicants[id].name)), "and")
+  words.names(ids.map(id => Text(records.city.applicants[id].name)))
 }

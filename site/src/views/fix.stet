@@ -109,7 +109,10 @@ view Alternatives() {
             on.click={fixing.consider(option.change)}
           >
             <span>
-              "{records.name_of(option.change.from)} → {records.name_of(option.change.to)} "
+              <Referral
+                from={records.name_of(option.change.from)}
+                to={records.name_of(option.change.to)}
+              />
             </span>
             <Score gained={option.impact.gained.size} lost={option.impact.lost.size}/>
           </button>
@@ -117,6 +120,11 @@ view Alternatives() {
       }
     </ul>
   </section>
+}
+
+// Without <bdi>, two names that read from right to left would swap sides of the arrow.
+view Referral(from: Str, to: Str) {
+  <bdi>{from}</bdi> " → " <bdi>{to}</bdi> " "
 }
 
 view Score(gained: Int, lost: Int) {
@@ -155,7 +163,7 @@ view OwnChange() {
           >
             for option in fixing.options_for(chosen.from) key option.change.to {
               <option value={Int(option.change.to)}>
-                "{records.name_of(option.change.to)} (+{option.impact.gained.size} −{option.impact.lost.size})"
+                "{words.set_off(records.name_of(option.change.to))} (+{option.impact.gained.size} −{option.impact.lost.size})"
               </option>
             }
           </select>
@@ -171,11 +179,10 @@ view ChangeLog() {
     <h3 id="log-title">"Changes made here"</h3>
     <ol class="log" tabindex="-1" aria-labelledby="log-title">
       for at, entry in records.book.log key at {
-        change = "{entry.from} → {entry.to}"
         replaced = "in place of {entry.was else "no referral"}"
 
         <li>
-          <span>"{change} " <small>"{replaced} "</small></span>
+          <span><Referral from={entry.from} to={entry.to}/><small>"{replaced} "</small></span>
           <Score gained={entry.gained} lost={entry.lost}/>
           if records.book.reversal_at(at) is some(reversal) {
             " "
@@ -183,7 +190,7 @@ view ChangeLog() {
             <button
               class="small"
               key={reversal.from}
-              aria-label="Put back {change}, {replaced}"
+              aria-label="Put back {entry.from} → {entry.to}, {replaced}"
               on.click={put_back(at, reversal)}
             >
               "Put back"
@@ -210,7 +217,12 @@ fn why_missing(name: Str, link: Link) -> Text {
 
 fn put_back(at: Int, reversal: Reversal) {
   impact = records.put_back(at) else return
-  referral = if reversal.to is some(id) { "to {records.name_of(id)}" } else { "nobody" }
+  referral = if reversal.to is some(id) {
+    "to {words.set_off(records.name_of(id))}"
+  } else {
+    "nobody"
+  }
+
   counts = words.gains_and_losses(impact.gained.size, impact.lost.size)
   toasts.show("{records.name_of(reversal.from)} now refers {referral}. {counts}", duration: 8s)
 }

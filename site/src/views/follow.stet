@@ -80,7 +80,7 @@ view Profile(id: ApplicantId, person: Applicant) {
   <div class="profile">
     <Avatar name={person.name} class="portrait"/>
     <hgroup>
-      <h2>"{person.name}, {person.age}"</h2>
+      <h2>"{words.set_off(person.name)}, {person.age}"</h2>
       <p>{person.about}</p>
     </hgroup>
     <button

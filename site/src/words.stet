@@ -21,7 +21,9 @@ pub fn set_off(name: Str) -> Text {
 
 // These are Unicode's blocks for Hebrew, Arabic and other such scripts, and its marks for them.
 fn is_right_to_left(letter: Char) -> Bool {
-  letter is '\u{590}'..='\u{8ff}' | '\u{fb1d}'..='\u{fdff}' | '\u{fe70}'..='\u{fefc}' | '\u{10800}'..='\u{10fff}' | '\u{1e800}'..='\u{1efff}' | '\u{200f}' | '\u{202b}' | '\u{202e}' | '\u{2067}'
+  letter is '\u{590}'..='\u{8ff}' | '\u{fb1d}'..='\u{fdff}' | '\u{fe70}'..='\u{fefc}'
+    | '\u{10800}'..='\u{10fff}' | '\u{1e800}'..='\u{1efff}' | '\u{200f}' | '\u{202b}' | '\u{202e}'
+    | '\u{2067}'
 }
 
 pub fn names(items: [Text]) -> Text { listed(items.map(it => set_off(it)), "and") }

@@ -135,7 +135,9 @@ fn agrees_to(id: OrganizationId, successor: OrganizationId, impact: Impact) -> B
 fn consequences(impact: Impact, successor: OrganizationId) -> Text {
   var text = "{impact.gained.size} would gain a place"
   if not impact.gained.is_empty() {
-    text.add(": {names_of(impact.gained)}, who would start at {words.set_off(records.name_of(successor))}")
+    text.add(
+      ": {names_of(impact.gained)}, who would start at {words.set_off(records.name_of(successor))}"
+    )
   }
 
   text.add(".\n{impact.lost.size} would lose one")

@@ -40,6 +40,7 @@ A city's setting, *People give up after*, is Never or 1 to 24 refusals. An appli
 *Put back* makes an organization refer where it did before that change, or to nobody, even if its form has changed the referral since. The entry leaves the list, and the others keep their order and their figures. Only an organization's latest entry has the button.
 
 - It asks no question, and is one step of Undo. A notice says where the organization now refers, and how many gained and lost a place in the city as it stands, under its limits. Both are 0 if it already referred there.
+- For two seconds after *Make this change*, a click or a tap on that same spot does nothing, whatever has moved there. Asking for another proposal ends that sooner, and the keyboard isn't held up.
 - An entry keeps the names that it was made with, but follows its organizations when they're renamed.
 - If the organization or the one that it used to refer to has been removed, the entry says so and has no button. A new organization never takes a removed one's part, even under the same name.
 - An entry that was saved before there was a button has only names. It goes by those that the organizations have when it's opened, and follows them from then on. If no organization has such a name, or several do, it says so and has no button until just one does.

@@ -14,6 +14,7 @@ import ./state/unreadable
 import ./views/applicants { Applicants }
 import ./views/explore { Explore }
 import ./views/organizations { Organizations }
+import ./views/second_press { Cover }
 import ./views/toolbar { Toolbar }
 import ./views/unstored { UnstoredWarning }
 
@@ -75,6 +76,7 @@ view Page() {
       some(:applicant(opened)) => <ApplicantForm opened={opened}/>
       none => {}
     }
+    <Cover/>
     <dialog.ConfirmDialog/>
     <tooltips.Tooltips/>
     <toasts.ToastList/>

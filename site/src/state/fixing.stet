@@ -12,6 +12,10 @@ data Idea { change: Change, names: (Text, Text) }
 var idea: Idea? = none
 var made_at_revision: Int? = none
 
+// Where in the window "Make this change" was just pressed. Someone who has asked for another
+// proposal isn't in the middle of a double click, so that clears it too.
+pub var covered: (F64, F64)? = none
+
 // A change that has just been made stays in view, so that a second click can't make the next one.
 pub live just_made = if @made_at_revision == records.revision {
   records.book.log.last()
@@ -35,10 +39,10 @@ fn idea_for(change: Change) -> Idea? {
   Idea { change, names: (records.name_of(change.from), records.name_of(change.to)) }
 }
 
-pub fn consider(change: Change) { (@idea, @made_at_revision) = (idea_for(change), none) }
+pub fn consider(change: Change) { (@idea, @made_at_revision, @covered) = (idea_for(change), none, none) }
 
 pub fn show_best() {
-  (@idea, @made_at_revision) = (none, none)
+  (@idea, @made_at_revision, @covered) = (none, none, none)
   explorer.show_panel(:fix)
 }
 
@@ -53,7 +57,17 @@ pub fn consider_best_for(from: OrganizationId) {
   consider(best.change)
 }
 
-pub fn make_change() {
+action cover(x: F64, y: F64) {
+  restart if running
+
+  @covered = (x, y)
+  await sleep(2s)
+  @covered = none
+}
+
+pub fn make_change(press: PointerEvent) {
+  // A key's click has no spot.
+  if press.click_count > 0 { cover(press.client_x, press.client_y) }
   change = copy (@proposal else return).change
   if not records.make_change(change) { return }
   (@idea, @made_at_revision) = (none, records.revision)

@@ -1,4 +1,4 @@
-import test_tabs { BrowserTab, css, open_tab }
+import test_tabs { BrowserTab, css, open_tab, wait }
 import ../forms/city_file { write_file }
 import ../rules/applicant { ApplicantId }
 
@@ -20,6 +20,7 @@ test "a tab that missed another's save catches up, and can then make its change"
   tab.click("Make this change")
   expect saved(tab) == theirs
   expect tab.is_visible("Wanda") and tab.has_text(css(".toast"), "Another tab had changed the city")
+  wait(2s)
   tab.click("Make this change")
   expect saved(tab).contains("Wanda") and tab.count(css(".log li")) == 1
 }

@@ -36,7 +36,7 @@ pub view ProposalCard(proposal: Proposal) {
       <p class="total">
         "Placed: {placed} → " <b>"{placed + impact.net()}"</b> " of {records.journeys.size}"
       </p>
-      <button class="primary" disabled={current == change.to} on.click={fixing.make_change()}>
+      <button class="primary" disabled={current == change.to} on.click={fixing.make_change(event)}>
         <Icon name={icons.check}/>
         "Make this change"
       </button>

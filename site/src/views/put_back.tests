@@ -1,7 +1,7 @@
 // The expected names and numbers come from the ticket that asked for Put back.
 import json
 import test_tabs { BrowserTab, css, open_tab }
-import ../rules/applicant { longest_name }
+import ../rules/applicant { OrganizationId, longest_name }
 import ../rules/fixtures { refer }
 import ../state/records
 import ./limit { counts, open_file, open_with_limit, set_limit_to }
@@ -274,15 +274,60 @@ test "an entry that has lost an organization says so, and a namesake doesn't tak
   expect entries(tab) == four_entries
 }
 
-test "an earlier entry whose organization was already renamed waits for that name" {
+fn obstacles(tab: BrowserTab) -> List<Text> { tab.texts(css(".obstacle")) }
+
+fn has_buttons(tab: BrowserTab) -> List<Bool> {
+  List.filled_by(entries(tab).size, at => tab.count(button_of(at + 1)) == 1)
+}
+
+fn unmatched(name: Str) -> Text {
+  "Can't be put back, since it's from an earlier version, and the {name} that it meant couldn't be found."
+}
+
+// The first suggestion was made, and Reading Buddies was then removed.
+fn earlier_file_without_buddies() -> Text {
+  var city = copy records.sample_book.city
+  city.apply(refer(0, 9))
+  city.remove_organization(OrganizationId(1))
+  "\{\"city\":{json.encode(city)},\"log\":{earlier_log.cut('}').0}\}]\}"
+}
+
+test "an earlier entry doesn't take a newcomer for an organization that had already gone" {
+  set_time_limit(120s)
   tab = open_tab("/")
-  open_file(tab, earlier_file().replace(`"name":"Reading Buddies"`, `"name":"Book Club"`))
+  open_file(tab, earlier_file_without_buddies())
   tab.click("Fix a referral")
-  expect tab.texts(css(".obstacle"))
-    == ["Can't be put back, since no one organization is named Reading Buddies."]
-  expect tab.count(button_of(1)) == 0
-  rename(tab, "Book Club", "Reading Buddies")
-  expect entries(tab) == four_entries
+  expect placed(tab) == 26 and has_buttons(tab) == [false]
+  if each(true, false) {
+    for target in ["Organizations", "Add organization"] { tab.click(target) }
+    tab.type("Name", "Reading Buddies")
+    for target in ["Save", "Explore"] { tab.click(target) }
+  } else {
+    rename(tab, "Seed Garden", "Reading Buddies")
+  }
+
+  expect has_buttons(tab) == [false] and obstacles(tab) == [unmatched("Reading Buddies")]
+  for target in ["More", "Download this city"] { tab.click(target) }
+  (second, colleague) = (open_tab("/"), open_tab("/", browser: "colleague"))
+  open_file(colleague, tab.downloads()[0].text())
+  tab.reload()
+  for it in [tab, second, colleague] {
+    it.click("Fix a referral")
+    expect has_buttons(it) == [false] and obstacles(it) == [unmatched("Reading Buddies")]
+  }
+}
+
+test "an earlier entry whose organization was already renamed isn't mended by renaming it back" {
+  set_time_limit(120s)
+  tab = open_tab("/")
+  open_file(tab, earlier_file().replace(`"name":"Food Bank"`, `"name":"City Food Bank"`))
+  tab.click("Fix a referral")
+  expect placed(tab) == 45 and has_buttons(tab) == [false, true, true, false]
+  rename(tab, "City Food Bank", "Food Bank")
+  expect has_buttons(tab) == [false, true, true, false]
+  expect obstacles(tab) == [unmatched("Food Bank"), unmatched("Food Bank")]
+  tab.click(city_museum)
+  expect tab.is_visible("City Museum now refers nobody. 0 people gained a place, and 5 lost one.")
 }
 
 test "a form that's saved untouched doesn't rewrite earlier entries, so it's no step of Undo" {

@@ -1,5 +1,5 @@
 // Compares the log with a plain model, through changes, edits and changes that are put back.
-import ./applicant { OrganizationId }
+import ./applicant { Name, OrganizationId }
 import ./directory { Organization }
 import ./fixtures { refer }
 import ./model {
@@ -12,15 +12,16 @@ type Step =
   | refer_in_form(from: Number, to: Number?)
   | set_limit(Patience?)
   | swap_names(Number, Number)
+  | take_free_name(Number)
   | replace_by_namesake(Number)
   | put_back(Number)
 
 type Steps = List<Step> where it.size <= 16
 
-// The model's entry. `from` is none once that door has been removed.
+// The model's entry. `from` is none once that door has been lost.
 data Line { from: Number?, was: Number?, has_lost_was: Bool = false, figures: (Int, Int) }
 
-data Trial { model: Model, lines: List<Line> = [], book: Workbook }
+data Trial { model: Model, lines: List<Line> = [], book: Workbook, free_name: Name = "Free" }
 
 fn Trial.change(edit self, from: Number, to: Number) {
   if from == to { return }
@@ -49,10 +50,21 @@ fn Trial.replace_by_namesake(edit self, gone: Number) {
   @model = without_door(@model, gone)
   @model.referrals[gone] = none
   for at, person in city.applicants.values() { @model.people[at].start = Int(person.first_stop) }
+  @lose(gone)
+}
+
+fn Trial.lose(edit self, gone: Number) {
   for edit line in @lines {
     if line.from == gone { line.from = none }
     if line.was == gone { line.has_lost_was = true }
   }
+}
+
+// The door's own name is then the one that's free.
+fn Trial.take_free_name(edit self, number: Number) {
+  before = @door(number)
+  @save_form(number, Organization { ..before, name: @free_name })
+  @free_name = before.name
 }
 
 fn Trial.on_offer(self) -> List<Int> {
@@ -92,20 +104,28 @@ fn Trial.carry_out(edit self, step: Step) {
       @save_form(other, Organization { ..second, name: first.name })
       @save_form(one, Organization { ..first, name: second.name })
     }
+    :take_free_name(number) => @take_free_name(number)
     :replace_by_namesake(gone) => @replace_by_namesake(gone)
     :put_back(choice) => @put_back(choice)
   }
 }
 
-// The `earlier` changes are logged as they were before entries had links.
+// The `earlier` changes are logged as they were before entries had links. They lose any door that
+// was `renamed` back then, for good.
 test "what can be put back, and what comes of it, are the model's" (
   drawn: Model,
   earlier: [(Number, Number); 4],
+  renamed: Number?,
   steps: Steps,
 ) {
   model = without_self_referrals(drawn)
   var trial = Trial { model, book: Workbook { city: city_for(model) } }
   for (from, to) in earlier { trial.change(from, to) }
+  if renamed is some(number) {
+    trial.take_free_name(number)
+    trial.lose(number)
+  }
+
   for edit entry in trial.book.log {
     entry = Entry { ..entry, from_link: :by_name, was_link: :by_name }
   }

@@ -90,7 +90,16 @@ pub fn Workbook.with_city(self, city: City) -> Workbook {
     }
   }
 
-  // Whatever is added or renamed, an entry that has lost one of them can never be put back.
+  // Whatever is added or renamed, an entry that can't find one of them never finds another.
+  claim every at, entry in @log {
+    if entry.from_in(@city.directory) is none { result.log[at].from_in(city.directory) is none }
+  }
+
+  claim every at, entry in @log {
+    if entry.was_in(@city.directory) is none { result.log[at].was_in(city.directory) is none }
+  }
+
+  // One that says that an organization was removed goes on saying so.
   claim every at, entry in @log {
     if entry.from_link == :removed { result.log[at].from_link == :removed }
   }

@@ -42,8 +42,8 @@ A city's setting, *People give up after*, is Never or 1 to 24 refusals. An appli
 - It asks no question, and is one step of Undo. A notice says where the organization now refers, and how many gained and lost a place in the city as it stands, under its limits. Both are 0 if it already referred there.
 - For two seconds after *Make this change*, a click or a tap on that same spot does nothing, whatever has moved there. Asking for another proposal ends that sooner, and the keyboard isn't held up.
 - An entry keeps the names that it was made with, but follows its organizations when they're renamed.
-- If the organization or the one that it used to refer to has been removed, the entry says so and has no button. A new organization never takes a removed one's part, even under the same name.
-- An entry that was saved before there was a button has only names. It goes by those that the organizations have when it's opened, and follows them from then on. If no organization has such a name, or several do, it says so and has no button until just one does.
+- If the organization or the one that it used to refer to has been removed, the entry says so and has no button. It isn't put back to nobody, and stays listed. A new organization never takes a removed one's part, even under the same name.
+- An entry that was saved before there was a button has only names. It's matched once, by the names in the city as it's opened, and follows those organizations from then on. If no organization has such a name then, or several do, the entry says so and never gets the button, whatever is added or renamed, even back to its old name. The rule has a limit: a name that had already passed to another organization finds that one.
 
 ## The rules, and what's proved
 
@@ -75,10 +75,6 @@ These are proved for every city and under any limits, by the claims in site/src/
 - All that the page draws or does is only tested: its words, the map, saving, a removal's question, the Put back button and the wording of its notice, the downloads of an unreadable city, undo, other tabs, and which values it passes to the rules. So are the figures that the views work out themselves, which are the totals, the tables' counts, each organization's best change, the numbers in a change's heading, such as "tied with", and where going on would have placed someone who gave up, and after how many doors.
 
 The tests read the page back against answers worked out separately for the sample, and against a plain model for eight random cities, two of them with limits. They also compare the rules with that model on generated cities and on generated runs of changes, edits and putting back, fill in the forms at random, try the largest city, and click at random. In the model, only age is a condition.
-
-## Questions for the owner
-
-- **Should a change be put back to nobody if the organization that it used to refer to has been removed?** For now it can't be put back, since that would end a referral that the entry doesn't mention. So the entry stays listed, and that organization's earlier entries get no button. Its form can still set any referral.
 
 ## Where the brief was silent
 

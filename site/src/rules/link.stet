@@ -1,10 +1,11 @@
 // How an entry of the log finds an organization again. A name won't do, since it can be changed or
-// given to another, and nor will an id alone, since a new organization may get a removed one's.
+// given to another, and nor will an id alone, since earlier versions gave a removed one's to the next.
 import ./applicant { OrganizationId }
 import ./directory { Directory }
 
-// Entries that were saved before there were links go `by_name`.
-pub type Link = id(OrganizationId) | removed | by_name
+// Entries that were saved before there were links go `by_name`, for as long as that gives the answer
+// that it did when the city was opened. One that found nobody then becomes `unmatched`.
+pub type Link = id(OrganizationId) | removed | by_name | unmatched
 
 // `name` is what the entry calls the organization.
 pub fn Link.find(self, name: Str, directory: Directory) -> OrganizationId? {
@@ -14,12 +15,12 @@ pub fn Link.find(self, name: Str, directory: Directory) -> OrganizationId? {
     (result == id) == directory.has(id) and (result is none or result == id)
   }
 
-  claim if self == :removed { result is none }
+  claim if self is :removed | :unmatched { result is none }
   claim if self == :by_name { result == directory.named(name) }
 
   match self {
     :id(id) if directory.has(id) => id
-    :id(_) | :removed => none
+    :id(_) | :removed | :unmatched => none
     :by_name => directory.named(name)
   }
 }
@@ -32,12 +33,16 @@ pub fn Link.carried(self, name: Str, before: Directory, after: Directory) -> Lin
   }
 
   // No other organization takes the part of one that has gone.
-  claim if @find(name, before) is none and self != :by_name { result.find(name, after) is none }
-  claim if self == :removed or identical(before, after) { result == self }
+  claim if @find(name, before) is none { result.find(name, after) is none }
+  claim if self is :removed | :unmatched or identical(before, after) { result == self }
+
+  // A name that found nobody isn't said to have been removed, since it may only have been changed.
+  claim if self == :by_name and @find(name, before) is none { result != :removed }
 
   match (@find(name, before), @find(name, after)) {
     (some(id), now) if now != id => if after.has(id) { :id(id) } else { :removed }
-    (none, some(_)) if self != :by_name => :removed  // A file had an id that wasn't on record.
+    (none, some(_)) if self == :by_name => :unmatched
+    (none, some(_)) => :removed  // A file had an id that wasn't on record.
     else => self
   }
 }

@@ -212,7 +212,10 @@ fn obstacle_to(entry: Entry) -> Text? {
 }
 
 fn why_missing(name: Str, link: Link) -> Text {
-  if link == :by_name { "no one organization is named {name}" } else { "{name} was removed" }
+  match link {
+    :id(_) | :removed => "{name} was removed"
+    :by_name | :unmatched => "it's from an earlier version, and the {name} that it meant couldn't be found"
+  }
 }
 
 fn put_back(at: Int, reversal: Reversal) {

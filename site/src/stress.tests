@@ -98,6 +98,20 @@ test "in the largest city, with a long list from before, a double click puts bac
   )
 }
 
+test "in the largest city, a tab whose change wasn't stored can download it and catch up" {
+  set_time_limit(120s)
+  tab = open_tab("/")
+  text = write_file(Workbook { city: largest_city() })
+  tab.store(:local, "runaround", text)
+  tab.set_storage_full(true)
+  for target in ["Fix a referral", "Make this change"] { tab.click(target) }
+  tab.store(:local, "runaround", text.replace("Organization 23", "Open Door"))
+  tab.click("Download this tab's city")
+  expect counts(tab) == "200 0 0 0" and tab.downloads()[0].text().contains("Organization 23")
+  tab.click("Catch up, and drop my changes")
+  expect counts(tab) == "0 200 0 0" and tab.has_text(css(".proposal h2"), "refer to Open Door")
+}
+
 test "random clicking and typing never breaks the page" {
   set_time_limit(120s)
   tab = open_tab("/")

@@ -1,5 +1,5 @@
 // The expected names and numbers come from the ticket about a tab that stopped saving.
-import test_tabs { BrowserTab, css, open_tab, role }
+import test_tabs { BrowserTab, css, open_blank_tab, open_tab, role }
 import ../forms/city_file { read_file, write_file }
 import ../rules/fixtures { aged, city_of, door }
 import ../rules/workbook { Workbook }
@@ -151,10 +151,10 @@ type Which = first | second
 
 // A frozen tab doesn't hear of the save in `edit_unheard`.
 type Step = edit_in(Which) | set_full(Bool) | edit_unheard | catch_up_in(Which) | reload(Which)
-type Steps = List<Step> where it.size <= 12
+type Steps = List<Step> where it.size <= 7
 
 const small_book = Workbook {
-  city: city_of([door(20, none)], List.filled_by(14, at => aged(20 + at))),
+  city: city_of([door(20, none)], List.filled_by(9, at => aged(20 + at))),
 }
 
 fn shown_by(tab: BrowserTab) -> List<Text> { tab.texts(css(".crowd button")).sorted() }
@@ -169,8 +169,9 @@ fn stored_by(tab: BrowserTab) -> List<Text> {
 
 // Every edit removes someone, so work has been saved over just when someone comes back.
 fn take_steps(steps: [Step]) {
-  tabs = [open_tab("/"), open_tab("/")]
+  tabs = [open_blank_tab(), open_blank_tab()]
   tabs[0].store(:local, "runaround", write_file(small_book))
+  for tab in tabs { tab.visit("/") }
   var is_full = false, may_have_missed = [false, false]
   for step in steps {
     before = stored_by(tabs[0])

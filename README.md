@@ -54,27 +54,28 @@ These are proved for every city and under any limits, by the claims in site/src/
 3. **A change reports exactly how many applicants gain a place and how many lose one.** A proposal names each of them once, and nobody else. Making it logs those same two counts, and alters that one referral and nothing else. The gains and losses from a new city limit, or from removing an organization, are just as exact. So is the figure for "most refusals before a place", which is left out only where nobody is placed.
 4. **No single change of referral places more than the first suggestion.** The suggestions are all the changes that would place more than are placed now, in order of places and then of fewer losses. The first is called the best, and no change is called so if another places more, or places as many with fewer losses. Taking a referral away never gives anyone a place.
 5. **Every referral leads to another organization on record, and every applicant starts at one,** whatever is edited or removed.
-6. **An edit changes only what it says.** A form that's saved records what its fields hold, and isn't saved while a language or an interest has been typed but not picked. It changes no record but the one with the id and the name that it was opened on. A form opens with all that its record holds, and saving it untouched is accepted and leaves a valid city as it was. Setting the city's limit changes nothing else, and no other edit changes it. Removing an applicant removes nobody else. Removing an organization ends only the referrals to it, and moves only those who started there.
+6. **An edit changes only what it says.** A form that's saved records what its fields hold, and isn't saved while a language or an interest has been typed but not picked. It changes no record but the one with the id and the name that it was opened on, and saves a referral or a first stop only if an organization still has the id and the name that were chosen. A form opens with all that its record holds, and saving it untouched is accepted and leaves a valid city as it was. Setting the city's limit changes nothing else, and no other edit changes it. Removing an applicant removes nobody else. Removing an organization ends only the referrals to it, and moves only those who started there.
 7. **A file is opened only if its city is valid, and every edit keeps a valid city valid.** That means that no two organizations and no two applicants share a name, no youngest age is above the oldest, every applicant has a language and a free time, no record lists a language, a time or an interest twice, and there are at most 24 organizations and 200 applicants. No valid city is refused, once its JSON has been read.
 8. **Nobody is refused more times than their limit,** which is their own if they have one, and otherwise the city's. Someone gives up just when they've reached it and are being sent to a door they haven't tried, so with no limit nobody does.
 9. **A limit only cuts a trail short.** When the city's or an applicant's is raised or lifted, the old trail is the start of the new one, and is all of it unless they had given up. So nobody's place is taken away or moved.
 10. **Each limit's figure is just how many would be placed if it were set.** The figures stop at the first that equals Never's, or at 24, which cuts no trail short in a valid city.
 11. **Someone without a place is counted among those who "could still be placed" just when one changed referral would place them.** The rest are those whom every organization refuses, and those whose limit is 1 and whose first stop refuses them.
 12. **Putting back changes that one organization's referral and takes that one entry off the list, and changes nothing else.** It counts exactly who gained a place and who lost one. An entry can be put back just when it's its organization's latest, and both that organization and any that it used to refer to can be found. Making a change and putting it straight back leaves everything as it was.
-13. **An entry stays about the same organizations, and keeps its words and figures, whatever is edited.** If the organization or the one that it used to refer to is removed, the entry can't be put back, whatever is added or renamed later. For entries from before there was a Put back button, only part of this is proved, as the next section says.
+13. **An entry stays about the same organizations, and keeps its words and figures, whatever is edited.** If the organization or the one that it used to refer to is removed, the entry can't be put back, whatever is added or renamed later. Nor does any edit let an entry find an organization that it couldn't find before.
 
 ### Where the proofs stop
 
 - Finding everyone's trail, trying a change and searching for the best are proved to end without a panic. The other claims are about calls that return.
 - On the map, the number of people that each arrow carries is proved, and so is that the circles' counts add up to everyone who gets the runaround. Which circle each is counted in is only tested.
-- An entry from before there was a Put back button has only names. Rules 12 and 13 hold for the organizations that it finds by those names, but nothing proves that they're the ones it was made about. If one had already been renamed or removed, another that has its name, or is given it later, takes its part. Putting back then changes the wrong organization's referral, or refers to the wrong one.
+- An entry from before there was a Put back button has only names. Rules 12 and 13 hold for the organizations that it finds by those names, but nothing proves that they're the ones it was made about. If a name had already passed to another organization when the city was opened, that one takes its part. Putting back then changes the wrong organization's referral, or refers to the wrong one.
+- Rule 6 goes by ids and names. A new record's id is drawn at random from 2^48, and it's only tested that a namesake doesn't get a removed one's. If another tab opens a different city, an organization there with the same id and the same name counts as the same one.
 - Rule 13 is proved for one edit at a time. That the page applies it to every edit is only tested.
 - That no suggestion is listed twice is only tested, and so is the order of those that tie on both places and losses.
 - That a form's controls show what it opened with, that it accepts any sound edit, and that a downloaded file reads back the same, are only tested.
 - Rule 5 and each field's range are checked whenever a saved city or a file is read. A city that's already saved in the browser isn't checked for rule 7, so that work from an earlier version isn't lost. If it breaks that rule, its download won't open until it has been mended in the forms, and the page says so as it's downloaded.
-- All that the page draws or does is only tested: its words, the map, saving, a removal's question, the Put back button and the wording of its notice, the downloads of an unreadable city, undo, other tabs, and which values it passes to the rules. So are the figures that the views work out themselves, which are the totals, the tables' counts, each organization's best change, the numbers in a change's heading, such as "tied with", and where going on would have placed someone who gave up, and after how many doors.
+- All that the page draws or does is only tested: its words, the map, saving, the warning about unstored changes, catching up, the order of Arabic and Hebrew names, slow double clicks, a removal's question, the Put back button and the wording of its notice, the downloads of an unreadable city, undo, other tabs, and which values it passes to the rules. So are the figures that the views work out themselves, which are the totals, the tables' counts, each organization's best change, the numbers in a change's heading, such as "tied with", and where going on would have placed someone who gave up, and after how many doors.
 
-The tests read the page back against answers worked out separately for the sample, and against a plain model for eight random cities, two of them with limits. They also compare the rules with that model on generated cities and on generated runs of changes, edits and putting back, fill in the forms at random, try the largest city, and click at random. In the model, only age is a condition.
+The tests read the page back against answers worked out separately for the sample, and against a plain model for eight random cities, two of them with limits. They also compare the rules with that model on generated cities and on generated runs of changes, edits and putting back, fill in the forms at random, draw runs of edits and full storage in two tabs, try the largest city, and click at random. In the model, only age is a condition.
 
 ## Where the brief was silent
 

@@ -1,10 +1,11 @@
 // How an entry of the log finds an organization again. A name won't do, since it can be changed or
-// given to another, and nor will an id alone, since earlier versions gave a removed one's to the next.
+// given to another, and nor will an id alone, since earlier versions gave a removed one's to the
+// next.
 import ./applicant { OrganizationId }
 import ./directory { Directory }
 
-// Entries that were saved before there were links go `by_name`, for as long as that gives the answer
-// that it did when the city was opened. One that found nobody then becomes `unmatched`.
+// Entries that were saved before there were links go `by_name`, for as long as that gives the
+// answer that it did when the city was opened. One that found nobody then becomes `unmatched`.
 pub type Link = id(OrganizationId) | removed | by_name | unmatched
 
 // `name` is what the entry calls the organization.

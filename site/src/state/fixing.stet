@@ -39,7 +39,9 @@ fn idea_for(change: Change) -> Idea? {
   Idea { change, names: (records.name_of(change.from), records.name_of(change.to)) }
 }
 
-pub fn consider(change: Change) { (@idea, @made_at_revision, @covered) = (idea_for(change), none, none) }
+pub fn consider(change: Change) {
+  (@idea, @made_at_revision, @covered) = (idea_for(change), none, none)
+}
 
 pub fn show_best() {
   (@idea, @made_at_revision, @covered) = (none, none, none)

@@ -214,7 +214,8 @@ fn obstacle_to(entry: Entry) -> Text? {
 fn why_missing(name: Str, link: Link) -> Text {
   match link {
     :id(_) | :removed => "{name} was removed"
-    :by_name | :unmatched => "it's from an earlier version, and the {name} that it meant couldn't be found"
+    :by_name | :unmatched =>
+      "it's from an earlier version, and the {name} that it meant couldn't be found"
   }
 }
 

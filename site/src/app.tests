@@ -1,23 +1,17 @@
 import test_tabs { BrowserTab, css, open_tab }
 import ./forms/city_file { write_file }
+import ./helpers { make_best_change, open_file, placed }
 import ./rules/applicant { longest_name }
 import ./rules/fixtures { aged, city_of, door }
 import ./rules/workbook { Workbook }
 
 with test_tabs
 
-fn make_best_change(tab: BrowserTab) {
-  tab.click(css(".teaser"))
-  tab.click("Make this change")
-}
-
-fn placed(tab: BrowserTab) -> List<Text> { tab.texts(css(".group[data-outcome=placed] h2")) }
-
 test "changes are still there after a reload" {
   tab = open_tab("/")
   make_best_change(tab)
   tab.reload()
-  expect placed(tab) == ["Placed 29"]
+  expect placed(tab) == 29
   tab.click("Fix a referral")
   expect tab.count(css(".log li")) == 1
 }
@@ -28,13 +22,13 @@ test "undo and redo take back a change and its line in the log" {
   make_best_change(tab)
   make_best_change(tab)
   tab.click("Undo")
-  expect placed(tab) == ["Placed 29"] and tab.count(css(".log li")) == 1
+  expect placed(tab) == 29 and tab.count(css(".log li")) == 1
   expect tab.texts(css(".lead h2")) == ["Have Animal Rescue refer to Welcome House"]
   tab.press("ctrl+z")
-  expect placed(tab) == ["Placed 21"] and tab.is_disabled("Undo")
+  expect placed(tab) == 21 and tab.is_disabled("Undo")
   tab.click("Redo")
   tab.press("ctrl+shift+z")
-  expect placed(tab) == ["Placed 39"] and tab.is_disabled("Redo")
+  expect placed(tab) == 39 and tab.is_disabled("Redo")
 }
 
 test "going back to the sample can be undone" {
@@ -43,16 +37,16 @@ test "going back to the sample can be undone" {
   tab.click("More")
   tab.click("Go back to the sample city")
   tab.click("Replace it")
-  expect placed(tab) == ["Placed 21"]
+  expect placed(tab) == 21
   tab.click("Undo")
-  expect placed(tab) == ["Placed 29"]
+  expect placed(tab) == 29
 }
 
 test "two tabs share one city, and neither can undo the other's work" {
   (first, second) = (open_tab("/"), open_tab("/"))
   make_best_change(first)
   make_best_change(second)
-  expect placed(first) == ["Placed 39"] and placed(second) == ["Placed 39"]
+  expect placed(first) == 39 and placed(second) == 39
   expect first.is_disabled("Undo") and not second.is_disabled("Undo")
 }
 
@@ -63,7 +57,7 @@ test "a saved city with a referral or a first stop that leads nowhere isn't load
   for field in ["referral", "first_stop"] {
     tab.store(:local, "runaround", saved.replace("\"{field}\":9", "\"{field}\":99"))
     tab.reload()
-    expect placed(tab) == ["Placed 21"] and tab.has_text(css(".alert"), "couldn't be read")
+    expect placed(tab) == 21 and tab.has_text(css(".alert"), "couldn't be read")
   }
 }
 
@@ -72,20 +66,14 @@ test "a saved city that can't be read is set aside by the next change, and not e
   unreadable = write_file(records.sample_book).replace(`"age":34`, `"age":340`)
   tab.store(:local, "runaround", unreadable)
   make_best_change(tab)
-  expect placed(tab) == ["Placed 29"] and tab.stored(:local, "runaround.unread") == unreadable
+  expect placed(tab) == 29 and tab.stored(:local, "runaround.unread") == unreadable
 }
 
 test "a change still shows when the browser can't save it" {
   tab = open_tab("/")
   tab.set_storage_full(true)
   make_best_change(tab)
-  expect placed(tab) == ["Placed 29"]
-}
-
-fn open_file(tab: BrowserTab, text: Str) {
-  tab.add_file("city.json", "application/json", text.bytes)
-  tab.click("Open a file")
-  tab.type(css("input[type=file]"), "city.json")
+  expect placed(tab) == 29
 }
 
 test "a downloaded city can be opened in another browser" {
@@ -95,7 +83,7 @@ test "a downloaded city can be opened in another browser" {
   tab.click("Download this city")
   other = open_tab("/", browser: "colleague")
   open_file(other, tab.downloads()[0].text())
-  expect other.is_visible("Opened city.json.") and placed(other) == ["Placed 29"]
+  expect other.is_visible("Opened city.json.") and placed(other) == 29
 }
 
 test "undo takes back the last 100 changes, and none after a reload" {
@@ -137,11 +125,11 @@ test "a file with two of one name isn't opened, but such a city that's already s
   other = open_tab("/", browser: "colleague")
   open_file(other, twins)
   expect other.is_visible("Two applicants are named “Amara”.")
-  expect placed(other) == ["Placed 21"] and other.is_disabled("Undo")
+  expect placed(other) == 21 and other.is_disabled("Undo")
 
   tab.store(:local, "runaround", twins)
   tab.reload()
-  expect placed(tab) == ["Placed 29"] and tab.count(css(".crowd button", text: "Amara")) == 2
+  expect placed(tab) == 29 and tab.count(css(".crowd button", text: "Amara")) == 2
 }
 
 test "a blank city says what to do next on every screen" {

@@ -2,12 +2,12 @@
 import test_tabs { css, open_tab }
 import ./forms/city_file { write_file }
 import ./forms/organization_draft { OrganizationDraft }
+import ./helpers { counts, expect_whole_limit_setting, limit_figures, set_limit_to }
 import ./rules/applicant { ApplicantId }
 import ./rules/city { City, most_applicants, most_organizations }
 import ./rules/directory { Directory }
 import ./rules/fixtures { aged, refer }
 import ./rules/workbook { Entry, Workbook }
-import ./views/limit { counts, expect_whole_setting, figures, set_limit_to }
 
 with test_tabs
 
@@ -50,13 +50,13 @@ test "the longest trail there can be needs the highest limit, and all 24 figures
   tab.store(:local, "runaround", write_file(Workbook { city }))
 
   // Nine start at each of the first 16 doors, and eight at each of the other seven.
-  expect figures(tab)
+  expect limit_figures(tab)
     == "0 8 16 24 32 40 48 56 65 74 83 92 101 110 119 128 137 146 155 164 173 182 191 200"
   set_limit_to(tab, "23 refusals")
   expect counts(tab) == "191 0 0 9"
   for width in [1400, 360] {
     tab.resize(width, 900)
-    expect_whole_setting(tab)
+    expect_whole_limit_setting(tab)
   }
 }
 

@@ -1,15 +1,11 @@
 import test_tabs { BrowserTab, css, open_tab }
+import ../helpers { complaint_on_saving }
 import ../rules/applicant { Applicant }
 import ../rules/fixtures { aged, city_of, door }
 import ../rules/workbook { Workbook }
 import ./city_file { write_file }
 
 with test_tabs
-
-fn complaint_on_saving(tab: BrowserTab) -> Text {
-  tab.click("Save")
-  tab.texts(css("dialog .alert.danger")).join("")
-}
 
 fn choose(tab: BrowserTab, field: Str, option: Str) {
   tab.type(field, option)

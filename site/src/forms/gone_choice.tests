@@ -1,9 +1,8 @@
-// What an open form does when another tab removes the organization that it has chosen. The expected
-// numbers come from the ticket.
+// What an open form does when another tab removes the organization that it has chosen.
 import test_tabs { BrowserTab, css, open_tab }
+import ../helpers { add_organization, complaint_on_saving, open_file, placed, rename }
 import ../rules/fixtures { city_of, door }
 import ../rules/workbook { Workbook }
-import ../views/limit { open_file }
 import ./city_file { write_file }
 
 with test_tabs
@@ -20,36 +19,22 @@ fn remove(tab: BrowserTab, name: Str) {
   if tab.is_visible("Remove it") { tab.click("Remove it") }
 }
 
-fn add(tab: BrowserTab, name: Str) {
-  tab.click("Organizations")
-  tab.click("Add organization")
-  tab.type("Name", name)
-  tab.click("Save")
-}
-
 fn chosen(tab: BrowserTab) -> Text {
   option = css("dialog option[value='{tab.value(css("dialog select"))}']")
   tab.texts(option).join("")
 }
-
-fn complaint_on_saving(tab: BrowserTab) -> Text {
-  tab.click("Save")
-  tab.texts(css("dialog .alert.danger")).join("")
-}
-
-fn placed(tab: BrowserTab) -> Text { tab.texts(css(".group[data-outcome=placed] h2 b")).join("") }
 
 test "a referral that was chosen doesn't pass to the next organization that's added" {
   (tab, other) = (open_tab("/"), open_tab("/"))
   tab.click("Edit Seed Garden")
   tab.type(referral, "Night Shelter")
   remove(other, "Night Shelter")
-  add(other, "Chess Club")
+  add_organization(other, "Chess Club")
   expect chosen(tab) != "Chess Club"
-  expect complaint_on_saving(tab) == no_referral and placed(tab) == "20"
+  expect complaint_on_saving(tab) == no_referral and placed(tab) == 20
   tab.type(referral, "Chess Club")
   expect chosen(tab) == "Chess Club"
-  expect complaint_on_saving(tab) == "" and placed(tab) == "29"
+  expect complaint_on_saving(tab) == "" and placed(tab) == 29
 }
 
 test "nor does the first stop that a form opened with, and what was typed stays" {
@@ -57,11 +42,11 @@ test "nor does the first stop that a form opened with, and what was typed stays"
   tab.click("Edit Amara")
   tab.type("Age", "35")
   remove(other, "Senior Center")
-  add(other, "Chess Club")
+  add_organization(other, "Chess Club")
   expect complaint_on_saving(tab) == no_first_stop
-  expect tab.value("Age") == "35" and placed(tab) == "19"
+  expect tab.value("Age") == "35" and placed(tab) == 19
   tab.type(first_stop, "Chess Club")
-  expect complaint_on_saving(tab) == "" and placed(tab) == "20"
+  expect complaint_on_saving(tab) == "" and placed(tab) == 20
 }
 
 // Each way for a form to come by its choice.
@@ -82,14 +67,8 @@ fn swap(tab: BrowserTab, name: Str, way: Swap) {
   }
 
   remove(tab, name)
-  add(tab, if way == :namesake { name } else { "Chess Club" })
+  add_organization(tab, if way == :namesake { name } else { "Chess Club" })
   if way == :renamed_to_it { rename(tab, "Chess Club", name) }
-}
-
-fn rename(tab: BrowserTab, name: Str, to: Str) {
-  tab.click("Edit {name}")
-  tab.type("Name", to)
-  tab.click("Save")
 }
 
 test "no form saves an organization that took its choice's place, even if it saw only the end" {
@@ -111,11 +90,11 @@ test "no form saves an organization that took its choice's place, even if it saw
 
 test "nor one that took the place of a choice whose adding was undone" {
   (tab, other) = (open_tab("/"), open_tab("/"))
-  add(other, "Chess Club")
+  add_organization(other, "Chess Club")
   tab.click("Edit Seed Garden")
   tab.type(referral, "Chess Club")
   other.click("Undo")
-  add(other, each("Chess Club", "Choir"))
+  add_organization(other, each("Chess Club", "Choir"))
   expect complaint_on_saving(tab) == no_referral
 }
 
@@ -126,7 +105,7 @@ test "a choice that was only renamed has to be chosen again, and the record hasn
   expect chosen(tab) == "Choose another…" and tab.count(css(".stale")) == 0
   expect complaint_on_saving(tab) == no_first_stop
   tab.type(first_stop, "Elders")
-  expect complaint_on_saving(tab) == "" and placed(tab) == "21"
+  expect complaint_on_saving(tab) == "" and placed(tab) == 21
 }
 
 test "a referral that has gone can be changed to Nowhere" {

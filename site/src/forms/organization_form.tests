@@ -1,4 +1,5 @@
 import test_tabs { BrowserTab, css, open_tab }
+import ../helpers { add_organization, placed }
 
 with test_tabs
 
@@ -10,8 +11,6 @@ fn open_form(name: Str) -> BrowserTab {
 
 fn forecast(tab: BrowserTab) -> Text { tab.texts(css(".forecast")).join("") }
 
-fn placed(tab: BrowserTab) -> Text { tab.texts(css(".group[data-outcome=placed] h2")).join("") }
-
 test "a door on the map opens its form, which forecasts a looser condition" {
   tab = open_form("Parks Trust")
   expect tab.value("Youngest age") == "16" and tab.value("Oldest age") == "70"
@@ -20,7 +19,7 @@ test "a door on the map opens its form, which forecasts a looser condition" {
   expect forecast(tab) == "1 person would gain a place, and 0 would lose one."
   tab.click("Save")
   tab.click("Greta")
-  expect tab.texts(css(".ending h3")) == ["Placed at Parks Trust"] and placed(tab) == "Placed 22"
+  expect tab.texts(css(".ending h3")) == ["Placed at Parks Trust"] and placed(tab) == 22
 }
 
 test "times, languages and the referral can each be changed" {
@@ -39,7 +38,7 @@ test "times, languages and the referral can each be changed" {
   tab.type("Knows one of these languages", "ara")
   tab.click(css("[role=option]", text: "Arabic"))
   tab.click("Save")
-  expect placed(tab) == "Placed 23"
+  expect placed(tab) == 23
 }
 
 test "a mistake is explained, and nothing is saved until it's mended" {
@@ -74,10 +73,7 @@ test "Escape asks before it throws away a half-filled form" {
 
 test "a new organization that accepts anyone becomes the best place to refer to" {
   tab = open_tab("/")
-  tab.click("Organizations")
-  tab.click("Add organization")
-  tab.type("Name", "Open Door")
-  tab.click("Save")
+  add_organization(tab, "Open Door")
   tab.click("Explore")
   tab.click("Fix a referral")
   expect tab.count(css(".door")) == 13
@@ -89,9 +85,9 @@ test "removing an organization says who starts elsewhere, and can be undone" {
   tab.click("Remove")
   tab.click("Remove it")
   expect tab.is_visible("Removed Night Shelter. 5 people will start at City Museum instead.")
-  expect tab.count(css(".door")) == 11 and placed(tab) == "Placed 20"
+  expect tab.count(css(".door")) == 11 and placed(tab) == 20
   tab.click("Undo")
-  expect tab.count(css(".door")) == 12 and placed(tab) == "Placed 21"
+  expect tab.count(css(".door")) == 12 and placed(tab) == 21
 }
 
 test "a form can't save a referral to an organization that another tab has removed" {
@@ -118,10 +114,7 @@ test "a change that's being tried is dropped when its organization is removed" {
   expect tab.texts(css(".lead h2")) == ["Have Food Bank refer to Youth Corps"]
 
   // It doesn't come back as a change to the next organization that's added.
-  tab.click("Organizations")
-  tab.click("Add organization")
-  tab.type("Name", "Open Door")
-  tab.click("Save")
+  add_organization(tab, "Open Door")
   tab.click("Explore")
   expect tab.texts(css(".lead h2")) == ["Have Food Bank refer to Open Door"]
 }
@@ -146,10 +139,7 @@ test "a form whose organization another tab has removed doesn't save over the ne
   (first, second) = (open_form("Youth Corps"), open_form("Youth Corps"))
   second.click("Remove")
   second.click("Remove it")
-  second.click("Organizations")
-  second.click("Add organization")
-  second.type("Name", "Open Door")
-  second.click("Save")
+  add_organization(second, "Open Door")
   expect first.texts(css(".stale"))
     == ["Another tab has removed or renamed this record. Saving adds it as a new one."]
   expect not first.is_visible("Remove")

@@ -1,6 +1,6 @@
 // The question that's asked before an organization is removed.
 import test_tabs { BrowserTab, css, open_tab }
-import ../views/limit { open_with_limit }
+import ../helpers { add_organization, open_with_limit, placed }
 
 with test_tabs
 
@@ -13,18 +13,16 @@ fn press_remove(name: Str) -> BrowserTab {
 
 fn question(tab: BrowserTab) -> Text { tab.texts(css(".confirm h2, .confirm p")).join(" ") }
 
-fn placed(tab: BrowserTab) -> Text { tab.texts(css(".group[data-outcome=placed] h2")).join("") }
-
 const about_seed_garden = "Remove Seed Garden? 0 would gain a place. 5 would lose one: Malik, Yusuf, Bea, Ursula and Willa. Placed would go from 21 to 16."
 
 test "a removal that costs people their place names them first, and can be undone" {
   tab = press_remove("Seed Garden")
-  expect question(tab) == about_seed_garden and placed(tab) == "Placed 21"
+  expect question(tab) == about_seed_garden and placed(tab) == 21
   tab.click("Remove it")
-  expect placed(tab) == "Placed 16" and tab.count(css("dialog")) == 0
+  expect placed(tab) == 16 and tab.count(css("dialog")) == 0
   expect tab.is_visible("Removed Seed Garden. 2 people will start at Repair Café instead.")
   tab.click("Undo")
-  expect placed(tab) == "Placed 21"
+  expect placed(tab) == 21
 }
 
 test "the question goes by the saved city, and declining leaves that and the form as they were" {
@@ -40,22 +38,19 @@ test "the question goes by the saved city, and declining leaves that and the for
   if each(true, false) { tab.click("Keep it") } else { tab.press("escape") }
   expect tab.count(css("dialog")) == 1
   expect tab.value("Sends everyone else to") == chosen and tab.value("Name") == "Town Museum"
-  expect placed(tab) == "Placed 21" and tab.stored(:local, "runaround") is none
+  expect placed(tab) == 21 and tab.stored(:local, "runaround") is none
   tab.click("Cancel")
   expect tab.is_disabled("Undo")
 }
 
 test "a removal by which nobody gains or loses happens at once" {
   tab = open_tab("/")
-  tab.click("Organizations")
-  tab.click("Add organization")
-  tab.type("Name", "Open Door")
-  tab.click("Save")
+  add_organization(tab, "Open Door")
   tab.click("Explore")
   tab.click("Edit Open Door")
   tab.click("Remove")
   expect tab.count(css("dialog")) == 0 and tab.is_visible("Removed Open Door.")
-  expect tab.count(css(".door")) == 12 and placed(tab) == "Placed 21"
+  expect tab.count(css(".door")) == 12 and placed(tab) == 21
 }
 
 test "a yes to figures that another tab has changed removes nothing" {
@@ -72,7 +67,7 @@ test "a yes to figures that another tab has changed removes nothing" {
   expect question(first)
     == "Remove Seed Garden? 0 would gain a place. 4 would lose one: Malik, Yusuf, Bea and Ursula. Placed would go from 20 to 16."
   first.click("Remove it")
-  expect placed(first) == "Placed 16" and placed(second) == "Placed 16"
+  expect placed(first) == 16 and placed(second) == 16
 }
 
 test "a form's forecast and a removal's question go by the limit" {
@@ -86,5 +81,5 @@ test "a form's forecast and a removal's question go by the limit" {
   expect question(tab)
     == "Remove Youth Corps? 1 would gain a place: Malik, who would start at Parks Trust. 2 would lose one: Lucía and Leo. Placed would go from 18 to 17."
   tab.click("Remove it")
-  expect placed(tab) == "Placed 17"
+  expect placed(tab) == 17
 }

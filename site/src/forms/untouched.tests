@@ -1,5 +1,6 @@
 // A form opens with all that its record holds, so that saving it untouched changes nothing.
 import test_tabs { BrowserTab, css, open_tab }
+import ../helpers { open_file, placed }
 import ../rules/applicant { Applicant, ApplicantId, Interest, Language, OrganizationId }
 import ../rules/city { City }
 import ../rules/conditions { Conditions }
@@ -23,7 +24,7 @@ test "Amara keeps a fourth interest, and her place, when her form is saved untou
     tab.click("Save")
     expect tab.texts(css(".fact dd"))[1] == "repairs, the outdoors, the arts and seniors"
     expect tab.texts(css(".ending h3")) == ["Placed at Senior Center"]
-    expect tab.texts(css(".group[data-outcome=placed] h2")) == ["Placed 22"]
+    expect placed(tab) == 22
   }
 }
 
@@ -111,8 +112,7 @@ test "spaces and line breaks that came from a file are kept by a form that's sav
     .replace(`"Amara"`, `"Amara "`)
     .replace(`"Retired postal worker"`, `" Retired\npostal worker\n"`)
   tab = open_tab("/")
-  tab.add_file("city.json", "application/json", text.bytes)
-  tab.type(css("input[type=file]"), "city.json")
+  open_file(tab, text)
   tab.reload()
   (screen, row) = each(("Organizations", 1), ("Applicants", 1), ("Applicants", 2))
   tab.click(screen)

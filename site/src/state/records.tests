@@ -1,5 +1,6 @@
 import test_tabs { BrowserTab, css, open_tab, wait }
 import ../forms/city_file { write_file }
+import ../helpers { make_best_change, open_file, placed }
 import ../rules/applicant { ApplicantId }
 
 with test_tabs
@@ -66,12 +67,11 @@ test "changes that the browser couldn't save build on each other, and are saved 
   tab = open_tab("/")
   for is_full in [false, true, true, false] {
     tab.set_storage_full(is_full)
-    tab.click(css(".teaser"))
-    tab.click("Make this change")
+    make_best_change(tab)
   }
 
   tab.reload()
-  expect tab.texts(css(".group[data-outcome=placed] h2")) == ["Placed 45"]
+  expect placed(tab) == 45
 }
 
 // The sample, with its first applicant moved to the end.
@@ -85,8 +85,7 @@ fn reordered() -> Workbook {
 
 test "a file that differs only in its order is opened, and is a step to undo" {
   tab = open_tab("/")
-  tab.add_file("city.json", "application/json", write_file(reordered()).bytes)
-  tab.type(css("input[type=file]"), "city.json")
+  open_file(tab, write_file(reordered()))
   expect tab.texts(css(".profile h2")) == ["Bao, 68"]
   tab.click("Undo")
   expect tab.texts(css(".profile h2")) == ["Amara, 34"]

@@ -1,5 +1,6 @@
 import test_tabs { BrowserTab, becomes_true, css, open_tab }
 import ../forms/city_file { write_file }
+import ../helpers { make_best_change, placed }
 import ./records
 
 with test_tabs
@@ -30,14 +31,13 @@ test "a saved city that can't be read is offered by the warning, and then under 
   text = write_file(records.sample_book).replace(`"age":34`, `"age":340`)
   tab.store(:local, "runaround", text)
   tab.reload()
-  expect tab.texts(css(".group[data-outcome=placed] h2")) == ["Placed 21"]
+  expect placed(tab) == 21
   expect fetch_by(tab, in_warning) == text
 
-  tab.click(css(".teaser"))
-  tab.click("Make this change")
+  make_best_change(tab)
   expect offered_under_more(tab) == text and not tab.is_visible(in_warning)
   tab.reload()
-  expect tab.texts(css(".group[data-outcome=placed] h2")) == ["Placed 29"]
+  expect placed(tab) == 29
   expect offered_under_more(tab) == text
 }
 

@@ -1,10 +1,10 @@
 // The expected names and numbers come from a separate model of the brief.
 import test_tabs { BrowserTab, css, open_tab }
 import ../forms/city_file { write_file }
+import ../helpers { make_best_change, open_with_limit, placed, set_limit_to }
 import ../rules/applicant { Applicant }
 import ../rules/fixtures { aged, city_of, door }
 import ../rules/workbook { Workbook }
-import ./limit { counts, open_with_limit, set_limit_to }
 
 with test_tabs
 
@@ -153,11 +153,10 @@ test "under a limit the advice changes, and the log keeps the figures that it ha
   expect tab.attribute(css(".affected button", text: "Viktor"), "data-tip")
     == "Would lose a place at Reading Buddies"
 
-  tab.click(css(".teaser"))
-  tab.click("Make this change")
-  expect counts(tab).starts_with("23 ")
+  make_best_change(tab)
+  expect placed(tab) == 23
   set_limit_to(tab, "Never")
-  expect counts(tab).starts_with("24 ") and tab.texts(css(".log .score")) == ["+3 −0"]
+  expect placed(tab) == 24 and tab.texts(css(".log .score")) == ["+3 −0"]
 }
 
 test "the most refusals before a place is left out where nobody is placed" {
@@ -168,8 +167,7 @@ test "the most refusals before a place is left out where nobody is placed" {
   tab.type("Would refer to", "Door 2 (+0 −0)")
   expect tab.count(css(".most-refusals")) == 0
 
-  tab.click(css(".teaser"))
-  tab.click("Make this change")
+  make_best_change(tab)
   tab.click("Look for the next change")
   tab.type("Organization", "Door 0")
   tab.type("Would refer to", "Door 2 (+0 −1)")

@@ -1,19 +1,13 @@
-// The expected names and numbers come from the ticket that asked for limits.
+// The city's limit of refusals and applicants' own, wherever the page shows them.
 import test_tabs { BrowserTab, css, open_tab, wait }
 import ../forms/city_file { write_file }
+import ../helpers {
+  counts, expect_whole_limit_setting, limit_figures, limit_setting, make_best_change, open_file,
+  open_with_limit, placed, set_limit_to,
+}
 import ../rules/workbook { Workbook }
 
 with test_tabs
-
-pub const setting = "People give up after"
-
-pub fn set_limit_to(tab: BrowserTab, option: Str) { tab.type(setting, option) }
-
-pub fn open_with_limit(option: Str) -> BrowserTab {
-  tab = open_tab("/")
-  set_limit_to(tab, option)
-  tab
-}
 
 const own_limit = "Gives up after this many refusals"
 
@@ -24,15 +18,9 @@ fn set_own_limit(tab: BrowserTab, name: Str, typed: Str) {
   tab.click("Save")
 }
 
-// How many are placed, get the runaround, hit a dead end and give up.
-pub fn counts(tab: BrowserTab) -> Text { tab.texts(css(".group h2 b")).join(" ") }
-
-// The figure for each limit from 1 up.
-pub fn figures(tab: BrowserTab) -> Text { tab.texts(css(".limit li:not(.never) b")).join(" ") }
-
 test "the sample and a blank city have Never, and the choices run to 24" {
   tab = open_tab("/")
-  expect tab.value(setting) == "" and counts(tab) == "21 22 5 0"
+  expect tab.value(limit_setting) == "" and counts(tab) == "21 22 5 0"
   options = tab.texts(css(".limit option"))
   expect options[..3] == ["Never", "1 refusal", "2 refusals"] and options[24..] == ["24 refusals"]
 
@@ -41,22 +29,18 @@ test "the sample and a blank city have Never, and the choices run to 24" {
   tab.click("Start a blank city")
   tab.click("Replace it")
   tab.click("Explore")
-  expect tab.value(setting) == "" and figures(tab) == "0"
+  expect tab.value(limit_setting) == "" and limit_figures(tab) == "0"
 }
 
 test "the figures run from 1 to the first limit that places as many as Never, and follow the city" {
   tab = open_tab("/")
-  expect figures(tab) == "7 12 18 20 21" and tab.texts(css(".limit .never b")) == ["21"]
+  expect limit_figures(tab) == "7 12 18 20 21" and tab.texts(css(".limit .never b")) == ["21"]
   expect tab.texts(css(".limit .choice")) == ["1", "2", "3", "4", "5", "Never"]
   expect tab.texts(css(".limit [aria-current=true] .choice")) == ["Never"]
-  for _ in 0..4 {
-    tab.click(css(".teaser"))
-    tab.click("Make this change")
-  }
-
-  expect figures(tab) == "7 10 12 18 25 29 33 37 42 45"
+  make_best_change(tab, times: 4)
+  expect limit_figures(tab) == "7 10 12 18 25 29 33 37 42 45"
   set_limit_to(tab, "4 refusals")
-  expect figures(tab) == "7 10 12 18 25 29 33 37 42 45" and counts(tab).starts_with("18 ")
+  expect limit_figures(tab) == "7 10 12 18 25 29 33 37 42 45" and placed(tab) == 18
   expect tab.texts(css(".limit [aria-current=true] :is(.choice, b)")) == ["4", "18"]
 }
 
@@ -68,10 +52,10 @@ test "a new limit says who gained and lost, isn't logged, and is one step of Und
   tab.click("Fix a referral")
   expect tab.count(css(".log li")) == 0
 
-  if each(true, false) { tab.click("Undo") } else { tab.press_in(setting, "ctrl+z") }
-  expect tab.value(setting) == "" and counts(tab) == "21 22 5 0" and tab.is_disabled("Undo")
+  if each(true, false) { tab.click("Undo") } else { tab.press_in(limit_setting, "ctrl+z") }
+  expect tab.value(limit_setting) == "" and counts(tab) == "21 22 5 0" and tab.is_disabled("Undo")
   tab.click("Redo")
-  expect tab.value(setting) == "3"
+  expect tab.value(limit_setting) == "3"
   set_limit_to(tab, "4 refusals")
   expect tab.is_visible("2 people gained a place, and 0 lost one.")
 }
@@ -110,7 +94,7 @@ test "a tab that missed another's limit catches up, and its setting shows what's
   )
   tab.store(:local, "runaround", theirs, is_heard: false)
   set_limit_to(tab, "3 refusals")
-  expect tab.stored(:local, "runaround") == theirs and tab.value(setting) == shown
+  expect tab.stored(:local, "runaround") == theirs and tab.value(limit_setting) == shown
   expect tab.texts(css(".toast"))
     == ["Another tab had changed the city, so nothing was done. Look again, and then retry. ×"]
 }
@@ -144,7 +128,7 @@ test "someone's own limit holds under any setting, until it's blanked" {
   set_own_limit(tab, "Rosa", "2")
   expect tab.texts(css(".ending h3")) == ["Gave up at Reading Buddies"]
   expect tab.has_text(css(".ending"), ". 1 more door would have placed Rosa at Hospital Friends.")
-  expect counts(tab) == "18 9 5 16" and figures(tab) == "8 13 18 20"
+  expect counts(tab) == "18 9 5 16" and limit_figures(tab) == "8 13 18 20"
 
   set_limit_to(tab, "Never")
   expect counts(tab) == "20 22 5 1"
@@ -179,14 +163,9 @@ test "the applicants' table gives each one's limit, sorts by it, and filters tho
     and tab.count(css("tbody button[data-outcome=gave_up]")) == 16
 }
 
-pub fn open_file(tab: BrowserTab, text: Str) {
-  tab.add_file("city.json", "application/json", text.bytes)
-  tab.type(css("input[type=file]"), "city.json")
-}
-
 fn expect_both_limits(tab: BrowserTab) {
   tab.click("Willa")
-  expect tab.value(setting) == "3" and counts(tab) == "19 9 5 15"
+  expect tab.value(limit_setting) == "3" and counts(tab) == "19 9 5 15"
   expect limit_in_profile(tab) == "Gives up after 5 refusals (their own limit)"
 }
 
@@ -205,7 +184,7 @@ test "limits are saved, shared between tabs and downloaded, and a file's are che
   tab.click("Replace it")
   for (good, bad) in [(3, 0), (3, 25), (5, 0), (5, 25)] {
     open_file(tab, text.replace("\"limit\":{good}", "\"limit\":{bad}"))
-    expect tab.value(setting) == "" and counts(tab) == "21 22 5 0"
+    expect tab.value(limit_setting) == "" and counts(tab) == "21 22 5 0"
     expect tab.has_text(css(".toast[data-kind=error]"), "That isn't a city")
     wait(11s)
   }
@@ -234,20 +213,8 @@ test "a city from before there were limits opens with Never, and with the outcom
     open_file(tab, earlier_city)
   }
 
-  expect tab.value(setting) == "" and counts(tab) == "1 1 0 0"
+  expect tab.value(limit_setting) == "" and counts(tab) == "1 1 0 0"
   expect tab.count(css(".alert, .toast[data-kind=error]")) == 0
-}
-
-// Nothing in the setting's box sticks out of it or lies over anything else, and the box fits.
-pub fn expect_whole_setting(tab: BrowserTab) {
-  expect not tab.overflows_horizontally(css("html, .limit, .limit li"))
-  box = tab.bounding_box(css(".limit"))
-  parts = tab.bounding_boxes(css(".limit :is(select, figcaption, .choice, .column, b)"))
-  for at, part in parts {
-    expect box.x <= part.x and part.x + part.width <= box.x + box.width
-    expect box.y <= part.y and part.y + part.height <= box.y + box.height
-    expect parts[..at].all(earlier => not earlier.overlaps(part))
-  }
 }
 
 test "the setting and its figures are whole and in view, on a desktop and on a phone" {
@@ -259,7 +226,7 @@ test "the setting and its figures are whole and in view, on a desktop and on a p
   tab.reload()
   for is_dark in [false, true] {
     tab.set_dark_mode(is_dark)
-    expect_whole_setting(tab)
+    expect_whole_limit_setting(tab)
     box = tab.bounding_box(css(".limit"))
     expect box.y >= 0.0 and box.y + box.height <= F64(height)
   }

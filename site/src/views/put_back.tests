@@ -1,10 +1,13 @@
-// The expected names and numbers come from the ticket that asked for Put back.
+// The list of changes, and putting one back.
 import json
 import test_tabs { BrowserTab, css, open_tab }
+import ../helpers {
+  add_organization, expect_whole, limit_setting, make_best_change, open_file, open_with_limit,
+  placed, rename, set_limit_to,
+}
 import ../rules/applicant { OrganizationId, longest_name }
 import ../rules/fixtures { refer }
 import ../state/records
-import ./limit { counts, open_file, open_with_limit, set_limit_to }
 
 with test_tabs
 
@@ -19,22 +22,13 @@ const four_entries: List<Text> = [
   "Hospital Friends → Senior Center in place of Food Bank +1 −0 Put back",
 ]
 
-fn make_suggestions(tab: BrowserTab, times: Int) {
-  for _ in 0..times {
-    tab.click(css(".teaser"))
-    tab.click("Make this change")
-  }
-}
-
 fn open_after_suggestions(times: Int) -> BrowserTab {
   tab = open_tab("/")
-  make_suggestions(tab, times)
+  make_best_change(tab, times: times)
   tab
 }
 
 fn entries(tab: BrowserTab) -> List<Text> { tab.texts(css(".log li")) }
-
-fn placed(tab: BrowserTab) -> Int? { counts(tab).cut(' ').0.to_int() }
 
 fn button_of(position: Int) -> Text { css(".log li:nth-child({position}) button") }
 
@@ -88,13 +82,13 @@ test "the counts go by the limit as it stands, which stays" {
   expect tab.is_visible(
     "Food Bank now refers to Reading Buddies. 5 people gained a place, and 1 lost one."
   )
-  expect placed(tab) == 22 and tab.value("People give up after") == "4"
+  expect placed(tab) == 22 and tab.value(limit_setting) == "4"
 }
 
 test "only an organization's latest entry has the button, and then the one before it" {
   set_time_limit(120s)
   tab = open_with_limit("4 refusals")
-  make_suggestions(tab, 7)
+  make_best_change(tab, times: 7)
   expect placed(tab) == 32
   expect entries(tab).map(it => it.starts_with("Animal Rescue →"))
     == [false, false, false, true, false, false, true]
@@ -183,16 +177,8 @@ test "the keyboard puts back one change at a press, and keeps its place in the l
   expect entries(tab) == four_entries
 }
 
-// Nothing in an entry is cut off or lies over anything else, and the page fits.
 fn expect_whole_entries(tab: BrowserTab) {
-  expect not tab.overflows_horizontally(css("html, .log, .log li, .log li > *"))
-  box = tab.bounding_box(css(".panel"))
-  parts = tab.bounding_boxes(css(".log li > *"))
-  for at, part in parts {
-    expect box.x <= part.x and part.x + part.width <= box.x + box.width
-    expect box.y <= part.y and part.y + part.height <= box.y + box.height
-    expect parts[..at].all(earlier => not earlier.overlaps(part))
-  }
+  expect_whole(tab, ".panel", ".log li > *", ".log, .log li, .log li > *")
 }
 
 test "each entry's names, figures and button are whole, on a desktop and on a phone" {
@@ -232,12 +218,6 @@ fn open_with_four(is_earlier: Bool) -> BrowserTab {
   tab
 }
 
-fn rename(tab: BrowserTab, name: Str, to: Str) {
-  tab.click("Edit {name}")
-  tab.type("Name", to)
-  tab.click("Save")
-}
-
 test "an entry follows its organizations when they're renamed, even to each other's names" {
   set_time_limit(120s)
   tab = open_with_four(each(false, true))
@@ -263,10 +243,7 @@ test "an entry that has lost an organization says so, and a namesake doesn't tak
   said = four_entries[1].replace("Put back", "Can't be put back, since {gone} was removed.")
   expect entries(tab) == four_entries[..1] + [said] + four_entries[2..]
 
-  tab.click("Organizations")
-  tab.click("Add organization")
-  tab.type("Name", gone)
-  tab.click("Save")
+  add_organization(tab, gone)
   tab.click("Explore")
   expect entries(tab)[1] == said
 
@@ -299,9 +276,8 @@ test "an earlier entry doesn't take a newcomer for an organization that had alre
   tab.click("Fix a referral")
   expect placed(tab) == 26 and has_buttons(tab) == [false]
   if each(true, false) {
-    for target in ["Organizations", "Add organization"] { tab.click(target) }
-    tab.type("Name", "Reading Buddies")
-    for target in ["Save", "Explore"] { tab.click(target) }
+    add_organization(tab, "Reading Buddies")
+    tab.click("Explore")
   } else {
     rename(tab, "Seed Garden", "Reading Buddies")
   }

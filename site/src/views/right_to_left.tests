@@ -1,20 +1,14 @@
 // Names in Arabic or Hebrew, on a page that reads from left to right.
 import test_tabs { BrowserTab, css, open_tab }
 import ../forms/city_file { write_file }
+import ../helpers { rename, set_limit_to }
 import ../rules/applicant { OrganizationId }
 import ../rules/directory { Organization }
 import ../rules/fixtures { city_of, door, refer }
 import ../rules/workbook { Workbook }
 import ../state/records
-import ./limit { set_limit_to }
 
 with test_tabs
-
-fn rename(tab: BrowserTab, name: Str, to: Str) {
-  tab.click("Edit {name}")
-  tab.type("Name", to)
-  tab.click("Save")
-}
 
 fn expect_left_of(tab: BrowserTab, row: Str, left: Str, right: Str) {
   (from, to) =

@@ -1,8 +1,8 @@
 // A slow double click or tap on "Make this change".
 import test_tabs { BrowserTab, css, open_tab, wait }
 import ../forms/city_file { write_file }
+import ../helpers { placed }
 import ../state/records
-import ./limit { counts }
 
 with test_tabs
 
@@ -41,7 +41,7 @@ test "a slow double click puts nothing back, and a later press on purpose does" 
   spot = spot_on_button(tab, 120.0, 4.0)
   for pause in [600ms, 1s, 3s] {
     press_at(tab, spot)
-    expect counts(tab).starts_with("44 ") and tab.count(css(".log li")) == 3
+    expect placed(tab) == 44 and tab.count(css(".log li")) == 3
     wait(pause)
   }
 
@@ -49,7 +49,7 @@ test "a slow double click puts nothing back, and a later press on purpose does" 
   expect tab.is_visible(
     "Animal Rescue now refers to Parks Trust. 0 people gained a place, and 12 lost one."
   )
-  expect counts(tab).starts_with("32 ") and tab.count(css("dialog")) == 0
+  expect placed(tab) == 32 and tab.count(css("dialog")) == 0
 }
 
 // The hand drifts a little, and the last press comes just short of two seconds after the first.

@@ -1,4 +1,5 @@
 import test_tabs { BrowserTab, css, open_tab, wait }
+import ../helpers { open_file, rename }
 import ../rules/fixtures { city_of, door }
 import ../rules/workbook { Workbook }
 
@@ -6,9 +7,7 @@ with test_tabs
 
 fn open_own_city() -> BrowserTab {
   tab = open_tab("/")
-  tab.click("Edit Food Bank")
-  tab.type("Name", "Our Pantry")
-  tab.click("Save")
+  rename(tab, "Food Bank", "Our Pantry")
   tab
 }
 
@@ -26,9 +25,7 @@ type Way = blank | sample | file
 fn switch_city(tab: BrowserTab, way: Way) {
   if way == :file {
     text = write_file(Workbook { city: city_of([door(20, none)], []) })
-    tab.add_file("city.json", "application/json", text.bytes)
-    tab.click("Open a file")
-    tab.type(css("input[type=file]"), "city.json")
+    open_file(tab, text)
   } else {
     tab.click("More")
     tab.click(if way == :blank { "Start a blank city" } else { "Go back to the sample city" })

@@ -1,9 +1,9 @@
-// The expected names and numbers come from the ticket about a tab that stopped saving.
+// What a tab does when the browser has no room for its changes.
 import test_tabs { BrowserTab, css, open_blank_tab, open_tab, role }
 import ../forms/city_file { read_file, write_file }
+import ../helpers { make_best_change, open_file, placed }
 import ../rules/fixtures { aged, city_of, door }
 import ../rules/workbook { Workbook }
-import ./limit { counts, open_file }
 
 with test_tabs
 
@@ -11,13 +11,6 @@ const not_saved = "Your changes couldn't be saved"
 const overtaken = "Another tab has changed the city"
 const download_mine = "Download this tab's city"
 const catch_up = "Catch up, and drop my changes"
-
-fn make_suggestion(tab: BrowserTab) {
-  tab.click(css(".teaser"))
-  tab.click("Make this change")
-}
-
-fn placed(tab: BrowserTab) -> Int? { counts(tab).cut(' ').0.to_int() }
 
 fn warns(tab: BrowserTab, words: Str) -> Bool {
   tab.texts(role(:alert)).any(it => it.contains(words))
@@ -38,7 +31,7 @@ fn remove_applicant(tab: BrowserTab, name: Str) {
 fn open_overtaken() -> (BrowserTab, BrowserTab) {
   (first, second) = (open_tab("/"), open_tab("/"))
   first.set_storage_full(true)
-  make_suggestion(first)
+  make_best_change(first)
   first.set_storage_full(false)
   remove_applicant(second, "Amara")
   (first, second)
@@ -49,7 +42,7 @@ test "a tab that couldn't store a change says that another has saved, and can ca
   (first, second) = open_overtaken()
   theirs = second.stored(:local, "runaround")
   dismiss_if_possible(first)
-  make_suggestion(first)
+  make_best_change(first)
   expect warns(first, overtaken) and warns(first, not_saved) and placed(first) == 29
   expect first.stored(:local, "runaround") == theirs and placed(second) == 21
 
@@ -65,7 +58,7 @@ test "a tab that couldn't store a change says that another has saved, and can ca
   expect not warns(first, not_saved) and first.is_disabled("Undo")
   expect first.stored(:local, "runaround") == theirs and second.is_enabled("Undo")
   expect first.texts(css(".alternatives li"))[0] == "Food Bank → Youth Corps +9 −2"
-  make_suggestion(first)
+  make_best_change(first)
   expect placed(first) == 28 and placed(second) == 28
   first.reload()
   expect placed(first) == 28 and first.browser_messages() == []
@@ -76,14 +69,14 @@ test "the warning stays while changes aren't stored, and goes with the first tha
   tab = open_tab("/")
   tab.set_storage_full(true)
   for count in [29, 39] {
-    make_suggestion(tab)
+    make_best_change(tab)
     expect placed(tab) == count and warns(tab, not_saved) and not warns(tab, overtaken)
     dismiss_if_possible(tab)
   }
 
   expect tab.is_visible(download_mine) and not tab.is_visible(catch_up)
   tab.set_storage_full(false)
-  make_suggestion(tab)
+  make_best_change(tab)
   expect placed(tab) == 44 and not warns(tab, not_saved)
   tab.reload()
   expect placed(tab) == 44
@@ -115,21 +108,21 @@ test "catching up needs no room, and the warning comes back with the next change
   first.set_storage_full(true)
   first.click(catch_up)
   expect placed(first) == 21 and not warns(first, not_saved)
-  make_suggestion(first)
+  make_best_change(first)
   expect placed(first) == 28 and warns(first, not_saved) and not warns(first, overtaken)
 }
 
 test "unstored changes are saved after storage is cleared, or has a text that can't be read" {
   set_time_limit(120s)
   tab = open_tab("/")
-  make_suggestion(tab)
+  make_best_change(tab)
   tab.set_storage_full(true)
-  make_suggestion(tab)
+  make_best_change(tab)
   tab.set_storage_full(false)
   found: Str? = each(none, some("torn"))
   tab.store(:local, "runaround", found)
   expect warns(tab, "couldn't be read") == (found is not none) and not warns(tab, overtaken)
-  make_suggestion(tab)
+  make_best_change(tab)
   expect not warns(tab, "couldn't be") and tab.stored(:local, "runaround.unread") == found
   tab.reload()
   expect placed(tab) == 44
@@ -141,7 +134,7 @@ test "the warning is in the window wherever a change is made, on a desktop and o
   (width, height) = each((1400, 500), (360, 740))
   tab.resize(width, height)
   tab.set_storage_full(true)
-  make_suggestion(tab)
+  make_best_change(tab)
   box = tab.bounding_box(css(".unstored"))
   expect box.y >= 0.0 and box.y + box.height <= F64(height)
   expect not tab.overflows_horizontally(css("html"))

@@ -69,13 +69,6 @@ test "a saved city that can't be read is set aside by the next change, and not e
   expect placed(tab) == 29 and tab.stored(:local, "runaround.unread") == unreadable
 }
 
-test "a change still shows when the browser can't save it" {
-  tab = open_tab("/")
-  tab.set_storage_full(true)
-  make_best_change(tab)
-  expect placed(tab) == 29
-}
-
 test "a downloaded city can be opened in another browser" {
   tab = open_tab("/")
   make_best_change(tab)

@@ -1,6 +1,6 @@
 import test_tabs { BrowserTab, css, open_tab, wait }
 import ../forms/city_file { write_file }
-import ../helpers { make_best_change, open_file, placed }
+import ../helpers { open_file }
 import ../rules/applicant { ApplicantId }
 
 with test_tabs
@@ -61,17 +61,6 @@ test "nothing is saved over work that this tab hasn't shown, or said to be done 
     == ["Another tab had changed the city, so nothing was done. Look again, and then retry. ×"]
   expect tab.count(css("dialog.editor")) == forms_open
   expect tab.is_disabled("Undo") and tab.is_disabled("Redo")
-}
-
-test "changes that the browser couldn't save build on each other, and are saved once it can" {
-  tab = open_tab("/")
-  for is_full in [false, true, true, false] {
-    tab.set_storage_full(is_full)
-    make_best_change(tab)
-  }
-
-  tab.reload()
-  expect placed(tab) == 45
 }
 
 // The sample, with its first applicant moved to the end.

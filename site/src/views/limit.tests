@@ -1,10 +1,7 @@
 // The city's limit of refusals and applicants' own, wherever the page shows them.
 import test_tabs { BrowserTab, css, open_tab, wait }
 import ../forms/city_file { write_file }
-import ../helpers {
-  counts, expect_whole_limit_setting, limit_figures, limit_setting, make_best_change, open_file,
-  open_with_limit, placed, set_limit_to,
-}
+import ../helpers { counts, expect_whole_limit_setting, limit_figures, limit_setting, make_best_change, open_file, open_with_limit, placed, set_limit_to }
 import ../rules/workbook { Workbook }
 
 with test_tabs

@@ -1,10 +1,7 @@
 // The list of changes, and putting one back.
 import json
 import test_tabs { BrowserTab, css, open_tab }
-import ../helpers {
-  add_organization, expect_whole, limit_setting, make_best_change, open_file, open_with_limit,
-  placed, rename, set_limit_to,
-}
+import ../helpers { add_organization, expect_whole, limit_setting, make_best_change, open_file, open_with_limit, placed, rename, set_limit_to }
 import ../rules/applicant { OrganizationId, longest_name }
 import ../rules/fixtures { refer }
 import ../state/records

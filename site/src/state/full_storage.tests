@@ -16,10 +16,7 @@ fn warns(tab: BrowserTab, words: Str) -> Bool {
   tab.texts(role(:alert)).any(it => it.contains(words))
 }
 
-fn dismiss_if_possible(tab: BrowserTab) {
-  button = css("[role=alert] button", text: "Dismiss")
-  if tab.is_visible(button) { tab.click(button) }
-}
+fn warning_buttons(tab: BrowserTab) -> List<Text> { tab.texts(css(".unstored button")) }
 
 fn remove_applicant(tab: BrowserTab, name: Str) {
   tab.click(css(".crowd button", text: name))
@@ -41,7 +38,7 @@ test "a tab that couldn't store a change says that another has saved, and can ca
   set_time_limit(120s)
   (first, second) = open_overtaken()
   theirs = second.stored(:local, "runaround")
-  dismiss_if_possible(first)
+  expect warning_buttons(first) == [download_mine, catch_up]
   make_best_change(first)
   expect warns(first, overtaken) and warns(first, not_saved) and placed(first) == 29
   expect first.stored(:local, "runaround") == theirs and placed(second) == 21
@@ -64,22 +61,27 @@ test "a tab that couldn't store a change says that another has saved, and can ca
   expect placed(first) == 28 and first.browser_messages() == []
 }
 
-test "the warning stays while changes aren't stored, and goes with the first that is" {
+test "unstored changes build on each other, under a warning that only a stored one ends" {
   set_time_limit(120s)
+  placed_after = [29, 39, 44, 45]
+  stored_first = each(0, 1)
   tab = open_tab("/")
+  make_best_change(tab, times: stored_first)
   tab.set_storage_full(true)
-  for count in [29, 39] {
+  for count in placed_after[stored_first..stored_first + 2] {
     make_best_change(tab)
     expect placed(tab) == count and warns(tab, not_saved) and not warns(tab, overtaken)
-    dismiss_if_possible(tab)
+
+    // It has no button that dismisses it.
+    expect warning_buttons(tab) == [download_mine]
   }
 
   expect tab.is_visible(download_mine) and not tab.is_visible(catch_up)
   tab.set_storage_full(false)
   make_best_change(tab)
-  expect placed(tab) == 44 and not warns(tab, not_saved)
+  expect placed(tab) == placed_after[stored_first + 2] and not warns(tab, not_saved)
   tab.reload()
-  expect placed(tab) == 44
+  expect placed(tab) == placed_after[stored_first + 2]
 }
 
 test "an applicant who wasn't stored isn't said to be saved" {
@@ -174,7 +176,7 @@ fn take_steps(steps: [Step]) {
         shown = shown_by(tab)
         is_behind = not shown.all(name => before.has(name))
         name = if which == :first { shown[0] } else { shown[shown.size - 1] }
-        dismiss_if_possible(tab)
+        expect warning_buttons(tab).all(it => it == download_mine or it == catch_up)
         remove_applicant(tab, name)
         if tab.is_visible("Cancel") { tab.click("Cancel") }
         may_have_missed[Int(which)] = false

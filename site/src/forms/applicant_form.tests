@@ -1,5 +1,5 @@
 import test_tabs { BrowserTab, css, open_tab }
-import ../helpers { complaint_on_saving }
+import ../helpers { complaint_on_saving, rename }
 import ../rules/applicant { Applicant }
 import ../rules/fixtures { aged, city_of, door }
 import ../rules/workbook { Workbook }
@@ -129,4 +129,15 @@ test "each screen offers a new applicant's form just when it could be saved" {
     tab.click(screen)
     expect (tab.is_visible(button) and tab.is_enabled(button)) == (doors > 0 and people < 200)
   }
+}
+
+test "a form whose applicant another tab has renamed adds a new one" {
+  (first, second) = (open_tab("/"), open_tab("/"))
+  first.click("Edit Amara")
+  rename(second, "Amara", "Amy")
+  expect first.texts(css(".stale"))
+    == ["Another tab has removed or renamed this record. Saving adds it as a new one."]
+  expect not first.is_visible("Remove")
+  first.click("Save")
+  expect first.texts(css("h1")) == ["49 people offered to help. 23 got the runaround."]
 }

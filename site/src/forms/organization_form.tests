@@ -1,5 +1,5 @@
 import test_tabs { BrowserTab, css, open_tab }
-import ../helpers { add_organization, placed }
+import ../helpers { add_organization, open_with_limit, placed, rename }
 
 with test_tabs
 
@@ -145,4 +145,30 @@ test "a form whose organization another tab has removed doesn't save over the ne
   expect not first.is_visible("Remove")
   first.click("Save")
   expect second.texts(css(".row-name"))[11..] == ["Open Door", "Youth Corps"]
+}
+
+test "a forecast counts both sides under the city's limit, and saving does what it said" {
+  (limit, placed_before, said, placed_after) = each(
+    ("3 refusals", 18, "0 people would gain a place, and 3 would lose one.", 15),
+    ("Never", 21, "10 people would gain a place, and 2 would lose one.", 29),
+  )
+  tab = open_with_limit(limit)
+  expect placed(tab) == placed_before
+  tab.click("Edit Food Bank")
+  tab.type("Sends everyone else to", "Youth Corps")
+  expect forecast(tab) == said
+  tab.click("Save")
+  expect placed(tab) == placed_after
+}
+
+test "a form whose organization another tab has renamed adds a new one" {
+  (first, second) = (open_form("Youth Corps"), open_tab("/"))
+  rename(second, "Youth Corps", "Teen Corps")
+  expect first.texts(css(".stale"))
+    == ["Another tab has removed or renamed this record. Saving adds it as a new one."]
+  expect not first.is_visible("Remove")
+  first.click("Save")
+  first.click("Organizations")
+  names = first.texts(css(".row-name"))
+  expect names.size == 13 and names[9] == "Teen Corps" and names[12] == "Youth Corps"
 }

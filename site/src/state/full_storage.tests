@@ -1,7 +1,7 @@
 // What a tab does when the browser has no room for its changes.
-import test_tabs { BrowserTab, css, open_blank_tab, open_tab, role }
+import test_tabs { BrowserTab, css, open_blank_tab, open_tab, role, wait }
 import ../forms/city_file { read_file, write_file }
-import ../helpers { make_best_change, open_file, placed }
+import ../helpers { limit_setting, make_best_change, open_file, placed, set_limit_to }
 import ../rules/fixtures { aged, city_of, door }
 import ../rules/workbook { Workbook }
 
@@ -82,6 +82,40 @@ test "unstored changes build on each other, under a warning that only a stored o
   expect placed(tab) == placed_after[stored_first + 2] and not warns(tab, not_saved)
   tab.reload()
   expect placed(tab) == placed_after[stored_first + 2]
+}
+
+test "Undo and Redo work on unstored changes, and try to store them again" {
+  set_time_limit(120s)
+  tab = open_tab("/")
+  tab.set_storage_full(true)
+  make_best_change(tab, times: 2)
+  tab.click("Undo")
+  expect placed(tab) == 29 and warns(tab, not_saved)
+  tab.set_storage_full(false)
+  tab.click("Redo")
+  expect placed(tab) == 39 and not warns(tab, not_saved)
+  tab.reload()
+  expect placed(tab) == 39
+}
+
+test "a tab that another has overtaken loses its Undo, and refuses each kind of change" {
+  set_time_limit(120s)
+  refusal = "Another tab has changed the city, so nothing was done. Catch up, and then retry. ×"
+  (first, second) = open_overtaken()
+  expect first.is_disabled("Undo")
+  set_limit_to(first, "3 refusals")
+  expect first.texts(css(".toast")) == [refusal]
+
+  attempts: List<List<Text>> = [[css(".log button")], ["More", "Start a blank city", "Replace it"]]
+  for clicks in attempts {
+    wait(11s)
+    expect first.count(css(".toast")) == 0
+    for target in clicks { first.click(target) }
+    expect first.texts(css(".toast")) == [refusal]
+  }
+
+  expect first.value(limit_setting) == "" and placed(first) == 29
+  expect second.count(css(".crowd button")) == 47 and placed(second) == 21
 }
 
 test "an applicant who wasn't stored isn't said to be saved" {

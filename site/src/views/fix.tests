@@ -1,7 +1,7 @@
 // The expected names and numbers come from a separate model of the brief.
 import test_tabs { BrowserTab, css, open_tab }
 import ../forms/city_file { write_file }
-import ../helpers { make_best_change, open_with_limit, placed, set_limit_to }
+import ../helpers { make_best_change, open_with_limit, placed, rename, set_limit_to }
 import ../rules/applicant { Applicant }
 import ../rules/fixtures { aged, city_of, door }
 import ../rules/workbook { Workbook }
@@ -96,6 +96,17 @@ test "any change can be tried, including one that does harm or nothing" {
   tab.type("Would refer to", "Seed Garden (+0 −0)")
   expect tab.texts(css(".standing")) == ["No better than now"]
     and tab.is_disabled("Make this change")
+}
+
+test "a change that's being tried stays until one of its own organizations is renamed" {
+  tab = open_fix_panel()
+  tab.type("Organization", "Parks Trust")
+  tab.type("Would refer to", "City Museum (+1 −5)")
+  rename(tab, "Food Bank", "Pantry")
+  expect tab.texts(css(".lead h2")) == ["Have Parks Trust refer to City Museum"]
+  (name, to) = each(("City Museum", "Town Museum"), ("Parks Trust", "Parks"))
+  rename(tab, name, to)
+  expect tab.texts(css(".lead h2")) == ["Have Pantry refer to Youth Corps"]
 }
 
 test "a change that helps, but less than the best, says by how much" {

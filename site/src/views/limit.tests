@@ -1,7 +1,15 @@
 // The city's limit of refusals and applicants' own, wherever the page shows them.
 import test_tabs { BrowserTab, css, open_tab, wait }
 import ../forms/city_file { write_file }
-import ../helpers { counts, expect_whole_limit_setting, limit_figures, limit_setting, make_best_change, open_file, open_with_limit, placed, set_limit_to }
+import ../helpers {
+  counts, expect_whole_limit_setting, limit_figures, limit_setting, make_best_change, open_file,
+  open_with_limit, placed, set_limit_to,
+}
+import ../rules/applicant { Applicant, OrganizationId }
+import ../rules/city { City }
+import ../rules/conditions { Conditions }
+import ../rules/directory { Organization }
+import ../rules/fixtures { aged, city_of, door }
 import ../rules/workbook { Workbook }
 
 with test_tabs
@@ -74,6 +82,35 @@ test "a trail that's given up says where it led, and whether going on would have
   tab.click("Bao")
   expect tab.count(css(".stop")) == 3
   expect tab.texts(css(".ending h3")) == ["Runaround: back to Food Bank"]
+}
+
+// Door 1 to Door 24 in a line, of which only the last accepts Ada.
+fn longest_line() -> City {
+  doors = List.filled_by(24, at => door(99, if at < 23 { at + 1 } else { none }))
+  var city = city_of(doors, [Applicant { ..aged(30), name: "Ada" }])
+  for at in 0..24 {
+    id = OrganizationId(at)
+    city.put_organization(id, Organization {
+      ..city.directory.at(id),
+      name: "Door {at + 1}",
+      conditions: if at < 23 { Conditions { min_age: 99 } } else { Conditions {} },
+    })
+  }
+
+  city
+}
+
+test "going on is followed to the end of the longest trail there can be" {
+  tab = open_tab("/")
+  open_file(tab, write_file(Workbook { city: longest_line() }))
+  set_limit_to(tab, "2 refusals")
+  expect tab.texts(css(".ending h3")) == ["Gave up at Door 2"]
+  expect tab.has_text(css(".ending p"), ". 22 more doors would have placed Ada at Door 24.")
+  set_limit_to(tab, "23 refusals")
+  expect tab.has_text(css(".ending p"), ". 1 more door would have placed Ada at Door 24.")
+  set_limit_to(tab, "24 refusals")
+  expect tab.texts(css(".ending :is(h3, p)"))
+    == ["Placed at Door 24", "Ada meets every condition there, after 23 refusals."]
 }
 
 test "the headline doesn't celebrate when people gave up before any runaround" {

@@ -1,7 +1,10 @@
 // The list of changes, and putting one back.
 import json
 import test_tabs { BrowserTab, css, open_tab }
-import ../helpers { add_organization, expect_whole, limit_setting, make_best_change, open_file, open_with_limit, placed, rename, set_limit_to }
+import ../helpers {
+  add_organization, expect_whole, limit_setting, make_best_change, open_file, open_with_limit,
+  placed, rename, set_limit_to,
+}
 import ../rules/applicant { OrganizationId, longest_name }
 import ../rules/fixtures { refer }
 import ../state/records
@@ -344,4 +347,31 @@ test "entries and the notice fit a phone when the names are as wide as can be" {
   notice = tab.bounding_box(css(".toast"))
   expect not tab.overflows_horizontally(css(".toast"))
   expect notice.x >= 0.0 and notice.x + notice.width <= 360.0
+}
+
+test "a downloaded entry finds an organization that was added, in another browser" {
+  set_time_limit(120s)
+  tab = open_tab("/")
+  add_organization(tab, "Chess Club")
+  tab.click("Explore")
+  make_best_change(tab)
+  tab.click("Look for the next change")
+  tab.type("Organization", "Food Bank")
+  tab.type("Would refer to", "Youth Corps (+0 −5)")
+  tab.click("Make this change")
+  expect placed(tab) == 29
+
+  for target in ["More", "Download this city"] { tab.click(target) }
+  colleague = open_tab("/", browser: "colleague")
+  open_file(colleague, tab.downloads()[0].text())
+  colleague.click("Fix a referral")
+  expect entries(colleague) == [
+    "Food Bank → Chess Club in place of Reading Buddies +13 −0",
+    "Food Bank → Youth Corps in place of Chess Club +0 −5 Put back",
+  ]
+  colleague.click(button_of(2))
+  expect colleague.is_visible(
+    "Food Bank now refers to Chess Club. 5 people gained a place, and 0 lost one."
+  )
+  expect placed(colleague) == 34
 }

@@ -7,9 +7,11 @@ import widgets/toasts
 import widgets/tooltips
 import ./forms/applicant_form { ApplicantForm }
 import ./forms/organization_form { OrganizationForm }
+import ./state/changes
 import ./state/editing
 import ./state/explorer { Screen }
 import ./state/records
+import ./state/saving
 import ./state/unreadable
 import ./views/applicants { Applicants }
 import ./views/explore { Explore }
@@ -31,8 +33,8 @@ view Page() {
   fn press(key: KeyEvent) {
     command = @listener.press(key, commands) else return
     match command {
-      :undo => records.step_back()
-      :redo => records.step_forward()
+      :undo => changes.undo()
+      :redo => changes.redo()
     }
   }
 
@@ -53,7 +55,7 @@ view Page() {
     </header>
     <main>
       if editing.form is none { <UnstoredWarning/> }
-      if records.is_unreadable {
+      if saving.is_unreadable {
         <p class="alert warning" role="alert">
           shown = if records.is_sample { "the sample" } else { "the one that this tab had" }
 

@@ -4,6 +4,7 @@ import ./helpers { make_best_change, open_file, placed }
 import ./rules/applicant { longest_name }
 import ./rules/fixtures { aged, city_of, door }
 import ./rules/workbook { Workbook }
+import ./sample { sample_book }
 
 with test_tabs
 
@@ -63,7 +64,7 @@ test "a saved city with a referral or a first stop that leads nowhere isn't load
 
 test "a saved city that can't be read is set aside by the next change, and not erased" {
   tab = open_tab("/")
-  unreadable = write_file(records.sample_book).replace(`"age":34`, `"age":340`)
+  unreadable = write_file(sample_book).replace(`"age":34`, `"age":340`)
   tab.store(:local, "runaround", unreadable)
   make_best_change(tab)
   expect placed(tab) == 29 and tab.stored(:local, "runaround.unread") == unreadable
@@ -175,7 +176,7 @@ test "the browser asks before leaving just when there's work that isn't saved" {
 test "a proposal for an organization with a long word in its name fits a phone" {
   tab = open_tab("/")
   long = "Lebensmittelverteilungsgemeinschaft Nord"
-  tab.store(:local, "runaround", write_file(records.sample_book).replace("Food Bank", long))
+  tab.store(:local, "runaround", write_file(sample_book).replace("Food Bank", long))
   tab.resize(360, 740)
   tab.click("Fix a referral")
   expect not tab.overflows_horizontally(css("html"))
@@ -183,8 +184,8 @@ test "a proposal for an organization with a long word in its name fits a phone" 
 
 test "every screen fits a phone when all the names are as wide as can be" {
   set_time_limit(120s)
-  var text = write_file(records.sample_book)
-  city = records.sample_book.city
+  var text = write_file(sample_book)
+  city = sample_book.city
   names = city.directory.organizations.map((_, it) => Text(it.name))
     + city.applicants.map((_, it) => Text(it.name))
   for name in names {

@@ -5,6 +5,10 @@ import ./rules/applicant {
 import ./rules/city { City }
 import ./rules/conditions { Conditions }
 import ./rules/directory { Change, Directory, Organization, Spot }
+import ./rules/workbook { Workbook }
+
+pub const sample_book = Workbook { city: sample_city() }
+pub const blank_book = Workbook { city: City(Directory()) }
 
 table Charity | label: Str         | x: Int | y: Int {
   food_bank   | "Food Bank"        | 120    | 340

@@ -1,9 +1,11 @@
 // The form for a made-up applicant.
 import widgets/toasts
 import ../rules/applicant { Applicant, ApplicantId }
+import ../state/changes
 import ../state/editing
 import ../state/explorer
 import ../state/records
+import ../state/saving
 import ../words
 import ./applicant_draft { ApplicantDraft }
 import ./choices { InterestsField, LanguagesField, OrganizationField, ShiftsField }
@@ -20,11 +22,11 @@ pub view ApplicantForm(opened: ApplicantDraft) {
     @has_tried = true
     var city = copy records.city
     id = @draft.save_in(edit city, ids_from: editing.draw_id()) catch _ { return }
-    if not records.replace_city(city) { return }
+    if not changes.replace_city(city) { return }
     editing.close()
     if explorer.screen == :explore {
       explorer.follow(id)
-    } else if not records.is_unstored {
+    } else if not saving.is_unstored {
       toasts.show("Saved {city.applicants[id].name}.")
     }
   }
@@ -82,7 +84,7 @@ fn problem_with(draft: ApplicantDraft) -> Text? {
 fn remove(id: ApplicantId, name: Str) {
   var city = copy records.city
   city.remove_applicant(id)
-  if not records.replace_city(city) { return }
+  if not changes.replace_city(city) { return }
   editing.close()
   toasts.show("Removed {name}.")
 }

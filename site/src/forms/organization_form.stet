@@ -4,8 +4,10 @@ import widgets/toasts
 import ../rules/applicant { ApplicantId, OrganizationId }
 import ../rules/directory { Organization }
 import ../rules/impact { Impact, impact_between, impact_of }
+import ../state/changes
 import ../state/editing
 import ../state/records
+import ../state/saving
 import ../words
 import ./choices { InterestsField, LanguagesField, OrganizationField, ShiftsField }
 import ./form_dialog { FormDialog }
@@ -21,7 +23,7 @@ pub view OrganizationForm(opened: OrganizationDraft) {
   fn save() {
     @has_tried = true
     city = @draft.saved_in(records.city, ids_from: editing.draw_id()) catch _ { return }
-    if records.replace_city(city) { editing.close() }
+    if changes.replace_city(city) { editing.close() }
   }
 
   <FormDialog
@@ -104,14 +106,14 @@ action remove(id: OrganizationId) {
   city.remove_organization(id)
   impact = impact_between(records.city, city)
   if not impact.affects_nobody() and not await agrees_to(id, successor, impact) { return }
-  if not records.replace_city(city) { return }
+  if not changes.replace_city(city) { return }
   editing.close()
   toasts.show(notice, duration: 8s)
 }
 
 // A yes counts only for the city that the question was about.
 fn agrees_to(id: OrganizationId, successor: OrganizationId, impact: Impact) -> Bool {
-  asked_at = copy records.revision
+  asked_at = copy saving.revision
   is_agreed = await dialog.confirm(
     "Remove {records.name_of(id)}?",
     detail: consequences(impact, successor),
@@ -119,7 +121,7 @@ fn agrees_to(id: OrganizationId, successor: OrganizationId, impact: Impact) -> B
     decline: "Keep it",
     is_destructive: true,
   )
-  if is_agreed and records.revision != asked_at {
+  if is_agreed and saving.revision != asked_at {
     toasts.show(
       "The city changed while you were being asked, so nothing was removed. Look again, and then retry.",
       kind: :warning,

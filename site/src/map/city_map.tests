@@ -1,5 +1,6 @@
 import test_tabs { BrowserTab, css, open_tab, wait }
 import ../forms/city_file { write_file }
+import ../sample { sample_book }
 
 with test_tabs
 
@@ -118,7 +119,7 @@ test "a door's tip gives its conditions, and the keyboard can open it" {
 
 test "names on the map are cut by their letters, in any alphabet" {
   tab = open_tab("/")
-  renamed = write_file(records.sample_book)
+  renamed = write_file(sample_book)
     .replace("Food Bank", "Волонтерський центр Львова")
     .replace("Reading Buddies", "Reading Buddies of the North")
     .replace("Amara", "E\u{301}mile")

@@ -2,8 +2,10 @@
 import ../rules/applicant { OrganizationId }
 import ../rules/directory { Change }
 import ../rules/suggestion { Proposal, propose }
+import ./changes
 import ./explorer
 import ./records
+import ./saving
 
 // A change that the coordinator picked in place of the best one. Its ids may pass to other
 // organizations, so it holds only while they have the names that they had then.
@@ -17,7 +19,7 @@ var made_at_revision: Int? = none
 pub var covered: (F64, F64)? = none
 
 // A change that has just been made stays in view, so that a second click can't make the next one.
-pub live just_made = if @made_at_revision == records.revision {
+pub live just_made = if @made_at_revision == saving.revision {
   records.book.log.last()
 } else {
   none
@@ -71,7 +73,7 @@ pub fn make_change(press: PointerEvent) {
   // A key's click has no spot.
   if press.click_count > 0 { cover(press.client_x, press.client_y) }
   change = copy (@proposal else return).change
-  if not records.make_change(change) { return }
-  (@idea, @made_at_revision) = (none, records.revision)
+  if not changes.make_change(change) { return }
+  (@idea, @made_at_revision) = (none, saving.revision)
   explorer.replay_everyone()
 }

@@ -1,9 +1,7 @@
 // Saved cities that couldn't be read. Any of them may be a coordinator's only copy.
 import browser
-import json
 import storage
-import ../rules/workbook { Workbook }
-import ./records { storage_key }
+import ./stored { contents_of, storage_key }
 
 // Before the slot saves over such a text, it copies it to this key, or else to the same with ".2",
 // ".3" and so on.
@@ -16,8 +14,7 @@ live other_tabs = storage.watch(first_key, on.outside_change: @set_aside = last_
 
 // The text that's stored in the city's place, if it can't be read.
 pub fn in_place() -> Text? {
-  text = try Storage.get(:local, storage_key)
-  if json.try_decode<Workbook>(text) is none { text } else { none }
+  if contents_of(stored.read_text()) is :unreadable(text) { text } else { none }
 }
 
 // `before` is what `in_place` gave before the save. The slot doesn't copy a text that it has set

@@ -1,7 +1,7 @@
 import test_tabs { BrowserTab, becomes_true, css, open_tab }
 import ../forms/city_file { write_file }
 import ../helpers { make_best_change, placed }
-import ./records
+import ../sample { blank_book, sample_book }
 
 with test_tabs
 
@@ -28,7 +28,7 @@ fn offered_under_more(tab: BrowserTab) -> Text? {
 test "a saved city that can't be read is offered by the warning, and then under More" {
   tab = open_tab("/")
   expect offered_under_more(tab) is none
-  text = write_file(records.sample_book).replace(`"age":34`, `"age":340`)
+  text = write_file(sample_book).replace(`"age":34`, `"age":340`)
   tab.store(:local, "runaround", text)
   tab.reload()
   expect placed(tab) == 21
@@ -87,7 +87,7 @@ test "a warning in a tab that missed another's change doesn't offer the new city
   tab = open_tab("/")
   tab.store(:local, "runaround", "torn")
   tab.store(:local, "runaround.unread", "torn", is_heard: false)
-  tab.store(:local, "runaround", write_file(records.blank_book), is_heard: false)
+  tab.store(:local, "runaround", write_file(blank_book), is_heard: false)
   expect fetch_by(tab, in_warning) == "torn"
 }
 

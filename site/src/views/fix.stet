@@ -7,6 +7,7 @@ import ../rules/link { Link }
 import ../rules/suggestion { Proposal }
 import ../rules/survey { Journey, Prospect, prospect_of }
 import ../rules/workbook { Entry, Reversal }
+import ../state/changes
 import ../state/fixing
 import ../state/records
 import ../words
@@ -220,7 +221,7 @@ fn why_missing(name: Str, link: Link) -> Text {
 }
 
 fn put_back(at: Int, reversal: Reversal) {
-  impact = records.put_back(at) else return
+  impact = changes.put_back(at) else return
   referral = if reversal.to is some(id) {
     "to {words.set_off(records.name_of(id))}"
   } else {

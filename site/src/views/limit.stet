@@ -3,6 +3,7 @@ import widgets/toasts
 import ../rules/applicant { Limit, highest_limit }
 import ../rules/impact { impact_between }
 import ../rules/limits { placed_under, placed_under_each_limit }
+import ../state/changes
 import ../state/records
 import ../words
 
@@ -48,6 +49,6 @@ view Bar(limit: Limit?, placed: Int, most: Int) {
 fn set_limit(limit: Limit?) {
   city = records.city.with_limit(limit)
   impact = impact_between(records.city, city)
-  if not records.replace_city(city) { return }
+  if not changes.replace_city(city) { return }
   toasts.show(words.gains_and_losses(impact.gained.size, impact.lost.size))
 }

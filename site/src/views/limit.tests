@@ -11,6 +11,7 @@ import ../rules/conditions { Conditions }
 import ../rules/directory { Organization }
 import ../rules/fixtures { aged, city_of, door }
 import ../rules/workbook { Workbook }
+import ../sample { sample_book }
 
 with test_tabs
 
@@ -123,8 +124,8 @@ test "the headline doesn't celebrate when people gave up before any runaround" {
 test "a tab that missed another's limit catches up, and its setting shows what's saved" {
   tab = open_tab("/")
   (theirs, shown) = each(
-    (write_file(records.sample_book).replace("Willa", "Wanda"), ""),
-    (write_file(Workbook { city: records.sample_book.city.with_limit(4) }), "4"),
+    (write_file(sample_book).replace("Willa", "Wanda"), ""),
+    (write_file(Workbook { city: sample_book.city.with_limit(4) }), "4"),
   )
   tab.store(:local, "runaround", theirs, is_heard: false)
   set_limit_to(tab, "3 refusals")

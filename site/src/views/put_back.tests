@@ -7,7 +7,7 @@ import ../helpers {
 }
 import ../rules/applicant { OrganizationId, longest_name }
 import ../rules/fixtures { refer }
-import ../state/records
+import ../sample { sample_book }
 
 with test_tabs
 
@@ -130,7 +130,7 @@ const earlier_log =
     + `{"from":"Hospital Friends","was":"Food Bank","to":"Senior Center","gained":1,"lost":0}]`
 
 fn earlier_file() -> Text {
-  var city = copy records.sample_book.city
+  var city = copy sample_book.city
   for (from, to) in [
     ("Food Bank", "Youth Corps"),
     ("Animal Rescue", "Welcome House"),
@@ -195,8 +195,8 @@ test "a double click spares the entry that moves up under the pointer" {
   set_time_limit(120s)
 
   // These change nothing, so nothing above the list moves when one goes.
-  var book = copy records.sample_book
-  for from, it in records.sample_book.city.directory.organizations {
+  var book = copy sample_book
+  for from, it in sample_book.city.directory.organizations {
     if it.referral is some(to) and book.log.size < 3 { book.make_change(refer(Int(from), Int(to))) }
   }
 
@@ -263,7 +263,7 @@ fn unmatched(name: Str) -> Text {
 
 // The first suggestion was made, and Reading Buddies was then removed.
 fn earlier_file_without_buddies() -> Text {
-  var city = copy records.sample_book.city
+  var city = copy sample_book.city
   city.apply(refer(0, 9))
   city.remove_organization(OrganizationId(1))
   "\{\"city\":{json.encode(city)},\"log\":{earlier_log.cut('}').0}\}]\}"

@@ -6,7 +6,7 @@ import ../rules/applicant { OrganizationId }
 import ../rules/directory { Organization }
 import ../rules/fixtures { city_of, door, refer }
 import ../rules/workbook { Workbook }
-import ../state/records
+import ../sample { sample_book }
 
 with test_tabs
 
@@ -45,10 +45,10 @@ fn hebrew_word(number: Int) -> Text {
 
 // The sample, with one Hebrew word for each name.
 fn in_hebrew() -> Text {
-  city = records.sample_book.city
+  city = sample_book.city
   names = city.directory.organizations.map((_, it) => Text(it.name))
     + city.applicants.map((_, it) => Text(it.name))
-  var text = write_file(records.sample_book)
+  var text = write_file(sample_book)
   for at, name in names { text = text.replace("\"{name}\"", "\"{hebrew_word(at)}\"") }
   text
 }

@@ -2,7 +2,7 @@
 import test_tabs { BrowserTab, css, open_tab, wait }
 import ../forms/city_file { write_file }
 import ../helpers { placed }
-import ../state/records
+import ../sample { sample_book }
 
 with test_tabs
 
@@ -81,7 +81,7 @@ test "nor do they make a change that wasn't seen, in a tab that the first press 
   set_time_limit(120s)
   tab = open_tab("/")
   tab.click("Fix a referral")
-  theirs = write_file(records.sample_book).replace("Willa", "Wanda")
+  theirs = write_file(sample_book).replace("Willa", "Wanda")
   tab.store(:local, "runaround", theirs, is_heard: false)
   expect_only_first_counts(tab, spot_on_button(tab, 75.0, 18.0), false)
   expect tab.stored(:local, "runaround") == theirs

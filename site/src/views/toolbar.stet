@@ -2,24 +2,46 @@
 import browser
 import icons { Icon }
 import uploads { FileButton }
+import widgets/dialog
 import widgets/menus { Menu, MenuItem }
 import widgets/toasts
 import ../forms/city_file { read_file, write_file }
+import ../rules/workbook { Workbook }
+import ../sample { blank_book, sample_book }
+import ../state/changes
 import ../state/explorer
+import ../state/history
 import ../state/records
 import ../state/unreadable
+
+// Puts another city in this one's place. Undo doesn't outlast a reload, so this asks before it
+// replaces anyone's work.
+fn switch_to(next: Workbook) -> Bool {
+  if not records.is_sample and not records.book.is_same_as(blank_book) {
+    is_agreed = await dialog.confirm(
+      "Replace your city?",
+      detail: "Undo brings it back only until this page is reloaded. To keep a copy, download it first.",
+      accept: "Replace it",
+      decline: "Keep it",
+      is_destructive: true,
+    )
+    if not is_agreed { return false }
+  }
+
+  changes.replace_book(next)
+}
 
 action start_over() {
   skip if running
 
-  if not await records.switch_to(records.sample_book) { return }
+  if not await switch_to(sample_book) { return }
   toasts.show("The sample city is back. Undo returns to yours.")
 }
 
 action start_blank() {
   skip if running
 
-  if not await records.switch_to(records.blank_book) { return }
+  if not await switch_to(blank_book) { return }
   explorer.show_screen(:organizations)
   toasts.show("This city is blank. Undo returns to the one before.")
 }
@@ -45,7 +67,7 @@ action open(file: File) {
     return
   }
 
-  if not await records.switch_to(book) { return }
+  if not await switch_to(book) { return }
   toasts.show("Opened {Files.name(file)}.", kind: :success)
 }
 
@@ -55,8 +77,8 @@ pub view Toolbar() {
       class="ghost icon"
       aria-label="Undo"
       data-tip="Undo"
-      disabled={not records.can_undo}
-      on.click={records.step_back()}
+      disabled={not history.can_undo}
+      on.click={changes.undo()}
     >
       <Icon name={icons.undo_2}/>
     </button>
@@ -64,8 +86,8 @@ pub view Toolbar() {
       class="ghost icon"
       aria-label="Redo"
       data-tip="Redo"
-      disabled={not records.can_redo}
-      on.click={records.step_forward()}
+      disabled={not history.can_redo}
+      on.click={changes.redo()}
     >
       <Icon name={icons.redo_2}/>
     </button>

@@ -1,7 +1,7 @@
 import test_tabs { BrowserTab, css, open_tab, wait }
 import ../helpers { open_file, rename }
 import ../rules/fixtures { city_of, door }
-import ../rules/workbook { Workbook }
+import ../sample { sample_book }
 
 with test_tabs
 
@@ -59,7 +59,7 @@ test "the sample and a blank city are replaced with no question" {
 // Downloads the sample after an earlier version has saved it with this edit.
 fn download_with(from: Str, to: Str) -> BrowserTab {
   tab = open_tab("/")
-  tab.store(:local, "runaround", write_file(records.sample_book).replace(from, to))
+  tab.store(:local, "runaround", write_file(sample_book).replace(from, to))
   tab.click("More")
   tab.click("Download this city")
   tab

@@ -13,7 +13,6 @@
 .title :global(svg) { color: var(--runaround); }
 .screen { display: grid; grid-template-columns: minmax(0, 1fr); gap: 1.1rem; padding-top: 1.2rem; }
 .screens { align-self: stretch; border: 0; box-shadow: none; }
-.alert { flex-wrap: wrap; margin-top: 1rem; }
 
 @media (max-width: 46rem) {
   .bar { column-gap: 0.5rem; padding-top: 0.5rem; }

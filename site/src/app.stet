@@ -10,15 +10,12 @@ import ./forms/organization_form { OrganizationForm }
 import ./state/changes
 import ./state/editing
 import ./state/explorer { Screen }
-import ./state/records
-import ./state/saving
-import ./state/unreadable
 import ./views/applicants { Applicants }
 import ./views/explore { Explore }
 import ./views/organizations { Organizations }
 import ./views/second_press { Cover }
+import ./views/storage_warnings { UnreadableWarning, UnstoredWarning }
 import ./views/toolbar { Toolbar }
-import ./views/unstored { UnstoredWarning }
 
 type Command = undo | redo
 
@@ -55,16 +52,7 @@ view Page() {
     </header>
     <main>
       if editing.form is none { <UnstoredWarning/> }
-      if saving.is_unreadable {
-        <p class="alert warning" role="alert">
-          shown = if records.is_sample { "the sample" } else { "the one that this tab had" }
-
-          "The city that was saved in this browser couldn't be read, so this is {shown}."
-          <button class="link" on.click={unreadable.download_latest()}>
-            "Download what was saved"
-          </button>
-        </p>
-      }
+      <UnreadableWarning/>
       <tabs.Panel id="screen" class="screen">
         match explorer.screen {
           :explore => <Explore/>

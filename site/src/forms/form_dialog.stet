@@ -2,7 +2,7 @@
 import router
 import widgets/dialog { Dialog }
 import ../state/editing
-import ../views/unstored { UnstoredWarning }
+import ../views/storage_warnings { UnstoredWarning }
 
 pub view FormDialog(
   title: Str,

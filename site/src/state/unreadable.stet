@@ -1,5 +1,4 @@
 // Saved cities that couldn't be read. Any of them may be a coordinator's only copy.
-import browser
 import storage
 import ./stored { contents_of, storage_key }
 
@@ -28,9 +27,7 @@ pub fn after_save(before: Text?) {
 }
 
 // A tab that was frozen may still be warning of a text that another has set aside.
-pub fn download_latest() { download(in_place() else (last_set_aside() else return)) }
-
-pub fn download(text: Str) { Files.download(File([text], "runaround-unreadable.json")) }
+pub fn latest() -> Text? { in_place() else try last_set_aside() }
 
 fn last_set_aside() -> Text? { Storage.get(:local, key_for(last_number())) }
 

@@ -5,7 +5,7 @@ import uploads { FileButton }
 import widgets/dialog
 import widgets/menus { Menu, MenuItem }
 import widgets/toasts
-import ../forms/city_file { read_file, write_file }
+import ../forms/city_file { read_file }
 import ../rules/workbook { Workbook }
 import ../sample { blank_book, sample_book }
 import ../state/changes
@@ -13,6 +13,7 @@ import ../state/explorer
 import ../state/history
 import ../state/records
 import ../state/unreadable
+import ./downloads { download_city, download_unreadable }
 
 // Puts another city in this one's place. Undo doesn't outlast a reload, so this asks before it
 // replaces anyone's work.
@@ -44,18 +45,6 @@ action start_blank() {
   if not await switch_to(blank_book) { return }
   explorer.show_screen(:organizations)
   toasts.show("This city is blank. Undo returns to the one before.")
-}
-
-// A city that an earlier version saved may not be valid. It's still downloaded, since it may be the
-// only copy.
-pub fn download() {
-  text = write_file(records.book)
-  Files.download(File([text], "runaround.json"))
-  _ = read_file(text) catch problem {
-    warning = "This file won't open again. {problem.text} Mend that, and download another."
-    toasts.show(warning, kind: :warning, duration: 0s)
-    return
-  }
 }
 
 action open(file: File) {
@@ -103,9 +92,11 @@ pub view Toolbar() {
     </FileButton>
     <Menu class="ghost icon" aria-label="More">
       view label() { <Icon name={icons.ellipsis}/> }
-      <MenuItem on.click={download()}><Icon name={icons.download}/>"Download this city"</MenuItem>
+      <MenuItem on.click={download_city()}>
+        <Icon name={icons.download}/>"Download this city"
+      </MenuItem>
       if unreadable.set_aside is some(text) {
-        <MenuItem on.click={unreadable.download(text)}>
+        <MenuItem on.click={download_unreadable(text)}>
           <Icon name={icons.download}/>
           "Download the city that couldn't be read"
         </MenuItem>

@@ -1,4 +1,5 @@
 import test_tabs { BrowserTab, css, open_tab, wait }
+import ../forms/city_file { write_file }
 import ../helpers { open_file, rename }
 import ../rules/fixtures { city_of, door }
 import ../sample { sample_book }

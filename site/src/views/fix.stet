@@ -1,17 +1,16 @@
 // The panel for choosing a referral to change.
 import icons { Icon }
-import widgets/toasts
 import ../rules/applicant { OrganizationId }
 import ../rules/directory { Change }
-import ../rules/link { Link }
 import ../rules/suggestion { Proposal }
 import ../rules/survey { Journey, Prospect, prospect_of }
-import ../rules/workbook { Entry, Reversal }
-import ../state/changes
+import ../rules/workbook { Entry }
 import ../state/fixing
 import ../state/records
 import ../words
+import ./change_log { ChangeLog }
 import ./crowd { NameChip }
+import ./fix_parts { Part, Referral, Score }
 import ./proposal { ProposalCard }
 
 const most_alternatives = 4
@@ -99,8 +98,7 @@ view Alternatives() {
 
   if alternatives.size < 2 { return }
 
-  <section class="part">
-    <h3>"Who could help most"</h3>
+  <Part title="Who could help most">
     <ul class="alternatives">
       for at, option in alternatives key at {
         <li>
@@ -120,28 +118,14 @@ view Alternatives() {
         </li>
       }
     </ul>
-  </section>
-}
-
-// Without <bdi>, two names that read from right to left would swap sides of the arrow.
-view Referral(from: Str, to: Str) {
-  <bdi>{from}</bdi> " → " <bdi>{to}</bdi> " "
-}
-
-view Score(gained: Int, lost: Int) {
-  <span class="score">
-    <b data-outcome="placed">"+{gained}"</b>
-    " "
-    <b data-outcome="runaround" class.zero={lost == 0}>"−{lost}"</b>
-  </span>
+  </Part>
 }
 
 view OwnChange() {
   change = fixing.proposal?.change
   from = change.map(it => Int(it.from))
 
-  <section class="part">
-    <h3>"Try any change"</h3>
+  <Part title="Try any change">
     <div class="pair">
       <label>
         "Organization"
@@ -171,63 +155,5 @@ view OwnChange() {
         </label>
       }
     </div>
-  </section>
-}
-
-// The list takes the focus when a button goes with its entry.
-view ChangeLog() {
-  <section class="part">
-    <h3 id="log-title">"Changes made here"</h3>
-    <ol class="log" tabindex="-1" aria-labelledby="log-title">
-      for at, entry in records.book.log key at {
-        replaced = "in place of {entry.was else "no referral"}"
-
-        <li>
-          <span><Referral from={entry.from} to={entry.to}/><small>"{replaced} "</small></span>
-          <Score gained={entry.gained} lost={entry.lost}/>
-          if records.book.reversal_at(at) is some(reversal) {
-            " "
-            // With a key, the entry that moves up doesn't inherit the focus, or a second click.
-            <button
-              class="small"
-              key={reversal.from}
-              aria-label="Put back {entry.from} → {entry.to}, {replaced}"
-              on.click={put_back(at, reversal)}
-            >
-              "Put back"
-            </button>
-          } else if obstacle_to(entry) is some(reason) {
-            " " <small class="obstacle">"Can't be put back, since {reason}."</small>
-          }
-        </li>
-      }
-    </ol>
-  </section>
-}
-
-fn obstacle_to(entry: Entry) -> Text? {
-  directory = records.city.directory
-  if entry.from_in(directory) is none { return why_missing(entry.from, entry.from_link) }
-  if entry.was_in(directory) is none { return why_missing(try entry.was, entry.was_link) }
-  none
-}
-
-fn why_missing(name: Str, link: Link) -> Text {
-  match link {
-    :id(_) | :removed => "{name} was removed"
-    :by_name | :unmatched =>
-      "it's from an earlier version, and the {name} that it meant couldn't be found"
-  }
-}
-
-fn put_back(at: Int, reversal: Reversal) {
-  impact = changes.put_back(at) else return
-  referral = if reversal.to is some(id) {
-    "to {words.set_off(records.name_of(id))}"
-  } else {
-    "nobody"
-  }
-
-  counts = words.gains_and_losses(impact.gained.size, impact.lost.size)
-  toasts.show("{records.name_of(reversal.from)} now refers {referral}. {counts}", duration: 8s)
+  </Part>
 }

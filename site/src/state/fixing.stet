@@ -14,9 +14,8 @@ data Idea { change: Change, names: (Text, Text) }
 var idea: Idea? = none
 var made_at_revision: Int? = none
 
-// Where in the window "Make this change" was just pressed. Someone who has asked for another
-// proposal isn't in the middle of a double click, so that clears it too.
-pub var covered: (F64, F64)? = none
+// This goes up each time that the coordinator asks to see a proposal.
+pub var proposals_asked_for = 0
 
 // A change that has just been made stays in view, so that a second click can't make the next one.
 pub live just_made = if @made_at_revision == saving.revision {
@@ -41,12 +40,16 @@ fn idea_for(change: Change) -> Idea? {
   Idea { change, names: (records.name_of(change.from), records.name_of(change.to)) }
 }
 
-pub fn consider(change: Change) {
-  (@idea, @made_at_revision, @covered) = (idea_for(change), none, none)
+// With no idea, it's the best change that's shown.
+fn ask_for(idea: Idea?) {
+  (@idea, @made_at_revision) = (idea, none)
+  @proposals_asked_for += 1
 }
 
+pub fn consider(change: Change) { ask_for(idea_for(change)) }
+
 pub fn show_best() {
-  (@idea, @made_at_revision, @covered) = (none, none, none)
+  ask_for(none)
   explorer.show_panel(:fix)
 }
 
@@ -61,17 +64,7 @@ pub fn consider_best_for(from: OrganizationId) {
   consider(best.change)
 }
 
-action cover(x: F64, y: F64) {
-  restart if running
-
-  @covered = (x, y)
-  await sleep(2s)
-  @covered = none
-}
-
-pub fn make_change(press: PointerEvent) {
-  // A key's click has no spot.
-  if press.click_count > 0 { cover(press.client_x, press.client_y) }
+pub fn make_change() {
   change = copy (@proposal else return).change
   if not changes.make_change(change) { return }
   (@idea, @made_at_revision) = (none, saving.revision)

@@ -9,6 +9,7 @@ import ../rules/trail { follow }
 import ../state/fixing
 import ../state/records
 import ./crowd { NameChip }
+import ./second_press
 
 pub view ProposalCard(proposal: Proposal) {
   (change, impact) = (proposal.change, proposal.impact)
@@ -36,12 +37,17 @@ pub view ProposalCard(proposal: Proposal) {
       <p class="total">
         "Placed: {placed} → " <b>"{placed + impact.net()}"</b> " of {records.journeys.size}"
       </p>
-      <button class="primary" disabled={current == change.to} on.click={fixing.make_change(event)}>
+      <button class="primary" disabled={current == change.to} on.click={make_change(event)}>
         <Icon name={icons.check}/>
         "Make this change"
       </button>
     </footer>
   </div>
+}
+
+fn make_change(click: PointerEvent) {
+  second_press.cover_spot_of(click)
+  fixing.make_change()
 }
 
 view MostRefusals(changed: Directory) {

@@ -1,4 +1,5 @@
 // Puts conditions, applicants and refusals into English.
+import ./right_to_left
 import ./rules/applicant { Applicant, Interest, Language, Limit, Shift }
 import ./rules/conditions { Conditions, Reason }
 import ./rules/directory { Organization }
@@ -9,24 +10,7 @@ pub fn listed(words: [Text], conjunction: Str) -> Text {
   if words.size == 1 { last } else { "{words[..words.size - 1].join(", ")} {conjunction} {last}" }
 }
 
-// A name as it's shown before a number or another name. If it reads from right to left, the browser
-// would draw those on its left, so it's ended by an unseen letter that reads from left to right.
-pub fn set_off(name: Str) -> Text {
-  for letter in name.chars {
-    if is_right_to_left(letter) { return "{name}\u{200e}" }
-  }
-
-  name
-}
-
-// These are Unicode's blocks for Hebrew, Arabic and other such scripts, and its marks for them.
-fn is_right_to_left(letter: Char) -> Bool {
-  letter is '\u{590}'..='\u{8ff}' | '\u{fb1d}'..='\u{fdff}' | '\u{fe70}'..='\u{fefc}'
-    | '\u{10800}'..='\u{10fff}' | '\u{1e800}'..='\u{1efff}' | '\u{200f}' | '\u{202b}' | '\u{202e}'
-    | '\u{2067}'
-}
-
-pub fn names(items: [Text]) -> Text { listed(items.map(it => set_off(it)), "and") }
+pub fn names(items: [Text]) -> Text { listed(items.map(it => right_to_left.marked(it)), "and") }
 
 pub fn people(count: Int) -> Text { count.with_noun("person", "people") }
 

@@ -1,6 +1,7 @@
 // Removes an organization, and asks first if that would give or cost anyone a place.
 import widgets/dialog
 import widgets/toasts
+import ../right_to_left
 import ../rules/applicant { ApplicantId, OrganizationId }
 import ../rules/impact { Impact, impact_between }
 import ../state/changes
@@ -14,7 +15,7 @@ pub action remove_organization(id: OrganizationId) {
 
   successor = records.city.successor_of(id) else return
   starters = records.city.applicants.count((_, person) => person.first_stop == id)
-  var notice = "Removed {words.set_off(records.name_of(id))}."
+  var notice = "Removed {right_to_left.marked(records.name_of(id))}."
   if starters > 0 {
     notice.add(" {words.people(starters)} will start at {records.name_of(successor)} instead.")
   }
@@ -55,7 +56,7 @@ fn consequences(impact: Impact, successor: OrganizationId) -> Text {
   var text = "{impact.gained.size} would gain a place"
   if not impact.gained.is_empty() {
     text.add(
-      ": {names_of(impact.gained)}, who would start at {words.set_off(records.name_of(successor))}"
+      ": {names_of(impact.gained)}, who would start at {right_to_left.marked(records.name_of(successor))}"
     )
   }
 

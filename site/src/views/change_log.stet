@@ -1,5 +1,6 @@
 // The list of changes that have been made, from which one can be put back.
 import widgets/toasts
+import ../right_to_left
 import ../rules/link { Link }
 import ../rules/workbook { Entry, Reversal }
 import ../state/changes
@@ -55,7 +56,7 @@ fn why_missing(name: Str, link: Link) -> Text {
 fn put_back(at: Int, reversal: Reversal) {
   impact = changes.put_back(at) else return
   referral = if reversal.to is some(id) {
-    "to {words.set_off(records.name_of(id))}"
+    "to {right_to_left.marked(records.name_of(id))}"
   } else {
     "nobody"
   }

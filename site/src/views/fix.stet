@@ -1,5 +1,6 @@
 // The panel for choosing a referral to change.
 import icons { Icon }
+import ../right_to_left
 import ../rules/applicant { OrganizationId }
 import ../rules/directory { Change }
 import ../rules/suggestion { Proposal }
@@ -148,7 +149,7 @@ view OwnChange() {
           >
             for option in fixing.options_for(chosen.from) key option.change.to {
               <option value={Int(option.change.to)}>
-                "{words.set_off(records.name_of(option.change.to))} (+{option.impact.gained.size} −{option.impact.lost.size})"
+                "{right_to_left.marked(records.name_of(option.change.to))} (+{option.impact.gained.size} −{option.impact.lost.size})"
               </option>
             }
           </select>

@@ -1,4 +1,5 @@
 // The pieces that the fix panel's lists share.
+import ../right_to_left { Isolated }
 
 pub view Part(title: Str, title_id: HtmlName? = none, children: view()) {
   <section class="part">
@@ -7,9 +8,8 @@ pub view Part(title: Str, title_id: HtmlName? = none, children: view()) {
   </section>
 }
 
-// Without <bdi>, two names that read from right to left would swap sides of the arrow.
 pub view Referral(from: Str, to: Str) {
-  <bdi>{from}</bdi> " → " <bdi>{to}</bdi> " "
+  <Isolated name={from}/> " → " <Isolated name={to}/> " "
 }
 
 pub view Score(gained: Int, lost: Int) {

@@ -3,6 +3,7 @@ import avatar { Avatar }
 import icons { Icon }
 import text_search
 import widgets/combobox { Combobox }
+import ../right_to_left
 import ../rules/applicant { Applicant, ApplicantId }
 import ../rules/city { most_applicants }
 import ../rules/survey { Journey }
@@ -80,7 +81,7 @@ view Profile(id: ApplicantId, person: Applicant) {
   <div class="profile">
     <Avatar name={person.name} class="portrait"/>
     <hgroup>
-      <h2>"{words.set_off(person.name)}, {person.age}"</h2>
+      <h2>"{right_to_left.marked(person.name)}, {person.age}"</h2>
       <p>{person.about}</p>
     </hgroup>
     <button

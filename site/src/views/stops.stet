@@ -1,5 +1,6 @@
 // One applicant's trail, door by door, and how it ends.
 import icons { Icon }
+import ../right_to_left
 import ../rules/applicant { Applicant }
 import ../rules/directory { Organization }
 import ../rules/survey { Journey, open_doors }
@@ -67,7 +68,7 @@ view Ending(journey: Journey) {
         <span class="bullet"><Icon name={icons.flag}/></span>
         <h3>"Gave up at {last}"</h3>
         <p>
-          "{name} stopped {after_refusals(journey.trail.refusals())}, while being sent to {words.set_off(records.name_of(next))}. "
+          "{name} stopped {after_refusals(journey.trail.refusals())}, while being sent to {right_to_left.marked(records.name_of(next))}. "
           "{going_on(journey)} {missed_chances(journey.person)}"
         </p>
       }
@@ -83,7 +84,7 @@ fn going_on(journey: Journey) -> Text {
   whole = follow_to_end(records.city.directory, journey.person)
   if whole.ending is not :placed { return "Going on wouldn't have helped." }
   more = (whole.stops.size - journey.trail.stops.size).with_noun("more door", "more doors")
-  "{more} would have placed {journey.person.name} at {words.set_off(records.name_of(whole.last_stop()))}."
+  "{more} would have placed {journey.person.name} at {right_to_left.marked(records.name_of(whole.last_stop()))}."
 }
 
 fn missed_chances(person: Applicant) -> Text {

@@ -1,12 +1,12 @@
 // Names in Arabic or Hebrew, on a page that reads from left to right.
 import test_tabs { BrowserTab, css, open_tab }
-import ../forms/city_file { write_file }
-import ../helpers { rename, set_limit_to }
-import ../rules/applicant { OrganizationId }
-import ../rules/directory { Organization }
-import ../rules/fixtures { city_of, door, refer }
-import ../rules/workbook { Workbook }
-import ../sample { sample_book }
+import ./forms/city_file { write_file }
+import ./helpers { rename, set_limit_to }
+import ./rules/applicant { OrganizationId }
+import ./rules/directory { Organization }
+import ./rules/fixtures { city_of, door, refer }
+import ./rules/workbook { Workbook }
+import ./sample { sample_book }
 
 with test_tabs
 

@@ -62,8 +62,8 @@ view Page() {
       </tabs.Panel>
     </main>
     match editing.form {
-      some(:organization(opened)) => <OrganizationForm opened={opened}/>
-      some(:applicant(opened)) => <ApplicantForm opened={opened}/>
+      some(:organization(draft)) => <OrganizationForm initial={draft}/>
+      some(:applicant(draft)) => <ApplicantForm initial={draft}/>
       none => {}
     }
     <Cover/>

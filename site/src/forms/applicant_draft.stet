@@ -2,17 +2,16 @@
 import ../rules/applicant { Applicant, ApplicantId, Interest, Language, OrganizationId, Shift }
 import ../rules/city { City, most_applicants }
 import ../rules/directory { Directory }
+import ../rules/pick { Pick, still_in }
 import ../rules/validity { are_alike, is_valid, lists_each_once }
-import ./pick { Pick }
 import ./reading {
   Problem, Unpicked, check_lists, field_text, once_each, read_age, read_hours, read_limit,
   read_name, says, tidied,
 }
 
 pub data ApplicantDraft {
-  id: ApplicantId? = none,  // It's none for one who is being added.
-  opened_as: Text = "",     // Their name when the form was opened.
-  opened_about: Text = "",  // And what was said about them.
+  opened: Pick<ApplicantId>? = none,  // It's none for one who is being added.
+  opened_about: Text = "",            // What was said about them when the form was opened.
   name: Text = "",
   about: Text = "",
   age: Text = "",
@@ -21,7 +20,7 @@ pub data ApplicantDraft {
   shifts: List<Shift> = [],
   interests: List<Interest> = [],
   unpicked: Unpicked = Unpicked {},
-  first_stop: Pick? = none,
+  first_stop: Pick<OrganizationId>? = none,
   limit: Text = "",
 }
 
@@ -31,15 +30,15 @@ pub fn ApplicantDraft.from(
   directory: Directory,
 ) -> ApplicantDraft {
   // A form opens with all that its record holds.
-  claim result.id == id and result.opened_as == person.name
-  claim result.first_stop is some(pick) and pick.is_in(directory) == directory.has(pick.id)
+  claim result.opened == Pick { id, name: person.name }
+  claim result.first_stop is some(pick)
+    and pick.is_in(directory.organizations) == directory.has(pick.id)
   claim if lists_each_once(person.languages, person.shifts, person.interests) {
     result.describes(person)
   }
 
   ApplicantDraft {
-    id,
-    opened_as: person.name,
+    opened: Pick { id, name: person.name },
     opened_about: person.about,
     name: person.name,
     about: person.about,
@@ -48,24 +47,13 @@ pub fn ApplicantDraft.from(
     languages: once_each(person.languages),
     shifts: once_each(person.shifts),
     interests: once_each(person.interests),
-    first_stop: Pick.of(person.first_stop, directory),
+    first_stop: Pick.of(person.first_stop, directory.organizations),
     limit: field_text(person.limit),
   }
 }
 
-// The applicant whom the form was opened on, if they're still on record. The id alone can't tell,
-// since another tab may have opened a different city.
-pub fn ApplicantDraft.record_in(self, city: City) -> ApplicantId? {
-  claim every id: ApplicantId {
-    (result == id) == (@id == id and city.applicants.get(id)?.name == @opened_as)
-  }
-
-  id = try @id
-  if city.applicants.get(id)?.name == @opened_as { id } else { none }
-}
-
 spec fn ApplicantDraft.describes(self, person: Applicant) -> Bool {
-  person.name == tidied(@name, @opened_as)
+  person.name == tidied(@name, @opened?.name)
     and person.about == tidied(@about, @opened_about)
     and says(@age, person.age)
     and says(@weekly_hours, person.weekly_hours)
@@ -84,9 +72,9 @@ pub fn ApplicantDraft.save_in(self, edit city: City, ids_from: Size = 0) -> Appl
     city.applicants.get(result) is some(person) and @describes(person)
   }
 
-  claim if succeeds and @record_in(old city) is some(id) { result == id }
+  claim if succeeds and still_in(@opened, old city.applicants) is some(id) { result == id }
   claim every other, person in old city.applicants {
-    (@id == other and person.name == @opened_as) or city.applicants.get(other) == person
+    @opened == Pick { id: other, name: person.name } or city.applicants.get(other) == person
   }
 
   claim if succeeds {
@@ -98,11 +86,13 @@ pub fn ApplicantDraft.save_in(self, edit city: City, ids_from: Size = 0) -> Appl
   claim if is_valid(old city) { is_valid(city) }
 
   // They never start at whatever else has come by the id of the form's choice.
-  claim if succeeds { @first_stop is some(pick) and pick.is_in(city.directory) }
+  claim if succeeds {
+    @first_stop is some(pick) and pick.is_in(city.directory.organizations)
+  }
 
   // A form that's just as it was opened is accepted, and leaves a valid city as it was.
-  claim every opened, person in old city.applicants {
-    if is_valid(old city) and self == ApplicantDraft.from(opened, person, old city.directory) {
+  claim every id, person in old city.applicants {
+    if is_valid(old city) and self == ApplicantDraft.from(id, person, old city.directory) {
       succeeds and city.applicants.entry_list() == (old city.applicants).entry_list()
     }
   }
@@ -120,16 +110,16 @@ pub fn ApplicantDraft.read_in(self, city: City, ids_from: Size = 0) -> (Applican
     }
   }
 
-  spec has_choice = @first_stop is some(pick) and pick.is_in(city.directory)
+  spec has_choice = @first_stop is some(pick) and pick.is_in(city.directory.organizations)
   claim if succeeds { has_choice }
   claim if is_valid(city)
       and has_choice
-      and @record_in(city) is some(id)
+      and still_in(@opened, city.applicants) is some(id)
       and @describes(city.applicants[id]) {
     succeeds and result == (id, city.applicants[id])
   }
 
-  id = @record_in(city) else city.unused_applicant_id(ids_from)
+  id = still_in(@opened, city.applicants) else city.unused_applicant_id(ids_from)
   if not city.applicants.has(id) and city.applicants.size >= most_applicants {
     fail Problem { text: "A city can have up to {most_applicants} applicants." }
   }
@@ -147,7 +137,7 @@ pub fn ApplicantDraft.read_in(self, city: City, ids_from: Size = 0) -> (Applican
     if other != id { taken.push(person.name) }
   }
 
-  name = read_name(@name, taken, opened_as: @opened_as)
+  name = read_name(@name, taken, opened_as: @opened?.name)
   age = read_age(@age) else fail Problem { text: "Give an age." }
   weekly_hours = read_hours(@weekly_hours) else fail Problem { text: "Give the hours a week." }
   if @shifts.is_empty() { fail Problem { text: "Tick at least one time." } }
@@ -171,9 +161,9 @@ pub fn ApplicantDraft.read_in(self, city: City, ids_from: Size = 0) -> (Applican
 }
 
 fn ApplicantDraft.first_stop_in(self, city: City) -> OrganizationId {
-  claim succeeds == (@first_stop is some(pick) and pick.is_in(city.directory))
+  claim succeeds == (@first_stop is some(pick) and pick.is_in(city.directory.organizations))
   claim if succeeds { result == @first_stop?.id and city.directory.has(result) }
 
-  if @first_stop is some(pick) and pick.is_in(city.directory) { return pick.id }
+  if @first_stop is some(pick) and pick.is_in(city.directory.organizations) { return pick.id }
   fail Problem { text: "Choose where they ask first." }
 }

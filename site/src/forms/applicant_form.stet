@@ -1,6 +1,7 @@
 // The form for a made-up applicant.
 import widgets/toasts
 import ../rules/applicant { Applicant, ApplicantId }
+import ../rules/pick { still_in }
 import ../state/changes
 import ../state/editing
 import ../state/explorer
@@ -11,11 +12,11 @@ import ./applicant_draft { ApplicantDraft }
 import ./choices { InterestsField, LanguagesField, OrganizationField, ShiftsField }
 import ./form_dialog { FormDialog }
 
-pub view ApplicantForm(opened: ApplicantDraft) {
-  var draft = opened
-  var first_seen = on_record(opened.id)
+pub view ApplicantForm(initial: ApplicantDraft) {
+  var draft = initial
+  var first_seen = on_record(initial.opened?.id)
   var has_tried = false
-  live record = opened.record_in(records.city)
+  live record = still_in(initial.opened, records.city.applicants)
   live problem = if @has_tried { problem_with(@draft) } else { none }
 
   fn save() {
@@ -32,14 +33,14 @@ pub view ApplicantForm(opened: ApplicantDraft) {
   }
 
   <FormDialog
-    title={if opened.id is none { "New applicant" } else { opened.name }}
-    is_touched={@draft != opened}
-    is_stale={on_record(opened.id) != @first_seen}
+    title={initial.opened?.name else "New applicant"}
+    is_touched={@draft != initial}
+    is_stale={on_record(initial.opened?.id) != @first_seen}
     has_gone={@record is none}
     problem={@problem}
     can_remove={@record is not none}
     on.save={save()}
-    on.remove={if @record is some(id) { remove(id, opened.name) }}
+    on.remove={if @record is some(id) { remove(id, initial.name) }}
   >
     <div class="fields">
       <label>"Name" <input autocomplete="off" value={edit @draft.name}/></label>

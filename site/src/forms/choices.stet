@@ -2,8 +2,8 @@
 import text_search
 import widgets/combobox { MultiSelect, Option }
 import ../rules/applicant { Interest, Language, OrganizationId, Shift }
+import ../rules/pick { Pick }
 import ../state/records
-import ./pick { Pick }
 
 pub view LanguagesField(
   label: Str,
@@ -82,17 +82,18 @@ pub view OrganizationField(
   label: Str,
   blank: Str,
   except: OrganizationId? = none,
-  edit chosen: Pick?,
+  edit chosen: Pick<OrganizationId>?,
 ) {
   live shown = match @chosen {
-    some(pick) if pick.is_in(records.city.directory) => "{Int(pick.id)}"
+    some(pick) if pick.is_in(records.city.directory.organizations) => "{Int(pick.id)}"
     some(_) => "gone"
     none => ""
   }
 
   // A list that's open isn't redrawn, so it may offer one that has gone.
   fn choose(option: Str) {
-    @chosen = option.to_int().map(id => Pick.of(OrganizationId(id), records.city.directory))
+    @chosen =
+      option.to_int().map(id => Pick.of(OrganizationId(id), records.city.directory.organizations))
   }
 
   <label>

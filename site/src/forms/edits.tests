@@ -3,11 +3,11 @@
 import ../rules/applicant { ApplicantId, OrganizationId }
 import ../rules/city { City }
 import ../rules/directory { Directory }
+import ../rules/pick { Pick }
 import ../rules/workbook { Workbook }
 import ./applicant_draft { ApplicantDraft }
 import ./city_file { read_file, write_file }
 import ./organization_draft { OrganizationDraft }
-import ./pick { Pick }
 
 // With so few, two edits often have the same id or name.
 type Few = Int where 0 <= it <= 2
@@ -56,12 +56,14 @@ test "just the sound edits are saved, and the city can then be downloaded and op
         id = id_to_save(organizations, opened, is_stale)
         recorded = city.directory.organizations.get(OrganizationId(opened))
         draft = OrganizationDraft {
-          id: OrganizationId(opened),
-          opened_as: if recorded is some(it) and not is_stale { Text(it.name) } else { "Gone" },
+          opened: Pick {
+            id: OrganizationId(opened),
+            name: if recorded is some(it) and not is_stale { Text(it.name) } else { "Gone" },
+          },
           name: spelling.typed,
           min_age: "{youngest}",
           max_age: "{oldest}",
-          referral: referral.map(it => Pick.of(OrganizationId(it), city.directory)),
+          referral: referral.map(it => Pick.of(OrganizationId(it), city.directory.organizations)),
         }
 
         can_refer = if referral is some(to) { to != id and organizations.has(to) } else { true }
@@ -76,14 +78,16 @@ test "just the sound edits are saved, and the city can then be downloaded and op
         id = id_to_save(applicants, opened, is_stale)
         recorded = city.applicants.get(ApplicantId(opened))
         draft = ApplicantDraft {
-          id: ApplicantId(opened),
-          opened_as: if recorded is some(it) and not is_stale { Text(it.name) } else { "Gone" },
+          opened: Pick {
+            id: ApplicantId(opened),
+            name: if recorded is some(it) and not is_stale { Text(it.name) } else { "Gone" },
+          },
           name: spelling.typed,
           age: "0",
           weekly_hours: "168",
           languages: [:sign],
           shifts: [:evenings],
-          first_stop: Pick.of(OrganizationId(first_stop), city.directory),
+          first_stop: Pick.of(OrganizationId(first_stop), city.directory.organizations),
         }
 
         if organizations.has(first_stop) and is_free(applicants, id, spelling) {

@@ -4,16 +4,15 @@ import ../rules/applicant { Interest, Language, OrganizationId, Shift }
 import ../rules/city { City, most_organizations }
 import ../rules/conditions { Conditions }
 import ../rules/directory { Directory, Organization }
+import ../rules/pick { Pick, still_in }
 import ../rules/validity { is_valid, lists_each_once }
-import ./pick { Pick }
 import ./reading {
   Problem, Unpicked, check_lists, field_text, once_each, read_age, read_hours, read_name, says,
   tidied,
 }
 
 pub data OrganizationDraft {
-  id: OrganizationId? = none,  // It's none for one that's being added.
-  opened_as: Text = "",        // Its name when the form was opened.
+  opened: Pick<OrganizationId>? = none,  // It's none for one that's being added.
   name: Text = "",
   min_age: Text = "",
   max_age: Text = "",
@@ -22,7 +21,7 @@ pub data OrganizationDraft {
   shifts: List<Shift> = [],
   interests: List<Interest> = [],
   unpicked: Unpicked = Unpicked {},
-  referral: Pick? = none,
+  referral: Pick<OrganizationId>? = none,
 }
 
 pub fn OrganizationDraft.from(
@@ -31,8 +30,11 @@ pub fn OrganizationDraft.from(
   directory: Directory,
 ) -> OrganizationDraft {
   // A form opens with all that its record holds.
-  claim result.id == id and result.opened_as == organization.name
-  claim if result.referral is some(pick) { pick.is_in(directory) == directory.has(pick.id) }
+  claim result.opened == Pick { id, name: organization.name }
+  claim if result.referral is some(pick) {
+    pick.is_in(directory.organizations) == directory.has(pick.id)
+  }
+
   spec lists = organization.conditions
   claim if lists_each_once(lists.languages, lists.shifts, lists.interests) {
     result.describes(organization)
@@ -40,8 +42,7 @@ pub fn OrganizationDraft.from(
 
   stated = organization.conditions
   OrganizationDraft {
-    id,
-    opened_as: organization.name,
+    opened: Pick { id, name: organization.name },
     name: organization.name,
     min_age: field_text(stated.min_age),
     max_age: field_text(stated.max_age),
@@ -49,24 +50,13 @@ pub fn OrganizationDraft.from(
     languages: once_each(stated.languages),
     shifts: once_each(stated.shifts),
     interests: once_each(stated.interests),
-    referral: organization.referral.map(next => Pick.of(next, directory)),
+    referral: organization.referral.map(next => Pick.of(next, directory.organizations)),
   }
-}
-
-// The organization that the form was opened on, if it's still on record. The id alone can't tell,
-// since another tab may have opened a different city.
-pub fn OrganizationDraft.record_in(self, city: City) -> OrganizationId? {
-  claim every id: OrganizationId {
-    (result == id) == (@id == id and city.directory.organizations.get(id)?.name == @opened_as)
-  }
-
-  id = try @id
-  if city.directory.organizations.get(id)?.name == @opened_as { id } else { none }
 }
 
 spec fn OrganizationDraft.describes(self, organization: Organization) -> Bool {
   stated = organization.conditions
-  organization.name == tidied(@name, @opened_as)
+  organization.name == tidied(@name, @opened?.name)
     and says(@min_age, stated.min_age)
     and says(@max_age, stated.max_age)
     and says(@min_hours, stated.min_hours)
@@ -82,14 +72,16 @@ spec fn OrganizationDraft.describes(self, organization: Organization) -> Bool {
 // `ids_from`.
 pub fn OrganizationDraft.saved_in(self, city: City, ids_from: Size = 0) -> City {
   // The record says what the form does, and nobody else's is changed or written over.
-  spec saved = @record_in(city) else city.unused_organization_id(ids_from)
+  spec saved =
+    still_in(@opened, city.directory.organizations) else city.unused_organization_id(ids_from)
   claim if succeeds {
     result.directory.has(saved) and @describes(result.directory.at(saved))
   }
 
   claim if succeeds {
     every other, it in city.directory.organizations {
-      (@id == other and it.name == @opened_as) or result.directory.organizations.get(other) == it
+      @opened == Pick { id: other, name: it.name }
+        or result.directory.organizations.get(other) == it
     }
   }
 
@@ -108,23 +100,23 @@ pub fn OrganizationDraft.saved_in(self, city: City, ids_from: Size = 0) -> City 
   claim if succeeds and is_valid(city) { is_valid(result) }
 
   // It never refers to whatever else has come by its choice's id.
-  claim if succeeds and @referral is some(pick) { pick.is_in(result.directory) }
+  claim if succeeds and @referral is some(pick) { pick.is_in(result.directory.organizations) }
 
   // A form that's just as it was opened is accepted, and leaves a valid city as it was.
-  claim every opened, it in city.directory.organizations {
-    if is_valid(city) and self == OrganizationDraft.from(opened, it, city.directory) {
+  claim every id, it in city.directory.organizations {
+    if is_valid(city) and self == OrganizationDraft.from(id, it, city.directory) {
       succeeds
         and result.directory.organizations.entry_list() == city.directory.organizations.entry_list()
     }
   }
 
   organizations = city.directory.organizations
-  id = @record_in(city) else city.unused_organization_id(ids_from)
+  id = still_in(@opened, city.directory.organizations) else city.unused_organization_id(ids_from)
   if not organizations.has(id) and organizations.size >= most_organizations {
     fail Problem { text: "The map has room for {most_organizations} organizations." }
   }
 
-  if @referral is some(pick) and (pick.id == id or not pick.is_in(city.directory)) {
+  if @referral is some(pick) and (pick.id == id or not pick.is_in(city.directory.organizations)) {
     fail Problem { text: "The organization that it referred to has gone. Choose another." }
   }
 
@@ -134,7 +126,7 @@ pub fn OrganizationDraft.saved_in(self, city: City, ids_from: Size = 0) -> City 
     name: read_name(
       @name,
       others.map(other => Text(city.directory.at(other).name)),
-      opened_as: @opened_as,
+      opened_as: @opened?.name,
     ),
     conditions: @conditions(),
     referral: @referral?.id,

@@ -2,6 +2,7 @@
 import ../rules/applicant { OrganizationId }
 import ../rules/directory { Organization }
 import ../rules/impact { impact_of }
+import ../rules/pick { still_in }
 import ../state/changes
 import ../state/editing
 import ../state/records
@@ -11,11 +12,11 @@ import ./form_dialog { FormDialog }
 import ./organization_draft { OrganizationDraft }
 import ./removing
 
-pub view OrganizationForm(opened: OrganizationDraft) {
-  var draft = opened
-  var first_seen = on_record(opened.id)
+pub view OrganizationForm(initial: OrganizationDraft) {
+  var draft = initial
+  var first_seen = on_record(initial.opened?.id)
   var has_tried = false
-  live record = opened.record_in(records.city)
+  live record = still_in(initial.opened, records.city.directory.organizations)
   live problem = if @has_tried { problem_with(@draft) } else { none }
 
   fn save() {
@@ -25,9 +26,9 @@ pub view OrganizationForm(opened: OrganizationDraft) {
   }
 
   <FormDialog
-    title={if opened.id is none { "New organization" } else { opened.name }}
-    is_touched={@draft != opened}
-    is_stale={on_record(opened.id) != @first_seen}
+    title={initial.opened?.name else "New organization"}
+    is_touched={@draft != initial}
+    is_stale={on_record(initial.opened?.id) != @first_seen}
     has_gone={@record is none}
     problem={@problem}
     can_remove={@record is some(id) and records.city.successor_of(id) is not none}

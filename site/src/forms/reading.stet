@@ -9,7 +9,7 @@ import ../rules/validity { are_alike, has_no_repeats, lists_each_once }
 pub data Problem { text: Text }
 
 // Text from a file may have spaces at its ends, and keeps them until its field is changed.
-pub fn tidied(typed: Str, opened_with: Str) -> Str {
+pub fn tidied(typed: Str, opened_with: Str?) -> Str {
   // Nothing but those spaces is ever lost.
   claim result == typed or result == unicode.trim(typed)
   claim typed == opened_with or result == unicode.trim(typed)
@@ -17,7 +17,7 @@ pub fn tidied(typed: Str, opened_with: Str) -> Str {
   if typed == opened_with { typed } else { unicode.trim(typed) }
 }
 
-pub fn read_name(typed: Str, taken: [Text], opened_as: Str = "") -> Name {
+pub fn read_name(typed: Str, taken: [Text], opened_as: Str? = none) -> Name {
   claim if succeeds {
     result == tidied(typed, opened_as) and every other in taken { not are_alike(other, result) }
   }

@@ -1,15 +1,15 @@
 // The change of referral that's being considered.
 import ../rules/applicant { OrganizationId }
 import ../rules/directory { Change }
+import ../rules/pick { Pick, still_in }
 import ../rules/suggestion { Proposal, propose }
 import ./changes
 import ./explorer
 import ./records
 import ./saving
 
-// A change that the coordinator picked in place of the best one. Its ids may pass to other
-// organizations, so it holds only while they have the names that they had then.
-data Idea { change: Change, names: (Text, Text) }
+// A change that the coordinator picked in place of the best one. It holds while both picks do.
+data Idea { from: Pick<OrganizationId>, to: Pick<OrganizationId> }
 
 var idea: Idea? = none
 var made_at_revision: Int? = none
@@ -26,8 +26,8 @@ pub live just_made = if @made_at_revision == saving.revision {
 
 pub live proposal: Proposal? = if @just_made is not none {
   none
-} else if @idea is some(picked) and idea_for(picked.change) == picked {
-  propose(picked.change, records.city)
+} else if @idea is some(idea) and change_for(idea) is some(change) {
+  propose(change, records.city)
 } else {
   records.suggestions.first()
 }
@@ -35,9 +35,14 @@ pub live proposal: Proposal? = if @just_made is not none {
 // The proposal that the map draws.
 pub live previewed: Proposal? = if explorer.panel == :fix { @proposal } else { none }
 
-fn idea_for(change: Change) -> Idea? {
-  if not records.city.directory.allows(change) { return none }
-  Idea { change, names: (records.name_of(change.from), records.name_of(change.to)) }
+fn change_for(idea: Idea) -> Change? {
+  directory = records.city.directory
+  change = Change {
+    from: try still_in(idea.from, directory.organizations),
+    to: try still_in(idea.to, directory.organizations),
+  }
+
+  if directory.allows(change) { change } else { none }
 }
 
 // With no idea, it's the best change that's shown.
@@ -46,7 +51,10 @@ fn ask_for(idea: Idea?) {
   @proposals_asked_for += 1
 }
 
-pub fn consider(change: Change) { ask_for(idea_for(change)) }
+pub fn consider(change: Change) {
+  organizations = records.city.directory.organizations
+  ask_for(Idea { from: Pick.of(change.from, organizations), to: Pick.of(change.to, organizations) })
+}
 
 pub fn show_best() {
   ask_for(none)

@@ -18,7 +18,7 @@ fn largest_city() -> City {
   ring = most_organizations - 1
   for number in 0..=ring {
     min_age = if number < ring { "99" } else { "" }
-    city = OrganizationDraft { name: "Organization {number}", min_age }.saved_in(city)
+    _ = OrganizationDraft { name: "Organization {number}", min_age }.save_in(edit city, ids_from: 0)
   }
 
   for number in 0..ring { city.apply(refer(number, (number + 1) % ring)) }

@@ -65,8 +65,9 @@ spec fn ApplicantDraft.describes(self, person: Applicant) -> Bool {
     and says(@limit, person.limit)
 }
 
-// Returns the id that the applicant was saved under. A new one's is looked for from `ids_from`.
-pub fn ApplicantDraft.save_in(self, edit city: City, ids_from: Size = 0) -> ApplicantId {
+// Returns the id that the applicant was saved under. A new one's is looked for from `ids_from`,
+// which the page gets from `editing.draw_id`.
+pub fn ApplicantDraft.save_in(self, edit city: City, ids_from: Size) -> ApplicantId {
   // The record says what the form does, and nobody else's is changed or written over.
   claim if succeeds {
     city.applicants.get(result) is some(person) and @describes(person)
@@ -97,16 +98,17 @@ pub fn ApplicantDraft.save_in(self, edit city: City, ids_from: Size = 0) -> Appl
     }
   }
 
-  (id, person) = @read_in(city, ids_from: ids_from)
+  person = @read_in(city)
+  id = still_in(@opened, city.applicants) else city.unused_applicant_id(ids_from)
   city.put_applicant(id, person)
   id
 }
 
-// The applicant whom the form describes, and the id to save them under.
-pub fn ApplicantDraft.read_in(self, city: City, ids_from: Size = 0) -> (ApplicantId, Applicant) {
+// The applicant whom the form describes. It fails if the city, as it stands now, can't take them.
+pub fn ApplicantDraft.read_in(self, city: City) -> Applicant {
   claim if succeeds {
     every other, it in city.applicants {
-      other == result.0 or not are_alike(it.name, result.1.name)
+      other == still_in(@opened, city.applicants) or not are_alike(it.name, result.name)
     }
   }
 
@@ -116,25 +118,25 @@ pub fn ApplicantDraft.read_in(self, city: City, ids_from: Size = 0) -> (Applican
       and has_choice
       and still_in(@opened, city.applicants) is some(id)
       and @describes(city.applicants[id]) {
-    succeeds and result == (id, city.applicants[id])
+    succeeds and result == city.applicants[id]
   }
 
-  id = still_in(@opened, city.applicants) else city.unused_applicant_id(ids_from)
-  if not city.applicants.has(id) and city.applicants.size >= most_applicants {
+  own_id = still_in(@opened, city.applicants)
+  if own_id is none and city.applicants.size >= most_applicants {
     fail Problem { text: "A city can have up to {most_applicants} applicants." }
   }
 
   var taken = List<Text>()
   for other, person in city.applicants {
     invariant every seen, it in city.applicants {
-      _rest.has(seen) or seen == id or taken.has(it.name)
+      _rest.has(seen) or seen == own_id or taken.has(it.name)
     }
 
     invariant every name in taken {
-      any seen, it in city.applicants { seen != id and it.name == name }
+      any seen, it in city.applicants { seen != own_id and it.name == name }
     }
 
-    if other != id { taken.push(person.name) }
+    if other != own_id { taken.push(person.name) }
   }
 
   name = read_name(@name, taken, opened_as: @opened?.name)
@@ -144,20 +146,17 @@ pub fn ApplicantDraft.read_in(self, city: City, ids_from: Size = 0) -> (Applican
   @unpicked.check()
   check_lists(@name, @languages, @shifts, @interests)
   if @languages.is_empty() { fail Problem { text: "Choose at least one language." } }
-  (
-    id,
-    Applicant {
-      name,
-      about: tidied(@about, @opened_about),
-      age,
-      languages: @languages,
-      shifts: @shifts,
-      weekly_hours,
-      interests: @interests,
-      first_stop: @first_stop_in(city),
-      limit: read_limit(@limit),
-    },
-  )
+  Applicant {
+    name,
+    about: tidied(@about, @opened_about),
+    age,
+    languages: @languages,
+    shifts: @shifts,
+    weekly_hours,
+    interests: @interests,
+    first_stop: @first_stop_in(city),
+    limit: read_limit(@limit),
+  }
 }
 
 fn ApplicantDraft.first_stop_in(self, city: City) -> OrganizationId {

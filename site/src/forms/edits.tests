@@ -48,7 +48,8 @@ fn id_to_save(names: Map<Int, Text>, opened: Int, is_stale: Bool) -> Int {
 test "just the sound edits are saved, and the city can then be downloaded and opened" (
   edits: Edits,
 ) {
-  var city = OrganizationDraft { name: "Cy" }.saved_in(City(Directory()))
+  var city = City(Directory())
+  _ = OrganizationDraft { name: "Cy" }.save_in(edit city, ids_from: 0)
   var organizations = Map<Int, Text>.of_pairs([(0, "cy")]), applicants = Map<Int, Text>()
   for step in edits {
     match step {
@@ -68,10 +69,10 @@ test "just the sound edits are saved, and the city can then be downloaded and op
 
         can_refer = if referral is some(to) { to != id and organizations.has(to) } else { true }
         if can_refer and youngest <= oldest and is_free(organizations, id, spelling) {
-          city = draft.saved_in(city)
+          expect draft.save_in(edit city, ids_from: 0) == OrganizationId(id)
           organizations[id] = spelling.name
         } else {
-          expect draft.saved_in(city) fails
+          expect draft.save_in(edit city, ids_from: 0) fails
         }
       }
       :applicant(opened, is_stale, spelling, first_stop) => {
@@ -91,10 +92,10 @@ test "just the sound edits are saved, and the city can then be downloaded and op
         }
 
         if organizations.has(first_stop) and is_free(applicants, id, spelling) {
-          expect draft.save_in(edit city) == ApplicantId(id)
+          expect draft.save_in(edit city, ids_from: 0) == ApplicantId(id)
           applicants[id] = spelling.name
         } else {
-          expect draft.save_in(edit city) fails
+          expect draft.save_in(edit city, ids_from: 0) fails
         }
       }
       :remove_organization(id) => {

@@ -67,62 +67,65 @@ spec fn OrganizationDraft.describes(self, organization: Organization) -> Bool {
     and organization.referral == @referral?.id
 }
 
-// The city as it would be with this form saved. Another tab may have changed it since the form was
-// opened, so nothing about it is taken for granted. A new record's id is looked for from
-// `ids_from`.
-pub fn OrganizationDraft.saved_in(self, city: City, ids_from: Size = 0) -> City {
+// Returns the id that the organization was saved under. A new one's is looked for from `ids_from`,
+// which the page gets from `editing.draw_id`.
+pub fn OrganizationDraft.save_in(self, edit city: City, ids_from: Size) -> OrganizationId {
   // The record says what the form does, and nobody else's is changed or written over.
-  spec saved =
-    still_in(@opened, city.directory.organizations) else city.unused_organization_id(ids_from)
+  spec before = old city.directory.organizations
   claim if succeeds {
-    result.directory.has(saved) and @describes(result.directory.at(saved))
-  }
-
-  claim if succeeds {
-    every other, it in city.directory.organizations {
-      @opened == Pick { id: other, name: it.name }
-        or result.directory.organizations.get(other) == it
-    }
+    city.directory.organizations.get(result) is some(it) and @describes(it)
   }
 
   claim if succeeds {
-    every other, _ in result.directory.organizations { other == saved or city.directory.has(other) }
+    result == (still_in(@opened, before) else (old city).unused_organization_id(ids_from))
   }
 
-  claim if succeeds and city.directory.has(saved) {
-    result.directory.at(saved).spot == city.directory.at(saved).spot
+  claim every other, it in before {
+    @opened == Pick { id: other, name: it.name } or city.directory.organizations.get(other) == it
   }
 
   claim if succeeds {
-    identical(result.applicants, city.applicants) and result.limit == city.limit
+    every other, _ in city.directory.organizations { other == result or before.has(other) }
   }
 
-  claim if succeeds and is_valid(city) { is_valid(result) }
+  claim if succeeds and before.get(result) is some(it) {
+    city.directory.organizations.get(result)?.spot == it.spot
+  }
+
+  claim identical(city.applicants, old city.applicants) and city.limit == old city.limit
+  claim if fails { identical(city, old city) }
+  claim if is_valid(old city) { is_valid(city) }
 
   // It never refers to whatever else has come by its choice's id.
-  claim if succeeds and @referral is some(pick) { pick.is_in(result.directory.organizations) }
+  claim if succeeds and @referral is some(pick) { pick.is_in(city.directory.organizations) }
 
   // A form that's just as it was opened is accepted, and leaves a valid city as it was.
-  claim every id, it in city.directory.organizations {
-    if is_valid(city) and self == OrganizationDraft.from(id, it, city.directory) {
-      succeeds
-        and result.directory.organizations.entry_list() == city.directory.organizations.entry_list()
+  claim every id, it in before {
+    if is_valid(old city) and self == OrganizationDraft.from(id, it, old city.directory) {
+      succeeds and city.directory.organizations.entry_list() == before.entry_list()
     }
   }
 
-  organizations = city.directory.organizations
+  organization = @read_in(city)
   id = still_in(@opened, city.directory.organizations) else city.unused_organization_id(ids_from)
-  if not organizations.has(id) and organizations.size >= most_organizations {
+  city.put_organization(id, organization)
+  id
+}
+
+// The organization that the form describes. It fails if the city, as it stands now, can't take it.
+pub fn OrganizationDraft.read_in(self, city: City) -> Organization {
+  organizations = city.directory.organizations
+  own_id = still_in(@opened, organizations)
+  if own_id is none and organizations.size >= most_organizations {
     fail Problem { text: "The map has room for {most_organizations} organizations." }
   }
 
-  if @referral is some(pick) and (pick.id == id or not pick.is_in(city.directory.organizations)) {
+  if @referral is some(pick) and (pick.id == own_id or not pick.is_in(organizations)) {
     fail Problem { text: "The organization that it referred to has gone. Choose another." }
   }
 
-  others = organizations.keys().filter(other => other != id)
-  var changed = copy city
-  changed.put_organization(id, Organization {
+  others = organizations.keys().filter(other => other != own_id)
+  Organization {
     name: read_name(
       @name,
       others.map(other => Text(city.directory.at(other).name)),
@@ -130,10 +133,8 @@ pub fn OrganizationDraft.saved_in(self, city: City, ids_from: Size = 0) -> City 
     ),
     conditions: @conditions(),
     referral: @referral?.id,
-    spot: organizations.get(id)?.spot else emptiest_spot(city.directory),
-  })
-
-  changed
+    spot: if own_id is some(id) { organizations[id].spot } else { emptiest_spot(city.directory) },
+  }
 }
 
 fn OrganizationDraft.conditions(self) -> Conditions {

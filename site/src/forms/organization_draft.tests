@@ -3,17 +3,20 @@ import ../sample { sample_city }
 test "saving a form that hasn't been touched changes nothing" {
   city = sample_city()
   for id, organization in city.directory.organizations {
-    expect OrganizationDraft.from(id, organization, city.directory).saved_in(city) == city
+    var saved = copy city
+    expect OrganizationDraft.from(id, organization, city.directory).save_in(edit saved, ids_from: 0)
+      == id
+    expect saved == city
   }
 }
 
 test "the map takes 24 organizations, each with room round it, and no more" {
   var city = sample_city()
   for number in 12..24 {
-    city = OrganizationDraft { name: "New {number}" }.saved_in(city)
+    _ = OrganizationDraft { name: "New {number}" }.save_in(edit city, ids_from: 0)
   }
 
-  expect OrganizationDraft { name: "One more" }.saved_in(city) fails Problem { .. }
+  expect OrganizationDraft { name: "One more" }.save_in(edit city, ids_from: 0) fails Problem { .. }
 
   spots = city.directory.organizations.map((_, it) => it.spot)
   for at, a in spots {
@@ -23,5 +26,5 @@ test "the map takes 24 organizations, each with room round it, and no more" {
 
 test "a referral to an organization that has gone is refused" {
   draft = OrganizationDraft { name: "New", referral: Pick { id: OrganizationId(99), name: "Gone" } }
-  expect draft.saved_in(sample_city()) fails Problem { .. }
+  expect draft.read_in(sample_city()) fails Problem { .. }
 }

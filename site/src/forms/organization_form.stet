@@ -21,7 +21,8 @@ pub view OrganizationForm(initial: OrganizationDraft) {
 
   fn save() {
     @has_tried = true
-    city = @draft.saved_in(records.city, ids_from: editing.draw_id()) catch _ { return }
+    var city = copy records.city
+    _ = @draft.save_in(edit city, ids_from: editing.draw_id()) catch _ { return }
     if changes.replace_city(city) { editing.close() }
   }
 
@@ -76,12 +77,14 @@ fn on_record(id: OrganizationId?) -> Organization? {
 }
 
 fn problem_with(draft: OrganizationDraft) -> Text? {
-  _ = draft.saved_in(records.city) catch problem { return problem.text }
+  _ = draft.read_in(records.city) catch problem { return problem.text }
   none
 }
 
 fn forecast_for(draft: OrganizationDraft) -> Text {
-  changed = draft.saved_in(records.city) catch _ {
+  // This city is never saved, so any free id will do.
+  var changed = copy records.city
+  _ = draft.save_in(edit changed, ids_from: 0) catch _ {
     return "Complete the form to see whom it would affect."
   }
 

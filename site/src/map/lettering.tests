@@ -68,7 +68,7 @@ fn city_of_rings(ring: Int, seed: Int) -> City {
   names = newcomers + odd_names
   for number in 0..most_organizations {
     name = "{names[rng.below(names.size)]} {number}"
-    city = OrganizationDraft { name, min_age: "99" }.saved_in(city)
+    _ = OrganizationDraft { name, min_age: "99" }.save_in(edit city, ids_from: 0)
     city.put_applicant(ApplicantId(number), aged(number, first_stop: number))
   }
 

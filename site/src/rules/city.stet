@@ -33,6 +33,13 @@ pub fn City.with_limit(self, limit: Limit?) -> City {
   City { ..self, limit }
 }
 
+// It's only for claims, about code that tries a directory without building its city.
+pub spec fn City.with_directory(self, directory: Directory) -> City {
+  require every _, person in @applicants { directory.has(person.first_stop) }
+
+  City { ..self, directory }
+}
+
 // Adds an applicant, or replaces the one who has this id.
 pub fn City.put_applicant(edit self, id: ApplicantId, take person: Applicant) {
   require @directory.has(person.first_stop)

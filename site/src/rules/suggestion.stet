@@ -1,7 +1,7 @@
 // Tries every single change of referral, to find those that would place the most applicants.
 import ./city { City }
 import ./directory { Change, Directory }
-import ./impact { Impact, impact_of, placed_by, placed_only_by }
+import ./impact { Impact, impact_of, placed_by, placed_only_in }
 
 pub data Proposal { change: Change, impact: Impact }
 
@@ -13,9 +13,9 @@ pub fn propose(change: Change, city: City) -> Proposal {
   claim placed_after(change, city) == placed_by(city.directory, city) + result.impact.net()
 
   // It names everyone who would gain or lose a place, once each, and nobody else.
-  spec changed = city.directory.after(change)
-  claim result.impact.gained == placed_only_by(changed, city.directory, city)
-  claim result.impact.lost == placed_only_by(city.directory, changed, city)
+  spec changed = city.with_directory(city.directory.after(change))
+  claim result.impact.gained == placed_only_in(changed, city)
+  claim result.impact.lost == placed_only_in(city, changed)
 
   Proposal { change, impact: impact_of(city.directory.after(change), city) }
 }

@@ -3,7 +3,7 @@ import json { Json }
 import ./applicant { OrganizationId }
 import ./city { City }
 import ./directory { Change, Directory, Organization }
-import ./impact { Impact, impact_of, placed_by, placed_only_by }
+import ./impact { Impact, impact_of, placed_by, placed_only_in }
 import ./link { Link }
 import ./validity { is_valid }
 
@@ -126,8 +126,8 @@ pub fn Workbook.make_change(edit self, change: Change) {
   spec before = old @city.directory
   claim @log[..@log.size - 1] == old @log
   claim if @log.last() is some(entry) {
-    entry.gained == placed_only_by(@city.directory, before, @city).size
-      and entry.lost == placed_only_by(before, @city.directory, @city).size
+    entry.gained == placed_only_in(@city, old @city).size
+      and entry.lost == placed_only_in(old @city, @city).size
       and entry.from == before.at(change.from).name
       and entry.to == before.at(change.to).name
       and match before.at(change.from).referral {
@@ -203,8 +203,8 @@ pub fn Workbook.put_back(edit self, at: Int) -> Impact {
   claim if is_valid(old @city) { is_valid(@city) }
 
   // It names just those who gained or lost a place, and they account for the whole difference.
-  claim result.gained == placed_only_by(@city.directory, before, @city)
-  claim result.lost == placed_only_by(before, @city.directory, @city)
+  claim result.gained == placed_only_in(@city, old @city)
+  claim result.lost == placed_only_in(old @city, @city)
   claim placed_by(@city.directory, @city) == placed_by(before, old @city) + result.net()
 
   Reversal { from, to } = @reversal_at(at) else panic("this entry can't be put back")

@@ -103,7 +103,6 @@ pub fn City.successor_of(self, id: OrganizationId) -> OrganizationId? {
 
 pub fn City.remove_organization(edit self, id: OrganizationId) {
   // No applicant goes with it.
-  claim every other, _ in old @applicants { @applicants.has(other) }
   claim @applicants.keys() == (old @applicants).keys()
   claim @limit == old @limit
 

@@ -35,7 +35,6 @@ pub fn Journey.route(self) -> List<OrganizationId> {
 pub fn journeys_in(city: City) -> List<Journey> {
   claim terminates
   claim never panics
-  claim result.size == city.applicants.size
   claim result.count(it => it.outcome() == :placed) == placed_by(city.directory, city)
 
   // Everyone is listed once and in order, as they're recorded, with the whole of their own trail.

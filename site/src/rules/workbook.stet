@@ -45,6 +45,17 @@ fn Entry.carried(self, before: Directory, after: Directory) -> Entry {
   entry
 }
 
+// The two organizations that an entry has to find again, for claims that hold of both.
+type Side = from | was
+
+spec fn Entry.link(self, side: Side) -> Link {
+  if side == :from { @from_link } else { @was_link }
+}
+
+spec fn Entry.found(self, side: Side, directory: Directory) -> OrganizationId? {
+  if side == :from { @from_in(directory) } else { @was_in(directory) }
+}
+
 pub data Workbook { city: City, log: List<Entry> = [] }
 pub Workbook is Json
 
@@ -71,41 +82,31 @@ pub fn Workbook.with_city(self, city: City) -> Workbook {
   }
 
   claim every at, entry in @log {
-    if entry.from_in(@city.directory) is some(id) {
-      if city.directory.has(id) {
-        result.log[at].from_in(city.directory) == id
-      } else {
-        result.log[at].from_link == :removed
-      }
-    }
-  }
-
-  claim every at, entry in @log {
-    if entry.was_in(@city.directory) is some(id) {
-      if city.directory.has(id) {
-        result.log[at].was_in(city.directory) == id
-      } else {
-        result.log[at].was_link == :removed
+    every side: Side {
+      if entry.found(side, @city.directory) is some(id) {
+        if city.directory.has(id) {
+          result.log[at].found(side, city.directory) == id
+        } else {
+          result.log[at].link(side) == :removed
+        }
       }
     }
   }
 
   // Whatever is added or renamed, an entry that can't find one of them never finds another.
   claim every at, entry in @log {
-    if entry.from_in(@city.directory) is none { result.log[at].from_in(city.directory) is none }
-  }
-
-  claim every at, entry in @log {
-    if entry.was_in(@city.directory) is none { result.log[at].was_in(city.directory) is none }
+    every side: Side {
+      if entry.found(side, @city.directory) is none {
+        result.log[at].found(side, city.directory) is none
+      }
+    }
   }
 
   // One that says that an organization was removed goes on saying so.
   claim every at, entry in @log {
-    if entry.from_link == :removed { result.log[at].from_link == :removed }
-  }
-
-  claim every at, entry in @log {
-    if entry.was_link == :removed { result.log[at].was_link == :removed }
+    every side: Side {
+      if entry.link(side) == :removed { result.log[at].link(side) == :removed }
+    }
   }
 
   // A form that's saved untouched is no step of Undo.
